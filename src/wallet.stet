@@ -1,0 +1,111 @@
+// How one customer's batches pay for their uses. Nothing here reads the store or the clock.
+import json { Json }
+import ./name { Name }
+
+// The credits in one batch or one use.
+pub type Credits = Int where 1 <= it <= 1_000_000_000
+
+// The cases are in the order in which they're spent, among batches that expire together.
+pub type Kind = promotional | purchased
+pub Kind is Json
+
+pub data Batch {
+  kind: Kind,
+  credits: Credits,
+  starts_at: Moment,
+  expires_at: Moment,
+  products: Set<Name>,
+} where starts_at < expires_at
+
+pub data Use { product: Name, used_at: Moment, credits: Credits }
+
+// A batch is valid from the moment that it starts, and no longer at the moment that it expires.
+fn Batch.can_pay_for(self, use: Use) -> Bool {
+  @starts_at <= use.used_at < @expires_at and @products.has(use.product)
+}
+
+// The same rule for the claims, which mustn't share a slip with the code.
+spec fn is_eligible(batch: Batch, use: Use) -> Bool {
+  batch.products.has(use.product)
+    and not (use.used_at < batch.starts_at or use.used_at >= batch.expires_at)
+}
+
+// A batch, and how much of it has been spent.
+pub data Holding { id: Text, batch: Batch, spent: Int = 0 } where 0 <= spent <= batch.credits
+
+pub fn Holding.unspent(self) -> Int { @batch.credits - @spent }
+
+// A customer's batches, in the order in which they're spent. `unpaid` is the usage so far that no
+// batch could pay for.
+pub type Wallet { pub readonly holdings: List<Holding>, pub readonly unpaid: Int }
+  claim every later in 0..@holdings.size {
+    every earlier in 0..later {
+      @holdings[earlier].batch.expires_at <= @holdings[later].batch.expires_at
+    }
+  }
+
+// Ties are broken by what the batches are, and never by when they were issued.
+pub fn Wallet.new(holdings: [Holding], unpaid: Int = 0) -> Wallet {
+  claim is_permutation(result.holdings, holdings) and result.unpaid == unpaid
+
+  in_order = holdings.sorted_by(holding => {
+    (holding.batch.expires_at, Int(holding.batch.kind), holding.batch.starts_at, holding.id[..])
+  })
+
+  Wallet { holdings: in_order, unpaid }
+}
+
+// What one batch paid toward a use. `holding` is its position in the wallet.
+pub data Draw { holding: Size, credits: Credits }
+
+pub data Payment { draws: List<Draw>, unpaid: Int }
+
+spec fn drawn_from(draws: [Draw], holding: Int) -> Int {
+  draws.sum(draw => if draw.holding == holding { draw.credits } else { 0 })
+}
+
+// Pays for as much of a use as the batches can. Give a wallet its uses in the order of their times.
+pub fn Wallet.pay(edit self, use: Use) -> Payment {
+  // Only a batch that's valid for that product at that moment pays.
+  claim every draw in result.draws {
+    draw.holding < @holdings.size and is_eligible(@holdings[draw.holding].batch, use)
+  }
+
+  // The customer is charged just what they used.
+  claim result.unpaid >= 0
+  claim result.draws.sum(draw => draw.credits) + result.unpaid == use.credits
+  claim @unpaid == old @unpaid + result.unpaid
+
+  // Each batch loses just what the payment shows, and is otherwise the same.
+  claim @holdings.size == (old @holdings).size
+  claim every at, was in old @holdings {
+    @holdings[at].spent == was.spent + drawn_from(result.draws, at)
+      and @holdings[at].id == was.id
+      and identical(@holdings[at].batch, was.batch)
+  }
+
+  // Credits that could have paid are never passed over, either for ones that expire later or to
+  // leave the use unpaid.
+  claim every holding in @holdings {
+    if is_eligible(holding.batch, use) and holding.spent < holding.batch.credits {
+      result.unpaid == 0 and every draw in result.draws {
+        @holdings[draw.holding].batch.expires_at <= holding.batch.expires_at
+      }
+    }
+  }
+
+  var draws = List<Draw>(), owed: Int = use.credits
+  for at in 0..@holdings.size {
+    if owed == 0 { break }
+    unspent = @holdings[at].unspent()
+    if unspent == 0 or not @holdings[at].batch.can_pay_for(use) { continue }
+
+    credits = min(owed, unspent)
+    @holdings[at].spent += credits
+    owed -= credits
+    draws.push(Draw { holding: at, credits })
+  }
+
+  @unpaid += owed
+  Payment { draws, unpaid: owed }
+}
