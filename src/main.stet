@@ -8,11 +8,13 @@ import server/config
 import server/http
 import server/saved_state
 import ./access
+import ./batches
 import ./customers
 import ./state { database }
 
 fn add_routes(edit router: http.Router<Text>) {
   customers.add_routes(edit router)
+  batches.add_routes(edit router)
   router.health("/healthz", () => true)
 }
 

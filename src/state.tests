@@ -1,9 +1,18 @@
 // These tests break each rule in `State.rules` on purpose. The routes never do, so nothing else
 // would notice if a rule were weakened or removed.
+import ./name { Name }
+
+fn day(number: Int) -> Moment { Moment.epoch() + 24h * number }
+
+fn example_batch() -> Batch {
+  products = Set.of<Name>(["render"])
+  Batch { kind: :purchased, credits: 10, starts_at: day(1), expires_at: day(9), products }
+}
 
 fn example_state() -> State {
   var state = State {}
   state.customers.insert("acme", Customer { added_by: "sales:sam" })
+  state.batches.insert(("acme", "b1"), example_batch())
   state
 }
 
@@ -18,4 +27,12 @@ fn is_allowed(make_edit: fn(edit State)) -> Bool {
 test "a customer is never removed" {
   expect is_allowed(state => state.customers.insert("bolt", Customer { added_by: "sales:sam" }))
   expect not is_allowed(state => state.customers.remove("acme"))
+}
+
+test "a batch is never changed or removed" {
+  expect is_allowed(state => state.batches.insert(("acme", "b2"), example_batch()))
+  expect not is_allowed(state => state.batches.remove(("acme", "b1")))
+  expect not is_allowed(state => {
+    state.batches.put(("acme", "b1"), Batch { ..example_batch(), credits: 9 })
+  })
 }

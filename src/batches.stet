@@ -1,0 +1,42 @@
+// The route by which sales staff issue credits.
+import error
+import json { Json }
+import server/http { Request, Response }
+import server/verbs { Verbs }
+import ./access { Sales }
+import ./ledger
+import ./name { Name }
+import ./state { database }
+import ./wallet { Batch, Credits, Kind }
+
+pub fn add_routes(edit router: http.Router<Text>) {
+  router.write("POST /customers/:customer/batches", issue)
+}
+
+type Products = List<Name> where 1 <= it.size <= 50, "must list 1 to 50 products"
+
+data NewBatch is Json {
+  id: Name,
+  kind: Kind,
+  credits: Credits,
+  starts_at: Moment,
+  expires_at: Moment,
+  products: Products,
+}
+
+fn issue(sales: Sales, request: Request, customer: Name, new: NewBatch) -> Response {
+  NewBatch { id, kind, credits, starts_at, expires_at, products } = new
+  if expires_at <= starts_at {
+    fail error.with_field(error.bad_request("expires_at must be after starts_at"), "expires_at")
+  }
+
+  batch = Batch { kind, credits, starts_at, expires_at, products: Set.of(products) }
+  database.write(request, sales.caller, (state, tx) => {
+    outcome = ledger.issue(edit state, customer, id, batch)
+    if outcome is :added {
+      tx.log_after_commit("{tx.user_id} issued {credits} credits to {customer} as batch {id}")
+    }
+
+    http.json_of(outcome.status, new)
+  })
+}
