@@ -1,25 +1,48 @@
 // Who is calling, and what they may do. A handler takes one of this module's callers as its first
 // parameter, and never tests a role itself.
 import error
+import settings
 import server/auth
 import server/config
 import server/http { SignedIn }
 import server/verbs
+import ./name { Name }
 
 // Roles aren't ranks, so each caller below asks for an exact one. A caller's id begins with their
 // role's name, since the library takes callers who have the same id for one person.
 pub table Role | number: Int {
+  product      | 1
   sales        | 2
 }
 
 fn Role.caller_id(self, name: Str) -> Text { "{@name}:{name}" }
 
-// The tokens that the operator has given out.
-pub type Tokens { sales: config.Tokens }
+fn Role.name_in(self, caller_id: Str) -> Text {
+  caller_id.strip_prefix("{@name}:") else panic("sign_in begins each id with the role's name")
+}
 
-pub fn Tokens.from_env() -> Tokens { Tokens { sales: config.tokens_from_env("SALES_TOKENS") } }
+// The tokens that the operator has given out.
+pub type Tokens { sales: config.Tokens, products: config.Tokens }
+
+pub fn Tokens.from_env() -> Tokens {
+  sales = config.tokens_from_env("SALES_TOKENS")
+  products = config.tokens_from_env("PRODUCT_TOKENS")
+  if products.overlaps(sales) {
+    fail settings.invalid("PRODUCT_TOKENS", "has a token that's also in SALES_TOKENS")
+  }
+
+  if products.names().any(product => Name.of(product) is none) {
+    fail settings.invalid("PRODUCT_TOKENS", "has a product name that no batch could list")
+  }
+
+  Tokens { sales, products }
+}
 
 pub fn sign_in(tokens: Tokens, request: http.SignInRequest) -> auth.SignIn<Text> {
+  if auth.verify_token(request.bearer(), tokens.products) is some(proof) {
+    return sign_in_as(:product, proof)
+  }
+
   sign_in_as(:sales, auth.verify_token(request.bearer(), tokens.sales))
 }
 
@@ -40,3 +63,19 @@ pub Sales is verbs.Caller<Text> {
     Sales { caller: by }
   }
 }
+
+// A server that reports the use of one product, which is the one that its token is for.
+pub check ProductServer { pub readonly caller: SignedIn<Text> }
+
+pub ProductServer is verbs.Caller<Text> {
+  checks = ["product"]
+
+  fn admit(take by: SignedIn<Text>, _given: (), edit _tx: verbs.NoDatabase) -> ProductServer {
+    claim succeeds == (by.role == Role.product.number)
+
+    if by.role != Role.product.number { fail error.forbidden("only a product may do that") }
+    ProductServer { caller: by }
+  }
+}
+
+pub fn ProductServer.product(self) -> Text { Role.product.name_in(@caller.id) }

@@ -1,7 +1,7 @@
-// What has been issued to each customer. These functions work on a plain State.
+// What each customer has been issued, and has used. These functions work on a plain State.
 import error
 import ./state { State }
-import ./wallet { Batch }
+import ./wallet { Batch, Use }
 
 // Working out a balance goes through all of a customer's batches, expired or not.
 pub const max_batches = 2_000
@@ -28,5 +28,30 @@ pub fn issue(edit state: State, customer: Str, id: Str, batch: Batch) -> Outcome
   }
 
   state.batches.insert((customer, id), batch)
+  :added
+}
+
+// Stores a reported use in its place in time, however late the report is.
+pub fn record(edit state: State, customer: Str, id: Str, use: Use) -> Outcome {
+  spec key = (customer, use.used_at, use.product, id)
+
+  // An accepted use is stored as it was reported, and no other use is touched.
+  claim if succeeds { state.usage.row(key) == some(use.credits) }
+  claim state.usage.differs_only_at((old state).usage, key)
+
+  // A report's id is never charged for again, even with another time or amount.
+  claim every at: Moment {
+    if (old state).usage.row((customer, at, use.product, id)) is not none {
+      identical(state, old state)
+    }
+  }
+
+  check_customer(state, customer)
+  if state.usage.find(it => it.report, (customer, use.product, id)) is some((first, credits)) {
+    if first.1 == use.used_at and credits == use.credits { return :repeated }
+    fail error.conflict("a different report has that id", code: "id_reused")
+  }
+
+  state.usage.insert((customer, use.used_at, use.product, id), use.credits)
   :added
 }

@@ -1,4 +1,3 @@
-import ./name { Name }
 import ./state { Customer }
 
 fn day(number: Int) -> Moment { Moment.epoch() + 24h * number }
@@ -13,7 +12,7 @@ fn state_with_customers() -> State {
 }
 
 fn example_batch() -> Batch {
-  products = Set.of<Name>(["render"])
+  products = Set.of<Text>(["render"])
   Batch { kind: :purchased, credits: 10, starts_at: day(1), expires_at: day(9), products }
 }
 

@@ -5,7 +5,12 @@ import server/scenarios { Reply, TestClient, anonymous, as_user, checkpoint, kil
 fn token_of(name: Str) -> Text { "{name}-0123456789abcdef" }
 
 fn with_server(scene: fn()) {
-  scenarios.run(main, settings: ["SALES_TOKENS=sam:{token_of("sam")}"], scene)
+  tokens = [
+    "SALES_TOKENS=sam:{token_of("sam")}",
+    "PRODUCT_TOKENS=render:{token_of("render")},search:{token_of("search")}",
+  ]
+
+  scenarios.run(main, settings: tokens, scene)
 }
 
 fn client(name: Str) -> TestClient {
@@ -81,5 +86,52 @@ test "a batch that makes no sense is refused, and the reply names the field" wit
       refusal = issue(bad)
       expect refusal.status() == 400 and refusal.text_at("field") == field
     }
+  })
+}
+
+// A scene begins on 1 March 2027, just after 09:00, so all of February is in the past.
+fn february(day: Int) -> Text { "2027-02-{day.zero_pad(2)}T00:00:00.000Z" }
+
+fn report(
+  id: Str,
+  used_at: Str,
+  credits: Int,
+  product: Str = "render",
+  customer: Str = "acme",
+) -> Reply {
+  body = json.object().put("id", id).put("used_at", used_at).put("credits", credits).finish()
+  client(product).post("/customers/{customer}/usage", body)
+}
+
+test "a report is recorded once, and its id can't be used for another" with scenarios {
+  with_acme(() => {
+    first = report("r1", february(3), 5)
+    expect first.status() == 201 and first.text_at("product") == "render"
+    expect report("r1", february(3), 5).status() == 200
+    expect report("r1", "2027-02-03T01:00:00+01:00", 5).status() == 200
+    expect report("r1", february(3), 6).text_at("error") == "id_reused"
+    expect report("r1", february(4), 5).text_at("error") == "id_reused"
+    expect report("r1", february(3), 5, product: "search").status() == 201
+  })
+}
+
+test "a report needs a customer, some credits and a time that has come" with scenarios {
+  with_acme(() => {
+    expect report("r1", february(3), 5, customer: "nobody").status() == 404
+    for credits in [-1, 0, 1_000_000_001] {
+      expect report("r1", february(3), credits).text_at("field") == "credits"
+    }
+
+    expect report("r1", "2027-03-01T09:06:00Z", 5).text_at("error") == "in_the_future"
+    expect report("r1", "2027-03-01T09:04:00Z", 5).status() == 201
+  })
+}
+
+test "a product can't issue credits, and sales staff can't report usage" with scenarios {
+  with_acme(() => {
+    batch = json.encode(TestBatch { id: "b1" })
+    expect client("render").post("/customers/acme/batches", batch).status() == 403
+    expect client("render").post("/customers", `{"id":"bolt"}`).status() == 403
+    expect report("r1", february(3), 5, product: "sam").status() == 403
   })
 }

@@ -2,13 +2,28 @@
 // synced to a log on disk before its response is sent.
 import server/saved_state { Tx }
 import server/store
-import ./wallet { Batch }
+import ./wallet { Batch, Credits }
 
 pub data Customer { added_by: Text }
+
+// A use's customer, time, product and report id. A customer's uses are paid for in the order of
+// these keys, which say nothing of when a report arrived.
+pub type UseKey = (Text, Moment, Text, Text)
+
+pub data UsageIndexes { pub report: store.Index<(Text, Text, Text)> }
+
+// Each product numbers its own reports, so a report is known by its customer, product and id.
+UsageIndexes is store.Indexes<UseKey, Credits> {
+  fn add_keys(edit self, key: UseKey, _credits: Credits) {
+    (customer, _, product, id) = key
+    @report.add_unique((customer, product, id))
+  }
+}
 
 pub type State {
   pub customers: store.Table<Text, Customer> = store.Table(),
   pub batches: store.Table<(Text, Text), Batch> = store.Table(),  // by customer and id
+  pub usage: store.Table<UseKey, Credits, store.InMemory, UsageIndexes> = store.Table(),
 }
 
 pub State is store.Tables
@@ -19,7 +34,7 @@ pub State is saved_state.Stored {
   // This runs after every change, whichever route made it. If a rule is broken, nothing is saved.
   fn rules(before: State, after: State, edit tx: Tx) {
     // A new table won't compile until it's listed here. Give it a rule, or write `name: _`.
-    State { customers, batches } = after
+    State { customers, batches, usage } = after
 
     // Otherwise a new customer could take over the id, and with it the credits.
     none_removed = customers.all_changes(before.customers, (_, _, now) => now is not none)
@@ -29,5 +44,9 @@ pub State is saved_state.Stored {
     batches_are_fixed = batches.all_old_rows(before.batches, _ => false)
     kept_batches = tx.keeps_rule("a batch is never changed or removed", batches_are_fixed)
     proved require kept_batches
+
+    usage_is_fixed = usage.all_old_rows(before.usage, _ => false)
+    kept_usage = tx.keeps_rule("a use is never changed or removed", usage_is_fixed)
+    proved require kept_usage
   }
 }

@@ -1,11 +1,10 @@
 // These tests break each rule in `State.rules` on purpose. The routes never do, so nothing else
 // would notice if a rule were weakened or removed.
-import ./name { Name }
 
 fn day(number: Int) -> Moment { Moment.epoch() + 24h * number }
 
 fn example_batch() -> Batch {
-  products = Set.of<Name>(["render"])
+  products = Set.of<Text>(["render"])
   Batch { kind: :purchased, credits: 10, starts_at: day(1), expires_at: day(9), products }
 }
 
@@ -13,6 +12,7 @@ fn example_state() -> State {
   var state = State {}
   state.customers.insert("acme", Customer { added_by: "sales:sam" })
   state.batches.insert(("acme", "b1"), example_batch())
+  state.usage.insert(("acme", day(2), "render", "r1"), 3)
   state
 }
 
@@ -35,4 +35,10 @@ test "a batch is never changed or removed" {
   expect not is_allowed(state => {
     state.batches.put(("acme", "b1"), Batch { ..example_batch(), credits: 9 })
   })
+}
+
+test "a use is never changed or removed" {
+  expect is_allowed(state => state.usage.insert(("acme", day(2), "render", "r2"), 3))
+  expect not is_allowed(state => state.usage.remove(("acme", day(2), "render", "r1")))
+  expect not is_allowed(state => state.usage.put(("acme", day(2), "render", "r1"), 4))
 }

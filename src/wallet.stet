@@ -1,6 +1,5 @@
 // How one customer's batches pay for their uses. Nothing here reads the store or the clock.
 import json { Json }
-import ./name { Name }
 
 // The credits in one batch or one use.
 pub type Credits = Int where 1 <= it <= 1_000_000_000
@@ -14,10 +13,10 @@ pub data Batch {
   credits: Credits,
   starts_at: Moment,
   expires_at: Moment,
-  products: Set<Name>,
+  products: Set<Text>,
 } where starts_at < expires_at
 
-pub data Use { product: Name, used_at: Moment, credits: Credits }
+pub data Use { product: Text, used_at: Moment, credits: Credits }
 
 // A batch is valid from the moment that it starts, and no longer at the moment that it expires.
 fn Batch.can_pay_for(self, use: Use) -> Bool {

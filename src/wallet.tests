@@ -2,7 +2,7 @@ fn day(number: Int) -> Moment { Moment.epoch() + 24h * number }
 
 // A batch of 10 credits for rendering.
 fn holding(id: Str, starts: Int, expires: Int, kind: Kind = :purchased) -> Holding {
-  products = Set.of<Name>(["render"])
+  products = Set.of<Text>(["render"])
   Holding {
     id,
     batch: Batch { kind, credits: 10, starts_at: day(starts), expires_at: day(expires), products },
@@ -10,7 +10,7 @@ fn holding(id: Str, starts: Int, expires: Int, kind: Kind = :purchased) -> Holdi
 }
 
 // Pays for a use, and says what paid, as in "a 10, unpaid 2".
-fn Wallet.try_use(edit self, credits: Credits, used_at: Moment, product: Name = "render") -> Text {
+fn Wallet.try_use(edit self, credits: Credits, used_at: Moment, product: Str = "render") -> Text {
   payment = @pay(Use { product, used_at, credits })
   var parts = payment.draws.map(draw => "{@holdings[draw.holding].id} {draw.credits}")
   if payment.unpaid > 0 { parts.push("unpaid {payment.unpaid}") }

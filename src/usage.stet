@@ -1,0 +1,35 @@
+// The route by which product servers report usage.
+import error
+import json { Json }
+import server/http { Request, Response }
+import server/verbs { Verbs }
+import ./access { ProductServer }
+import ./ledger
+import ./name { Name }
+import ./state { database }
+import ./wallet { Credits, Use }
+
+pub fn add_routes(edit router: http.Router<Text>) {
+  router.write("POST /customers/:customer/usage", report)
+}
+
+// How far a product server's clock may be ahead of ours.
+const clock_tolerance = 5m
+
+data Report is Json { id: Name, used_at: Moment, credits: Credits }
+
+// This doesn't say what paid for the use, since an earlier report may yet change that.
+data Receipt is Json { id: Text, product: Text, used_at: Moment, credits: Credits }
+
+fn report(server: ProductServer, request: Request, customer: Name, sent: Report) -> Response {
+  Report { id, used_at, credits } = sent
+  product = server.product()
+  database.write(request, server.caller, (state, tx) => {
+    if used_at > tx.now + clock_tolerance {
+      fail error.bad_request("used_at is in the future", code: "in_the_future")
+    }
+
+    outcome = ledger.record(edit state, customer, id, Use { product, used_at, credits })
+    http.json_of(outcome.status, Receipt { id, product, used_at, credits })
+  })
+}
