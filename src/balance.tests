@@ -1,0 +1,40 @@
+import ./wallet { Batch }
+
+fn day(number: Int) -> Moment { Moment.epoch() + 24h * number }
+
+// A batch of 10 credits.
+fn holding(id: Str, starts: Int, expires: Int, spent: Int) -> Holding {
+  products = Set.of<Text>(["render"])
+  (starts_at, expires_at) = (day(starts), day(expires))
+  Holding {
+    id,
+    batch: Batch { kind: :purchased, credits: 10, starts_at, expires_at, products },
+    spent,
+  }
+}
+
+test "what's unspent lapses at the moment of expiry" {
+  wallet = Wallet([holding("a", 1, 5, spent: 3)])
+  expect Balance.of(wallet, day(5) - 1us) is Balance { spent: 3, lapsed: 0, remaining: 7, .. }
+  expect Balance.of(wallet, day(5)) is Balance { spent: 3, lapsed: 7, remaining: 0, .. }
+}
+
+test "a batch that hasn't started is remaining, but not available" {
+  wallet = Wallet([holding("a", 1, 5, spent: 3), holding("b", 3, 9, spent: 0)])
+  expect Balance.of(wallet, day(3) - 1us) is Balance { remaining: 17, available: 7, .. }
+  expect Balance.of(wallet, day(3)) is Balance { remaining: 17, available: 17, .. }
+}
+
+test "the next lapse skips expired and empty batches, and joins those that expire together" {
+  wallet = Wallet([
+    holding("expired", 0, 2, spent: 0),
+    holding("empty", 0, 4, spent: 10),
+    holding("a", 0, 6, spent: 1),
+    holding("b", 5, 6, spent: 0),
+    holding("later", 0, 9, spent: 0),
+  ])
+
+  expect Balance.of(wallet, day(3)).next_lapse
+    == Lapse { at: day(6), credits: 19, batches: ["a", "b"] }
+  expect Balance.of(wallet, day(9)).next_lapse is none
+}
