@@ -79,3 +79,19 @@ pub ProductServer is verbs.Caller<Text> {
 }
 
 pub fn ProductServer.product(self) -> Text { Role.product.name_in(@caller.id) }
+
+// Someone who may see the credits of the customer that the path names.
+pub check Viewer { pub readonly customer: Text }
+
+data CustomerPath { customer: Text }
+
+pub Viewer is verbs.Caller<Text> {
+  checks = ["viewer"]
+
+  fn admit(take by: SignedIn<Text>, path: CustomerPath, edit _tx: verbs.NoDatabase) -> Viewer {
+    claim succeeds == (by.role == Role.sales.number)
+
+    if by.role != Role.sales.number { fail error.forbidden("those credits aren't yours to see") }
+    Viewer { customer: path.customer }
+  }
+}

@@ -11,12 +11,14 @@ import ./access
 import ./batches
 import ./customers
 import ./state { database }
+import ./statements
 import ./usage
 
 fn add_routes(edit router: http.Router<Text>) {
   customers.add_routes(edit router)
   batches.add_routes(edit router)
   usage.add_routes(edit router)
+  statements.add_routes(edit router)
   router.health("/healthz", () => true)
 }
 

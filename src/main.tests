@@ -1,6 +1,8 @@
 // These tests run the real server on a simulated network, disk and clock.
 import json
-import server/scenarios { Reply, TestClient, anonymous, as_user, checkpoint, kill, start }
+import server/scenarios {
+  Reply, TestClient, anonymous, as_user, checkpoint, kill, move_clock, start,
+}
 
 fn token_of(name: Str) -> Text { "{name}-0123456789abcdef" }
 
@@ -133,5 +135,56 @@ test "a product can't issue credits, and sales staff can't report usage" with sc
     expect client("render").post("/customers/acme/batches", batch).status() == 403
     expect client("render").post("/customers", `{"id":"bolt"}`).status() == 403
     expect report("r1", february(3), 5, product: "sam").status() == 403
+  })
+}
+
+fn balance(query: Str = "") -> Reply { sales().get("/customers/acme/balance{query}") }
+
+// The spent, lapsed, remaining and unpaid credits.
+fn totals(shown: Reply) -> List<Int> {
+  ["spent", "lapsed", "remaining", "unpaid"].map(field => shown.int_at(field))
+}
+
+test "a balance shows each batch, and what will lapse next" with scenarios {
+  with_acme(() => {
+    _ = issue(TestBatch { id: "b1", kind: "promotional", products: ["render"] })
+    _ = report("r1", february(3), 30)
+    _ = report("s1", february(3), 4, product: "search")
+    expect balance("?at={february(20)}").body
+      == `{"at":"2027-02-20T00:00:00.000Z","issued":100,"spent":30,"lapsed":0,"remaining":70,`
+        + `"available":70,"unpaid":4,`
+        + `"next_lapse":{"at":"2027-04-01T00:00:00.000Z","credits":70,"batches":["b1"]},`
+        + `"batches":[{"id":"b1","kind":"promotional","products":["render"],`
+        + `"starts_at":"2027-02-01T00:00:00.000Z","expires_at":"2027-04-01T00:00:00.000Z",`
+        + `"issued":100,"spent":30,"lapsed":0,"remaining":70}]}`
+
+    expect totals(balance("?at={february(2)}")) == [0, 0, 100, 0]
+    expect totals(balance("?at={february(3)}")) == [30, 0, 70, 4]
+    expect balance("?at=yesterday").status() == 400
+    expect sales().get("/customers/nobody/balance").status() == 404
+  })
+}
+
+test "credits lapse as time passes, and a late report can still spend them" with scenarios {
+  with_acme(() => {
+    _ = issue(TestBatch { id: "b1" })
+    expect totals(balance()) == [0, 0, 100, 0]
+
+    move_clock(24h * 40)
+    expect totals(balance()) == [0, 100, 0, 0] and balance().json_at("next_lapse") == "null"
+
+    _ = report("r1", february(3), 30)
+    expect totals(balance()) == [30, 70, 0, 0]
+  })
+}
+
+test "a new batch pays for unpaid usage only if it was valid at the time" with scenarios {
+  with_acme(() => {
+    _ = report("r1", february(3), 30)
+    _ = issue(TestBatch { id: "after", starts_at: february(4) })
+    expect totals(balance()) == [0, 0, 100, 30]
+
+    _ = issue(TestBatch { id: "backdated", starts_at: february(3) })
+    expect totals(balance()) == [30, 0, 170, 0]
   })
 }
