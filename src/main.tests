@@ -3,6 +3,7 @@ import json
 import server/scenarios {
   Reply, TestClient, anonymous, as_user, checkpoint, kill, move_clock, start,
 }
+import ./replay { PaidUse }
 
 fn token_of(name: Str) -> Text { "{name}-0123456789abcdef" }
 
@@ -186,5 +187,52 @@ test "a new batch pays for unpaid usage only if it was valid at the time" with s
 
     _ = issue(TestBatch { id: "backdated", starts_at: february(3) })
     expect totals(balance()) == [30, 0, 170, 0]
+  })
+}
+
+fn usage(query: Str = "") -> Reply { sales().get("/customers/acme/usage{query}") }
+
+// Says what paid for each use on a page, as in "r1: promo 10, unpaid 2".
+fn payments(page: Reply) -> List<Text> {
+  json.decode<List<PaidUse>>(page.json_at("usage")).map(use => {
+    var parts = use.paid_by.map(share => "{share.batch} {share.credits}")
+    if use.unpaid > 0 { parts.push("unpaid {use.unpaid}") }
+    "{use.id}: {parts.join(", ")}"
+  })
+}
+
+test "a late report reworks what paid for the uses after it" with scenarios {
+  with_acme(() => {
+    _ = issue(TestBatch { id: "bought" })
+    _ = issue(TestBatch { id: "promo", kind: "promotional", credits: 50, expires_at: february(15) })
+    _ = report("r2", february(10), 40)
+    _ = report("r3", february(20), 90)
+    expect payments(usage()) == ["r3: bought 90", "r2: promo 40"]
+    expect totals(balance()) == [130, 10, 10, 0]
+
+    _ = report("r1", february(5), 30)
+    reworked: List<Text> = ["r3: bought 80, unpaid 10", "r2: promo 20, bought 20", "r1: promo 30"]
+    expect payments(usage()) == reworked
+    expect totals(balance()) == [150, 0, 0, 10]
+
+    _ = report("r1", february(5), 30)
+    expect payments(usage()) == reworked
+  })
+}
+
+test "usage comes in pages, newest first, and each page counts the uses before it" with scenarios {
+  with_acme(() => {
+    expect usage().body == `{"usage":[],"next":null}`
+    _ = issue(TestBatch { id: "b1" })
+    for day in 1..=3 { _ = report("r{day}", february(day), 60) }
+
+    first = usage("?limit=2")
+    expect payments(first) == ["r3: unpaid 60", "r2: b1 40, unpaid 20"]
+    second = usage("?limit=2&from={first.text_at("next")}")
+    expect payments(second) == ["r1: b1 60"] and second.json_at("next") == "null"
+
+    expect payments(usage("?until={february(2)}&limit=1")) == ["r2: b1 40, unpaid 20"]
+    expect usage("?limit=501").status() == 400
+    expect sales().get("/customers/nobody/usage").status() == 404
   })
 }

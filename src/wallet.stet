@@ -24,7 +24,7 @@ fn Batch.can_pay_for(self, use: Use) -> Bool {
 }
 
 // The same rule for the claims, which mustn't share a slip with the code.
-spec fn is_eligible(batch: Batch, use: Use) -> Bool {
+pub spec fn is_eligible(batch: Batch, use: Use) -> Bool {
   batch.products.has(use.product)
     and not (use.used_at < batch.starts_at or use.used_at >= batch.expires_at)
 }
