@@ -1,5 +1,6 @@
 // Who is calling, and what they may do. A handler takes one of this module's callers as its first
 // parameter, and never tests a role itself.
+import codec
 import error
 import settings
 import server/auth
@@ -7,10 +8,12 @@ import server/config
 import server/http { SignedIn }
 import server/verbs
 import ./name { Name }
+import ./state { database }
 
 // Roles aren't ranks, so each caller below asks for an exact one. A caller's id begins with their
 // role's name, since the library takes callers who have the same id for one person.
 pub table Role | number: Int {
+  customer     | 0
   product      | 1
   sales        | 2
 }
@@ -43,10 +46,18 @@ pub fn sign_in(tokens: Tokens, request: http.SignInRequest) -> auth.SignIn<Text>
     return sign_in_as(:product, proof)
   }
 
-  sign_in_as(:sales, auth.verify_token(request.bearer(), tokens.sales))
+  if auth.verify_token(request.bearer(), tokens.sales) is some(proof) {
+    return sign_in_as(:sales, proof)
+  }
+
+  auth.by_hash(request.bearer(), hash => {
+    (id, _) =
+      database.state().customers.find(it => it.key_hash, codec.hex(hash)) else return :unknown
+    :found(Role.customer.caller_id(id), Role.customer.number)
+  })
 }
 
-fn sign_in_as(role: Role, proof: auth.Proof?) -> auth.SignIn<Text> {
+fn sign_in_as(role: Role, proof: auth.Proof) -> auth.SignIn<Text> {
   auth.by_proof_lookup(proof, proved => :found(role.caller_id(proved.subject), role.number))
 }
 
@@ -89,9 +100,18 @@ pub Viewer is verbs.Caller<Text> {
   checks = ["viewer"]
 
   fn admit(take by: SignedIn<Text>, path: CustomerPath, edit _tx: verbs.NoDatabase) -> Viewer {
-    claim succeeds == (by.role == Role.sales.number)
+    claim succeeds
+      == (by.role == Role.sales.number
+        or (by.role == Role.customer.number and by.id == "customer:{path.customer}"))
 
-    if by.role != Role.sales.number { fail error.forbidden("those credits aren't yours to see") }
+    claim if succeeds { result.customer == path.customer }
+
+    // This doesn't look the customer up, so a refusal doesn't tell whether they exist.
+    is_own = by.role == Role.customer.number and by.id == Role.customer.caller_id(path.customer)
+    if not is_own and by.role != Role.sales.number {
+      fail error.forbidden("those credits aren't yours to see")
+    }
+
     Viewer { customer: path.customer }
   }
 }

@@ -1,5 +1,7 @@
 // These tests run the real server on a simulated network, disk and clock.
 import json
+import server/access_test
+import server/request_search
 import server/scenarios {
   Reply, TestClient, anonymous, as_user, checkpoint, kill, move_clock, start,
 }
@@ -235,4 +237,56 @@ test "usage comes in pages, newest first, and each page counts the uses before i
     expect usage("?limit=501").status() == 400
     expect sales().get("/customers/nobody/usage").status() == 404
   })
+}
+
+fn with_new_key(customer: Str) -> TestClient {
+  as_user(customer).with_login(sales().post("/customers/{customer}/key", ""), token_at: "key")
+}
+
+test "a customer's key shows their own credits, until it's replaced" with scenarios {
+  with_acme(() => {
+    _ = add_customer("acme2")
+    acme = with_new_key("acme")
+    for page in ["balance", "usage"] {
+      expect acme.get("/customers/acme/{page}").status() == 200
+      expect acme.get("/customers/acme2/{page}").status() == 403
+      expect acme.get("/customers/nobody/{page}").status() == 403
+    }
+
+    expect with_new_key("acme").get("/customers/acme/balance").status() == 200
+    expect acme.get("/customers/acme/balance").status() == 401
+    expect sales().post("/customers/nobody/key", "").status() == 404
+  })
+}
+
+test "a customer and a product that share a name are still different callers" with scenarios {
+  with_server(() => {
+    _ = add_customer("render")
+    expect client("render").get("/customers/render/balance").status() == 403
+
+    body = `{"id":"r1","used_at":"2027-02-03T00:00:00Z","credits":1}`
+    expect with_new_key("render").post("/customers/render/usage", body).status() == 403
+  })
+}
+
+// The next two tests find each route by themselves, including any that's added later.
+fn set_up_customer(name: Str) -> access_test.Customer {
+  _ = add_customer(name)
+  _ = issue(TestBatch { id: "{name}-batch", credits: 3 }, name)
+  _ = report("{name}-report", february(3), 2, customer: name)
+  person = with_new_key(name)
+  access_test.Customer {
+    people: [person],
+    staff: [sales(), client("render")],
+    staff_only: ["POST /*"],
+  }
+}
+
+test "each route keeps customers apart" with scenarios {
+  set_time_limit(5m)
+  access_test.run(with_server, set_up_customer)
+}
+
+test "no sequence of requests breaks a rule" (seed: request_search.Seed) with scenarios {
+  request_search.run(with_server, seed, set_up_customer)
 }

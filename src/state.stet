@@ -1,10 +1,20 @@
 // The stored data, and the rules that it follows. Rows are kept in memory, and each change is
 // synced to a log on disk before its response is sent.
+import error
 import server/saved_state { Tx }
 import server/store
 import ./wallet { Batch, Credits }
 
-pub data Customer { added_by: Text }
+// A customer has one key at a time, and only its hash is stored.
+pub data Customer { added_by: Text, key_hash: Text? = none }
+
+pub data CustomerIndexes { pub key_hash: store.Index<Text> }
+
+CustomerIndexes is store.Indexes<Text, Customer> {
+  fn add_keys(edit self, _id: Text, customer: Customer) {
+    if customer.key_hash is some(hash) { @key_hash.add_unique(hash) }
+  }
+}
 
 // A use's customer, time, product and report id. A customer's uses are paid for in the order of
 // these keys, which say nothing of when a report arrived.
@@ -21,7 +31,7 @@ UsageIndexes is store.Indexes<UseKey, Credits> {
 }
 
 pub type State {
-  pub customers: store.Table<Text, Customer> = store.Table(),
+  pub customers: store.Table<Text, Customer, store.InMemory, CustomerIndexes> = store.Table(),
   pub batches: store.Table<(Text, Text), Batch> = store.Table(),  // by customer and id
   pub usage: store.Table<UseKey, Credits, store.InMemory, UsageIndexes> = store.Table(),
 }
@@ -31,6 +41,12 @@ pub State is store.Tables
 pub const database = saved_state.Database<State>.new()
 
 pub State is saved_state.Stored {
+  // A key that was replaced while its request was running can't save anything.
+  fn check_caller(self, user: saved_state.AppUser, _now: Moment) {
+    hash = user.key_hash else return
+    if @customers.find(it => it.key_hash, hash) is none { fail error.new(401, code: "key_revoked") }
+  }
+
   // This runs after every change, whichever route made it. If a rule is broken, nothing is saved.
   fn rules(before: State, after: State, edit tx: Tx) {
     // A new table won't compile until it's listed here. Give it a rule, or write `name: _`.
