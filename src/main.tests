@@ -1,5 +1,6 @@
 // These tests run the real server on a simulated network, disk and clock.
 import json
+import tasks
 import server/access_test
 import server/request_search
 import server/scenarios {
@@ -236,6 +237,47 @@ test "usage comes in pages, newest first, and each page counts the uses before i
     expect payments(usage("?until={february(2)}&limit=1")) == ["r2: b1 40, unpaid 20"]
     expect usage("?limit=501").status() == 400
     expect sales().get("/customers/nobody/usage").status() == 404
+  })
+}
+
+test "when the same report comes twice at once, it's charged once" with scenarios {
+  with_acme(() => {
+    _ = issue(TestBatch { id: "b1" })
+    statuses = simulate(only: [], () => {
+      tasks.map_index(2, _ => report("r1", february(3), 30).status())
+    })
+
+    expect statuses.sorted() == [200, 201]
+    expect totals(balance()) == [30, 0, 70, 0]
+  })
+}
+
+// Step 0 issues a batch, and the others report more usage than it can pay for.
+fn take_step(step: Int) -> Reply {
+  if step == 0 { issue(TestBatch { id: "b1" }) } else { report("r{step}", february(step), 60) }
+}
+
+test "a batch and reports that race each other always end the same way" with scenarios {
+  with_acme(() => {
+    replies = simulate(only: [], () => tasks.map_index(4, take_step))
+    expect replies.all(reply => reply.status() == 201)
+    expect payments(usage()) == ["r3: unpaid 60", "r2: b1 40, unpaid 20", "r1: b1 60"]
+  })
+}
+
+// This runs many times, each with a different fault inside `simulate`: a crash, a power loss, a
+// full disk or a failed sync.
+test "whatever fails, what was acknowledged is kept and a retry isn't counted twice"
+    with scenarios {
+  with_acme(() => {
+    replies = simulate(() => tasks.map_index(3, take_step))
+    for step, reply in replies {
+      status = take_step(step).status()
+      expect status == 200 or (status == 201 and reply.end is not :status(201))
+    }
+
+    expect payments(usage()) == ["r2: b1 40, unpaid 20", "r1: b1 60"]
+    expect totals(balance()) == [100, 0, 0, 20]
   })
 }
 
