@@ -1,0 +1,121 @@
+// Runs the built server on the largest customer that the limits allow: 2,000 batches, each with 50
+// products that have the longest names. Only the last batch is for the product that's used, so
+// every use has to pass over all the others. Set USES to try more usage.
+import exec
+import json { Json }
+import settings
+import tasks
+import web
+
+const batch_count = 2_000
+const most_credits = 1_000_000_000
+const sales_token = "sales-0123456789abcdef"
+const product_token = "product-0123456789abcdef"
+
+data Named is Json { id: Text }
+data Report is Json { id: Text, used_at: Moment, credits: Int }
+data Balance is Json { issued: Int, spent: Int, remaining: Int, unpaid: Int }
+data PaidUse is Json { id: Text, unpaid: Int }
+data UsagePage is Json { usage: List<PaidUse> }
+
+data Batch is Json {
+  id: Text,
+  kind: Text,
+  credits: Int,
+  starts_at: Moment,
+  expires_at: Moment,
+  products: List<Text>,
+}
+
+fn long_name(number: Int) -> Text { number.zero_pad(64) }
+
+// Starts the server, and waits until it says that it's ready.
+fn start() -> exec.Child {
+  program = settings.program("PROGRAM") else panic("PROGRAM isn't set")
+  options = exec.Start {
+    output: :pipe,
+    error: :discard,
+    overrides: exec.any_environment(),
+    env: [
+      exec.Variable { name: "SALES_TOKENS", value: "sam:{sales_token}" },
+      exec.Variable { name: "PRODUCT_TOKENS", value: "{long_name(0)}:{product_token}" },
+    ],
+  }
+
+  :started(server) = exec.start(program, options) else panic("the server didn't start")
+  if Exec.stream(server, :output)?.next() is none { panic("the server didn't start") }
+  server
+}
+
+fn client(token: Str) -> web.Client {
+  url = settings.url("URL") else panic("URL isn't set")
+  web.Client { site: web.site(url), auth: web.bearer_from_secret(copy token, url) }
+}
+
+fn timed<E>(what: Str, work: fn() fails E) {
+  began = Clock.monotonic()
+  work()
+  Console.print("{what}: {Clock.monotonic() - began}")
+}
+
+fn issue(sales: web.Client, number: Int, starts_at: Moment) {
+  first_product = if number == batch_count - 1 { 0 } else { 1 }
+  batch = Batch {
+    id: long_name(number),
+    kind: "purchased",
+    credits: most_credits,
+    starts_at,
+    expires_at: starts_at + 24h * (400 + number),
+    products: List.filled_by(50, i => long_name(first_product + i)),
+  }
+
+  _ = sales.post_json<Named>("/customers/acme/batches", json.encode(batch))
+}
+
+fn report(product: web.Client, number: Int, used_at: Moment, credits: Int) {
+  sent = Report { id: long_name(number), used_at, credits }
+  _ = product.post_json<Named>("/customers/acme/usage", json.encode(sent))
+}
+
+fn check_credits(sales: web.Client, spent: Int, unpaid: Int, newest_unpaid: Int) {
+  issued = batch_count * most_credits
+  timed("the balance", () => {
+    expected = Balance { issued, spent, remaining: issued - spent, unpaid }
+    if sales.get_json<Balance>("/customers/acme/balance") != expected { panic("a wrong balance") }
+  })
+
+  timed("the largest page", () => {
+    page = sales.get_json<UsagePage>("/customers/acme/usage?limit=500").usage
+    if page.size != 500 or page.any(use => use.unpaid != newest_unpaid) { panic("a wrong page") }
+  })
+}
+
+fn main() {
+  use_count = (Env.get("USES") else "20000").to_int() else panic("USES isn't a number")
+  starts_at = Clock.now() - 24h * 365
+  var server = start()
+  (sales, product) = (client(sales_token), client(product_token))
+  _ = sales.post_json<Named>("/customers", `{"id":"acme"}`)
+
+  timed("issuing", () => {
+    _ = tasks.map_index(batch_count, 32, number => issue(sales, number, starts_at))
+  })
+
+  timed("reporting", () => {
+    _ = tasks.map_index(
+      use_count,
+      32,
+      number => report(product, number, starts_at + 1s * (number + 1), 1),
+    )
+  })
+
+  check_credits(sales, spent: use_count, unpaid: 0, newest_unpaid: 0)
+
+  // This comes before every other use, and takes all that they were paid with.
+  timed("the latest possible report", () => report(product, use_count, starts_at, most_credits))
+  _ = exec.stop(server, :kill, 0s)
+  timed("restarting", () => { server = start() })
+  check_credits(sales, spent: most_credits, unpaid: use_count, newest_unpaid: 1)
+
+  if exec.stop(server, :term, 10s) is not :exited(0) { panic("the server didn't stop cleanly") }
+}
