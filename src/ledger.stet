@@ -1,5 +1,6 @@
 // What each customer has been issued, and has used. These functions work on a plain State.
 import error
+import ./checkpoints
 import ./state { State }
 import ./wallet { Batch, Use }
 
@@ -28,6 +29,7 @@ pub fn issue(edit state: State, customer: Str, id: Str, batch: Batch) -> Outcome
   }
 
   state.batches.insert((customer, id), batch)
+  checkpoints.discard_from(edit state, customer, batch.starts_at)
   :added
 }
 
@@ -53,5 +55,6 @@ pub fn record(edit state: State, customer: Str, id: Str, use: Use) -> Outcome {
   }
 
   state.usage.insert((customer, use.used_at, use.product, id), use.credits)
+  checkpoints.discard_from(edit state, customer, use.used_at)
   :added
 }

@@ -1,7 +1,8 @@
 // Works out what paid for what, by paying for a customer's stored uses in the order of their times.
-// Payments aren't stored, so a late report or a backdated batch has none to undo.
+// Payments aren't stored, so a late report or a backdated batch has none to undo. It only discards
+// the checkpoints after it, which are there to keep replays short.
 import json { Json }
-import ./state { State, UseKey }
+import ./state { Checkpoint, State, UseKey }
 import ./wallet { Credits, Holding, Use, Wallet, is_eligible }
 
 fn use_of(key: UseKey, credits: Credits) -> Use {
@@ -9,20 +10,40 @@ fn use_of(key: UseKey, credits: Credits) -> Use {
   Use { product, used_at, credits }
 }
 
-fn new_wallet(state: State, customer: Str) -> Wallet {
-  batches = state.batches.all().under(customer).to_list()
-  Wallet(batches.map(((key, batch)) => Holding { id: key.1, batch }))
+// A batch that was issued since the checkpoint starts after it, and so has spent nothing yet.
+fn restore_wallet(state: State, customer: Str, checkpoint: Checkpoint) -> Wallet {
+  holdings = state.batches.all().under(customer).to_list().map((((_, id), batch)) => {
+    Holding { id, batch, spent: checkpoint.spent.get(id) else 0 }
+  })
+
+  Wallet(holdings, checkpoint.unpaid)
 }
 
 // The customer's wallet once it has paid for every use up to and including `last`.
 fn wallet_through(state: State, customer: Str, last: UseKey?) -> Wallet {
-  var wallet = new_wallet(state, customer)
-  end = last else return wallet
-  for row in state.usage.all().under(customer).through(end) {
-    _ = wallet.pay(use_of(row.key(), row.value()))
+  end = last else return restore_wallet(state, customer, Checkpoint {})
+  nearest = state.checkpoints.all().under(customer).through(end).reversed().limit(1).to_list().pop()
+  var uses_left = state.usage.all().under(customer).through(end), checkpoint = Checkpoint {}
+  if nearest is some((covered, saved)) {
+    uses_left = uses_left.after(covered)
+    checkpoint = saved
   }
 
+  var wallet = restore_wallet(state, customer, checkpoint)
+  for row in take uses_left { _ = wallet.pay(use_of(row.key(), row.value())) }
+
   wallet
+}
+
+// The customer's wallet once it has paid for every use up to and including `last`, to be stored
+// under that key.
+pub fn checkpoint_through(state: State, last: UseKey) -> Checkpoint {
+  wallet = wallet_through(state, last.0, last)
+  drawn_on = wallet.holdings.filter(holding => holding.spent > 0)
+  Checkpoint {
+    spent: Map.of(drawn_on, holding => (copy holding.id, holding.spent)),
+    unpaid: wallet.unpaid,
+  }
 }
 
 // The customer's wallet once it has paid for every use up to and including that moment.

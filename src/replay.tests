@@ -2,6 +2,7 @@
 // credit at a time. The world is tiny, so that times, expiries and ids often tie.
 import random
 import ./balance { Balance }
+import ./checkpoints
 import ./ledger
 import ./state { Customer }
 import ./wallet { Batch }
@@ -23,7 +24,7 @@ data Issued {
 
 data Used { customer: Who, id: Few, product: Product, day: Day, credits: Few }
 
-type Event = issued(Issued) | used(Used)
+type Event = issued(Issued) | used(Used) | checkpoint(Who, Few)
 
 fn day(number: Int) -> Moment { Moment.epoch() + 24h * number }
 
@@ -55,6 +56,8 @@ fn apply(edit state: State, event: Event) -> Bool {
       use = Use { product: it.product.name, used_at: day(it.day), credits: it.credits }
       _ = ledger.record(edit state, it.customer.name, "r{it.id}", use) catch _ { return false }
     }
+    :checkpoint(customer, interval) =>
+      _ = checkpoints.save_next(edit state, customer.name, interval)
   }
 
   true
@@ -78,6 +81,7 @@ fn Model.apply(edit self, event: Event) -> Bool {
       if known is some(first) { return first == new }
       @reports.push(new)
     }
+    :checkpoint(_, _) => {}
   }
 
   true

@@ -30,10 +30,17 @@ UsageIndexes is store.Indexes<UseKey, Credits> {
   }
 }
 
+// What a customer's uses had come to at some point, so that a replay can begin there. `spent` is by
+// batch id, and leaves out the batches that hadn't paid for anything.
+pub data Checkpoint { spent: Map<Text, Int> = Map(), unpaid: Int = 0 }
+
 pub type State {
   pub customers: store.Table<Text, Customer, store.InMemory, CustomerIndexes> = store.Table(),
   pub batches: store.Table<(Text, Text), Batch> = store.Table(),  // by customer and id
   pub usage: store.Table<UseKey, Credits, store.InMemory, UsageIndexes> = store.Table(),
+
+  // By the last use that each covers. Removing any of these changes no answer.
+  pub checkpoints: store.Table<UseKey, Checkpoint> = store.Table(),
 }
 
 pub State is store.Tables
@@ -50,7 +57,7 @@ pub State is saved_state.Stored {
   // This runs after every change, whichever route made it. If a rule is broken, nothing is saved.
   fn rules(before: State, after: State, edit tx: Tx) {
     // A new table won't compile until it's listed here. Give it a rule, or write `name: _`.
-    State { customers, batches, usage } = after
+    State { customers, batches, usage, checkpoints } = after
 
     // Otherwise a new customer could take over the id, and with it the credits.
     none_removed = customers.all_changes(before.customers, (_, _, now) => now is not none)
@@ -64,5 +71,21 @@ pub State is saved_state.Stored {
     usage_is_fixed = usage.all_old_rows(before.usage, _ => false)
     kept_usage = tx.keeps_rule("a use is never changed or removed", usage_is_fixed)
     proved require kept_usage
+
+    none_miss_a_use = usage.all_changes(before.usage, ((customer, used_at, _, _), _, _) => {
+      checkpoints.all().under(customer).from((customer, used_at)).count() == 0
+    })
+
+    kept_uses_counted = tx.keeps_rule("no checkpoint misses a late use", none_miss_a_use)
+    proved require kept_uses_counted
+
+    none_miss_a_batch = batches.all_changes(before.batches, ((customer, _), _, added) => {
+      batch = added else return true
+      checkpoints.all().under(customer).from((customer, batch.starts_at)).count() == 0
+    })
+
+    kept_batches_counted =
+      tx.keeps_rule("no checkpoint misses a backdated batch", none_miss_a_batch)
+    proved require kept_batches_counted
   }
 }

@@ -13,6 +13,7 @@ fn example_state() -> State {
   state.customers.insert("acme", Customer { added_by: "sales:sam" })
   state.batches.insert(("acme", "b1"), example_batch())
   state.usage.insert(("acme", day(2), "render", "r1"), 3)
+  state.checkpoints.insert(("acme", day(2), "render", "r1"), Checkpoint {})
   state
 }
 
@@ -30,7 +31,7 @@ test "a customer is never removed" {
 }
 
 test "a batch is never changed or removed" {
-  expect is_allowed(state => state.batches.insert(("acme", "b2"), example_batch()))
+  expect is_allowed(state => state.batches.insert(("bolt", "b2"), example_batch()))
   expect not is_allowed(state => state.batches.remove(("acme", "b1")))
   expect not is_allowed(state => {
     state.batches.put(("acme", "b1"), Batch { ..example_batch(), credits: 9 })
@@ -38,7 +39,22 @@ test "a batch is never changed or removed" {
 }
 
 test "a use is never changed or removed" {
-  expect is_allowed(state => state.usage.insert(("acme", day(2), "render", "r2"), 3))
+  expect is_allowed(state => state.usage.insert(("acme", day(3), "render", "r2"), 3))
   expect not is_allowed(state => state.usage.remove(("acme", day(2), "render", "r1")))
   expect not is_allowed(state => state.usage.put(("acme", day(2), "render", "r1"), 4))
+}
+
+test "no checkpoint misses a late use" {
+  expect not is_allowed(state => state.usage.insert(("acme", day(1), "render", "r2"), 3))
+  expect not is_allowed(state => state.usage.insert(("acme", day(2), "render", "r0"), 3))
+  expect is_allowed(state => {
+    state.usage.insert(("acme", day(1), "render", "r2"), 3)
+    state.checkpoints.clear()
+  })
+}
+
+test "no checkpoint misses a backdated batch" {
+  starts = each(1, 2, 3)
+  batch = Batch { ..example_batch(), starts_at: day(starts) }
+  expect is_allowed(state => state.batches.insert(("acme", "b2"), batch)) == (starts > 2)
 }
