@@ -4,6 +4,7 @@ import json { Json }
 import server/http { Request, Response }
 import server/verbs { Verbs }
 import ./access { Sales }
+import ./checkpoints
 import ./ledger
 import ./name { Name }
 import ./state { database }
@@ -33,6 +34,7 @@ fn issue(sales: Sales, request: Request, customer: Name, new: NewBatch) -> Respo
   batch = Batch { kind, credits, starts_at, expires_at, products: Set.of(products) }
   database.write(request, sales.caller, (state, tx) => {
     outcome = ledger.issue(edit state, customer, id, batch)
+    checkpoints.schedule(edit state, customer, tx.now)
     if outcome is :added {
       tx.log_after_commit("{tx.user_id} issued {credits} credits to {customer} as batch {id}")
     }

@@ -1,22 +1,54 @@
 // Saves a customer's wallet every so many uses, so that a replay needn't begin at their first.
+// That's done in the background, one at a time, so a very late report is as quick as any other.
+import server/http
+import server/jobs
+import server/saved_state { Tx }
+import server/store
 import ./replay
-import ./state { State, UseKey }
+import ./state { State, UseKey, database }
+import ./wallet { Credits }
+
+const uses_between_checkpoints = 1_000
+
+// Other writers wait while a checkpoint is saved, so this leaves them time between two.
+const pause = 20ms
+
+pub fn add_job(edit router: http.Router<Text>) {
+  router.background(() => {
+    jobs.when_due(database, state => state.checkpoints_due.times(it => it.due), save_due)
+  })
+}
+
+fn save_due(edit state: State, edit tx: Tx, customer: Str) {
+  state.checkpoints_due.remove(customer)
+  save_next(edit state, customer, uses_between_checkpoints)
+  schedule(edit state, customer, tx.now)
+}
+
+// Has the job save a checkpoint soon, if the customer has enough uses since their latest.
+pub fn schedule(edit state: State, customer: Str, now: Moment) {
+  if state.checkpoints_due.has(customer) { return }
+  if uncovered(state, customer).count() >= uses_between_checkpoints {
+    state.checkpoints_due.insert(customer, now + pause)
+  }
+}
 
 fn latest(state: State, customer: Str) -> UseKey? {
   state.checkpoints.all().under(customer).reversed().limit(1).keys().pop()
 }
 
-// Saves a checkpoint `interval` uses after the customer's latest one. Returns false if they don't
-// have that many yet.
-pub fn save_next(edit state: State, customer: Str, interval: Int) -> Bool {
+// The customer's uses after their latest checkpoint.
+fn uncovered(state: State, customer: Str) -> store.Iter<UseKey, Credits> {
+  all = state.usage.all().under(customer)
+  if latest(state, customer) is some(covered) { all.after(covered) } else { all }
+}
+
+// Saves a checkpoint `interval` uses after the customer's latest one, if they have that many.
+pub fn save_next(edit state: State, customer: Str, interval: Int) {
   require interval > 0
 
-  var uncovered = state.usage.all().under(customer)
-  if latest(state, customer) is some(covered) { uncovered = uncovered.after(covered) }
-
-  last = uncovered.limit(interval).keys().get(interval - 1) else return false
+  last = uncovered(state, customer).limit(interval).keys().get(interval - 1) else return
   state.checkpoints.insert(last, replay.checkpoint_through(state, last))
-  true
 }
 
 // Discards the checkpoints that are out of date, now that something has been added at that moment.

@@ -9,6 +9,7 @@ import server/http
 import server/saved_state
 import ./access
 import ./batches
+import ./checkpoints
 import ./customers
 import ./state { database }
 import ./statements
@@ -19,6 +20,7 @@ fn add_routes(edit router: http.Router<Text>) {
   batches.add_routes(edit router)
   usage.add_routes(edit router)
   statements.add_routes(edit router)
+  checkpoints.add_job(edit router)
   router.health("/healthz", () => true)
 }
 

@@ -4,7 +4,8 @@ import tasks
 import server/access_test
 import server/request_search
 import server/scenarios {
-  Reply, TestClient, anonymous, as_user, checkpoint, kill, move_clock, start,
+  Reply, TestClient, anonymous, as_user, becomes_true, checkpoint, kill, move_clock, start,
+  stored_rows,
 }
 import ./replay { PaidUse }
 
@@ -278,6 +279,32 @@ test "whatever fails, what was acknowledged is kept and a retry isn't counted tw
 
     expect payments(usage()) == ["r2: b1 40, unpaid 20", "r1: b1 60"]
     expect totals(balance()) == [100, 0, 0, 20]
+  })
+}
+
+fn checkpoint_count() -> Int { stored_rows("checkpoints").size }
+
+test "checkpoints are saved in the background, and again after anything late" with scenarios {
+  set_time_limit(120s)
+  with_acme(() => {
+    _ = issue(TestBatch { id: "b1", credits: 2_000 })
+    for number in 1..=2_001 { _ = report("r{number.zero_pad(4)}", february(10), 1) }
+    expect becomes_true(10s, () => checkpoint_count() == 2)
+    expect payments(usage("?limit=2")) == ["r2001: unpaid 1", "r2000: b1 1"]
+
+    // The answers are right at once, and the job's work survives a crash.
+    _ = report("late", february(5), 1_500)
+    expect totals(balance()) == [2_000, 0, 0, 1_501]
+    kill()
+    start([])
+    expect becomes_true(10s, () => checkpoint_count() == 2)
+    expect totals(balance()) == [2_000, 0, 0, 1_501]
+
+    _ = issue(TestBatch { id: "backdated", credits: 1_500, expires_at: february(6) })
+    expect totals(balance()) == [3_500, 0, 0, 1]
+    expect becomes_true(10s, () => checkpoint_count() == 2)
+    expect totals(balance()) == [3_500, 0, 0, 1]
+    expect stored_rows("checkpoints_due").is_empty()
   })
 }
 

@@ -56,8 +56,7 @@ fn apply(edit state: State, event: Event) -> Bool {
       use = Use { product: it.product.name, used_at: day(it.day), credits: it.credits }
       _ = ledger.record(edit state, it.customer.name, "r{it.id}", use) catch _ { return false }
     }
-    :checkpoint(customer, interval) =>
-      _ = checkpoints.save_next(edit state, customer.name, interval)
+    :checkpoint(customer, interval) => checkpoints.save_next(edit state, customer.name, interval)
   }
 
   true

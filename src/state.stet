@@ -34,6 +34,12 @@ UsageIndexes is store.Indexes<UseKey, Credits> {
 // batch id, and leaves out the batches that hadn't paid for anything.
 pub data Checkpoint { spent: Map<Text, Int> = Map(), unpaid: Int = 0 }
 
+pub data ScheduleIndexes { pub due: store.Due }
+
+ScheduleIndexes is store.Indexes<Text, Moment> {
+  fn add_keys(edit self, _customer: Text, due: Moment) { @due.add(due) }
+}
+
 pub type State {
   pub customers: store.Table<Text, Customer, store.InMemory, CustomerIndexes> = store.Table(),
   pub batches: store.Table<(Text, Text), Batch> = store.Table(),  // by customer and id
@@ -41,6 +47,9 @@ pub type State {
 
   // By the last use that each covers. Removing any of these changes no answer.
   pub checkpoints: store.Table<UseKey, Checkpoint> = store.Table(),
+
+  // When to save each customer's next checkpoint, for those who need one.
+  pub checkpoints_due: store.Table<Text, Moment, store.InMemory, ScheduleIndexes> = store.Table(),
 }
 
 pub State is store.Tables
@@ -57,7 +66,7 @@ pub State is saved_state.Stored {
   // This runs after every change, whichever route made it. If a rule is broken, nothing is saved.
   fn rules(before: State, after: State, edit tx: Tx) {
     // A new table won't compile until it's listed here. Give it a rule, or write `name: _`.
-    State { customers, batches, usage, checkpoints } = after
+    State { customers, batches, usage, checkpoints, checkpoints_due: _ } = after
 
     // Otherwise a new customer could take over the id, and with it the credits.
     none_removed = customers.all_changes(before.customers, (_, _, now) => now is not none)

@@ -4,6 +4,7 @@ import json { Json }
 import server/http { Request, Response }
 import server/verbs { Verbs }
 import ./access { ProductServer }
+import ./checkpoints
 import ./ledger
 import ./name { Name }
 import ./state { database }
@@ -30,6 +31,7 @@ fn report(server: ProductServer, request: Request, customer: Name, sent: Report)
     }
 
     outcome = ledger.record(edit state, customer, id, Use { product, used_at, credits })
+    checkpoints.schedule(edit state, customer, tx.now)
     http.json_of(outcome.status, Receipt { id, product, used_at, credits })
   })
 }
