@@ -8,6 +8,7 @@ import ./checkpoints
 import ./ledger
 import ./name { Name }
 import ./state { database }
+import ./timestamp { Timestamp }
 import ./wallet { Batch, Credits, Kind }
 
 pub fn add_routes(edit router: http.Router<Text>) {
@@ -20,8 +21,8 @@ data NewBatch is Json {
   id: Name,
   kind: Kind,
   credits: Credits,
-  starts_at: Moment,
-  expires_at: Moment,
+  starts_at: Timestamp,
+  expires_at: Timestamp,
   products: Products,
 }
 

@@ -183,6 +183,19 @@ test "credits lapse as time passes, and a late report can still spend them" with
   })
 }
 
+test "a time is refused unless a reply could show it" with scenarios {
+  with_acme(() => {
+    (first, last) = ("0000-01-01T00:00:00Z", "9999-12-31T23:59:59.999999Z")
+    expect issue(TestBatch { id: "b1", starts_at: first, expires_at: last }).status() == 201
+    expect balance().text_at("next_lapse.at") == last
+
+    too_late = "9999-12-31T23:59:59-05:00"
+    expect issue(TestBatch { id: "b2", expires_at: too_late }).text_at("field") == "expires_at"
+    expect balance("?at={too_late}").status() == 400
+    expect report("r1", "0000-01-01T00:00:00+01:00", 1).text_at("field") == "used_at"
+  })
+}
+
 test "a new batch pays for unpaid usage only if it was valid at the time" with scenarios {
   with_acme(() => {
     _ = report("r1", february(3), 30)

@@ -7,17 +7,18 @@ import ./balance { Balance }
 import ./ledger
 import ./replay { PaidUse }
 import ./state { database }
+import ./timestamp { Timestamp }
 
 pub fn add_routes(edit router: http.Router<Text>) {
   router.read("GET /customers/:customer/balance", show_balance)
   router.read("GET /customers/:customer/usage", list_usage)
 }
 
-data BalanceQuery is http.Query { at: Moment? }
+data BalanceQuery is http.Query { at: Timestamp? }
 
 fn show_balance(viewer: Viewer, request: Request, query: BalanceQuery) -> Balance {
   customer = copy viewer.customer
-  at = query.at else Clock.now()
+  at: Moment = query.at else Clock.now()
   database.read(request, state => {
     ledger.check_customer(state, customer)
     Balance.of(replay.wallet_at(state, customer, at), at)
@@ -26,7 +27,7 @@ fn show_balance(viewer: Viewer, request: Request, query: BalanceQuery) -> Balanc
 
 type PageSize = Int where 1 <= it <= 500
 
-data UsageQuery is http.Query { until: Moment?, from: Text = "", limit: PageSize = 50 }
+data UsageQuery is http.Query { until: Timestamp?, from: Text = "", limit: PageSize = 50 }
 
 data UsagePage { usage: List<PaidUse>, next: Text? }
 UsagePage is Json { writes_null = true }

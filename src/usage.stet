@@ -8,6 +8,7 @@ import ./checkpoints
 import ./ledger
 import ./name { Name }
 import ./state { database }
+import ./timestamp { Timestamp }
 import ./wallet { Credits, Use }
 
 pub fn add_routes(edit router: http.Router<Text>) {
@@ -17,7 +18,7 @@ pub fn add_routes(edit router: http.Router<Text>) {
 // How far a product server's clock may be ahead of ours.
 const clock_tolerance = 5m
 
-data Report is Json { id: Name, used_at: Moment, credits: Credits }
+data Report is Json { id: Name, used_at: Timestamp, credits: Credits }
 
 // This doesn't say what paid for the use, since an earlier report may yet change that.
 data Receipt is Json { id: Text, product: Text, used_at: Moment, credits: Credits }
