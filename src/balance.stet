@@ -59,6 +59,18 @@ pub fn Balance.of(wallet: Wallet, at: Moment) -> Balance {
       and result.batches[i].spent == holding.spent
   }
 
+  // No credits lapse before the customer was told to expect it, and the warning is about credits
+  // that they really have.
+  claim every batch in result.batches {
+    if batch.remaining > 0 {
+      result.next_lapse is some(lapse) and lapse.at <= batch.expires_at
+    }
+  }
+
+  claim if result.next_lapse is some(lapse) {
+    any batch in result.batches { batch.remaining > 0 and batch.expires_at == lapse.at }
+  }
+
   batches = wallet.holdings.map(holding => BatchBalance.of(holding, at))
   Balance {
     at,
@@ -90,16 +102,6 @@ fn BatchBalance.of(holding: Holding, at: Moment) -> BatchBalance {
 }
 
 fn next_lapse(batches: [BatchBalance]) -> Lapse? {
-  // No credits lapse before the customer was told to expect it.
-  claim every batch in batches {
-    if batch.remaining > 0 { result is some(lapse) and lapse.at <= batch.expires_at }
-  }
-
-  // The warning is about credits that the customer really has.
-  claim if result is some(lapse) {
-    any batch in batches { batch.remaining > 0 and batch.expires_at == lapse.at }
-  }
-
   live = batches.filter(batch => batch.remaining > 0)
   at = (try live.min_by(batch => batch.expires_at)).expires_at
   lapsing = live.filter(batch => batch.expires_at == at)

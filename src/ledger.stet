@@ -18,6 +18,10 @@ pub fn check_customer(state: State, customer: Str) {
 }
 
 pub fn issue(edit state: State, customer: Str, id: Str, batch: Batch) -> Outcome {
+  // An accepted batch is stored as it was issued, and no other batch is touched.
+  claim if succeeds { state.batches.row((customer, id)) == some(batch) }
+  claim state.batches.differs_only_at((old state).batches, (customer, id))
+
   check_customer(state, customer)
   if state.batches.get((customer, id)) is some(issued) {
     if issued == batch { return :repeated }
@@ -40,6 +44,13 @@ pub fn record(edit state: State, customer: Str, id: Str, use: Use) -> Outcome {
   // An accepted use is stored as it was reported, and no other use is touched.
   claim if succeeds { state.usage.row(key) == some(use.credits) }
   claim state.usage.differs_only_at((old state).usage, key)
+
+  // A known customer's report is never refused for being late, or for lack of credits.
+  claim if (old state).customers.row(customer) is not none and fails {
+    any at: Moment {
+      (old state).usage.row((customer, at, use.product, id)) is not none
+    }
+  }
 
   // A report's id is never charged for again, even with another time or amount.
   claim every at: Moment {
