@@ -109,8 +109,12 @@ fn Model.coins(self, customer: Who) -> List<Coin> {
   coins
 }
 
+fn balance_on(state: State, customer: Who, today: Int) -> Balance {
+  Balance.of(wallet_at(state, customer.name, day(today)), day(today))
+}
+
 fn expect_balance(state: State, model: Model, customer: Who, today: Int) {
-  shown = Balance.of(wallet_at(state, customer.name, day(today)), day(today))
+  shown = balance_on(state, customer, today)
   coins = model.coins(customer).filter(coin => coin.use.day <= today)
   batches = model.batches.filter(it => it.customer == customer)
   expect shown.unpaid == coins.count(coin => coin.batch is none)
@@ -176,8 +180,7 @@ test "the same events give the same balances, shuffled and repeated" (events: Ev
 
   for customer in Who.all {
     for today in 0..=11 {
-      expect wallet_at(shuffled, customer.name, day(today))
-        == wallet_at(in_order, customer.name, day(today))
+      expect balance_on(shuffled, customer, today) == balance_on(in_order, customer, today)
     }
   }
 }

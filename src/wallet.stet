@@ -19,11 +19,9 @@ pub data Batch {
 pub data Use { product: Text, used_at: Moment, credits: Credits }
 
 // A batch is valid from the moment that it starts, and no longer at the moment that it expires.
-fn Batch.can_pay_for(self, use: Use) -> Bool {
-  @starts_at <= use.used_at < @expires_at and @products.has(use.product)
-}
+fn Batch.is_valid_at(self, moment: Moment) -> Bool { @starts_at <= moment < @expires_at }
 
-// The same rule for the claims, which mustn't share a slip with the code.
+// When a batch may pay. This is only for the claims, which mustn't share a slip with the code.
 pub spec fn is_eligible(batch: Batch, use: Use) -> Bool {
   batch.products.has(use.product)
     and not (use.used_at < batch.starts_at or use.used_at >= batch.expires_at)
@@ -36,7 +34,18 @@ pub fn Holding.unspent(self) -> Int { @batch.credits - @spent }
 
 // A customer's batches, in the order in which they're spent. `unpaid` is the usage so far that no
 // batch could pay for.
-pub type Wallet { pub readonly holdings: List<Holding>, pub readonly unpaid: Int }
+pub type Wallet {
+  pub readonly holdings: List<Holding>,
+  pub readonly unpaid: Int,
+
+  // For each product that's been used, whether each holding lists it. Otherwise a long replay would
+  // spend nearly all of its time looking the product up in every batch.
+  listings: Map<Text, List<Bool>> = Map(),
+}
+  claim every product, is_listed in @listings {
+    is_listed.size == @holdings.size
+      and every at, holding in @holdings { is_listed[at] == holding.batch.products.has(product) }
+  }
   claim every later in 0..@holdings.size {
     every earlier in 0..later {
       @holdings[earlier].batch.expires_at <= @holdings[later].batch.expires_at
@@ -93,11 +102,17 @@ pub fn Wallet.pay(edit self, use: Use) -> Payment {
     }
   }
 
+  if not @listings.has(use.product) {
+    @listings[use.product] = @holdings.map(holding => holding.batch.products.has(use.product))
+  }
+
+  is_listed = @listings.get(use.product) else panic("it was just added")
   var draws = List<Draw>(), owed: Int = use.credits
   for at in 0..@holdings.size {
     if owed == 0 { break }
+    if not (is_listed[at] and @holdings[at].batch.is_valid_at(use.used_at)) { continue }
     unspent = @holdings[at].unspent()
-    if unspent == 0 or not @holdings[at].batch.can_pay_for(use) { continue }
+    if unspent == 0 { continue }
 
     credits = min(owed, unspent)
     @holdings[at].spent += credits

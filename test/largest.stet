@@ -49,7 +49,9 @@ fn start() -> exec.Child {
 
 fn client(token: Str) -> web.Client {
   url = settings.url("URL") else panic("URL isn't set")
-  web.Client { site: web.site(url), auth: web.bearer_from_secret(copy token, url) }
+
+  // This waits as long as the server lets a request run.
+  web.Client { site: web.site(url), auth: web.bearer_from_secret(copy token, url), timeout: 30s }
 }
 
 fn timed<E>(what: Str, work: fn() fails E) {
