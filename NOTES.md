@@ -15,3 +15,16 @@
 5. I'm charged once for a use, however often it's reported, and never for more than I used.
 6. A batch or a report that was acknowledged is never lost or altered.
 7. Only sales staff issue credits, only a product's own servers report its use, and no other customer sees mine.
+
+## Other rules
+- A batch is valid from `starts_at` up to, but not including, `expires_at`. Times count to the microsecond, and have to fall in the years 0 to 9999 in UTC.
+- One use can be split across several batches.
+- Uses at the same moment are paid for in the order of their product's name and then their report id, compared byte by byte.
+- A batch's id is unique for its customer, and a report's id for its customer and product. Case matters in every id and name.
+- A report for a customer who hasn't been added gets 404, and can be sent again once they have.
+- A report dated more than 5 minutes ahead of the server's clock gets 400 `in_the_future`.
+- A balance counts the uses up to and including its moment, and all of the batches issued so far, even if it's for a moment before they were issued.
+- A batch that hasn't started counts as `remaining` and can be the next to lapse, but isn't `available`.
+- A batch may list a product that has no token yet, and may already have expired when it's issued.
+- Every member of the sales staff works with every customer. A product can't read balances or usage.
+- The server won't start if a token is in both lists, or a product's name isn't one that a batch could list.
