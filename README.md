@@ -54,7 +54,7 @@ These take the library's store at its word.
 - Every batch's spent, lapsed and remaining credits add up to what was issued, and none is negative. Credits neither lapse early nor outlast their batch.
 - When a use is paid for, only batches that were valid for that product at that moment pay. None is passed over for one that expires later, or to leave the use unpaid. The shares and the unpaid part add up to the use, and each batch loses just its share.
 - The next lapse is at the soonest expiry among the batches that have credits remaining.
-- An accepted batch or report is stored as it was sent, and no route changes or removes one. A report's id is never stored twice for one customer and product, and the ledger refuses a known customer's report only if its id is taken.
+- The ledger stores an accepted batch or report as it's given, and no route changes or removes one. It never stores a report's id twice for one customer and product, and refuses a known customer's report only if its id is taken.
 - No route keeps a checkpoint that's later than a newly reported use or a new batch's start.
 - The checks on callers admit only sales staff, only a product, or only sales staff and the customer in the path.
 
