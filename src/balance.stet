@@ -44,6 +44,15 @@ pub fn Balance.of(wallet: Wallet, at: Moment) -> Balance {
   }
 
   claim result.spent + result.lapsed + result.remaining == result.issued
+  claim result.issued == result.batches.sum(batch => batch.issued)
+  claim result.spent == result.batches.sum(batch => batch.spent)
+  claim result.lapsed == result.batches.sum(batch => batch.lapsed)
+
+  // The available credits are the unspent ones in the batches that are valid at that moment.
+  claim result.at == at
+  claim result.available == result.batches.sum(batch => {
+    if batch.starts_at <= at < batch.expires_at { batch.issued - batch.spent } else { 0 }
+  })
 
   // Credits don't lapse early, and don't outlast their batch.
   claim every batch in result.batches {
@@ -54,6 +63,9 @@ pub fn Balance.of(wallet: Wallet, at: Moment) -> Balance {
   claim result.batches.size == wallet.holdings.size and result.unpaid == wallet.unpaid
   claim every i, holding in wallet.holdings {
     result.batches[i].id == holding.id
+      and result.batches[i].kind == holding.batch.kind
+      and identical(result.batches[i].products, holding.batch.products)
+      and result.batches[i].starts_at == holding.batch.starts_at
       and result.batches[i].issued == holding.batch.credits
       and result.batches[i].expires_at == holding.batch.expires_at
       and result.batches[i].spent == holding.spent
@@ -69,6 +81,14 @@ pub fn Balance.of(wallet: Wallet, at: Moment) -> Balance {
 
   claim if result.next_lapse is some(lapse) {
     any batch in result.batches { batch.remaining > 0 and batch.expires_at == lapse.at }
+  }
+
+  // The warning counts all that would be lost at that moment, and names just the batches it's in.
+  claim if result.next_lapse is some(lapse) {
+    lapsing = result.batches.filter(batch => batch.remaining > 0 and batch.expires_at == lapse.at)
+    lapse.at > at
+      and lapse.credits == lapsing.sum(batch => batch.remaining)
+      and lapse.batches == lapsing.map(batch => batch.id)
   }
 
   batches = wallet.holdings.map(holding => BatchBalance.of(holding, at))
@@ -104,7 +124,7 @@ fn BatchBalance.of(holding: Holding, at: Moment) -> BatchBalance {
 fn next_lapse(batches: [BatchBalance]) -> Lapse? {
   live = batches.filter(batch => batch.remaining > 0)
   at = (try live.min_by(batch => batch.expires_at)).expires_at
-  lapsing = live.filter(batch => batch.expires_at == at)
+  lapsing = batches.filter(batch => batch.remaining > 0 and batch.expires_at == at)
   Lapse {
     at,
     credits: lapsing.sum(batch => batch.remaining),
