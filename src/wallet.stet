@@ -32,6 +32,27 @@ pub data Holding { id: Text, batch: Batch, spent: Int = 0 } where 0 <= spent <= 
 
 pub fn Holding.unspent(self) -> Int { @batch.credits - @spent }
 
+// The order of spending: the sooner expiry, then promotional before purchased, then the earlier
+// start, and then the lower id.
+pub spec fn goes_before(a: Holding, b: Holding) -> Bool {
+  if a.batch.expires_at != b.batch.expires_at { return a.batch.expires_at < b.batch.expires_at }
+  if a.batch.kind != b.batch.kind { return a.batch.kind is :promotional }
+  if a.batch.starts_at != b.batch.starts_at { return a.batch.starts_at < b.batch.starts_at }
+  a.id < b.id
+}
+
+// The most that a holding could pay toward a use.
+pub spec fn usable(holding: Holding, use: Use) -> Int {
+  if is_eligible(holding.batch, use) { holding.batch.credits - holding.spent } else { 0 }
+}
+
+// What one of the holdings has to pay toward a use: as much as it can of what those before it
+// can't.
+pub spec fn share_of(holdings: [Holding], holding: Holding, use: Use) -> Int {
+  ahead = holdings.sum(other => if goes_before(other, holding) { usable(other, use) } else { 0 })
+  min(usable(holding, use), max(use.credits - ahead, 0))
+}
+
 // A customer's batches, in the order in which they're spent. `unpaid` is the usage so far that no
 // batch could pay for.
 pub type Wallet {
@@ -47,13 +68,12 @@ pub type Wallet {
       and every at, holding in @holdings { is_listed[at] == holding.batch.products.has(product) }
   }
   claim every later in 0..@holdings.size {
-    every earlier in 0..later {
-      @holdings[earlier].batch.expires_at <= @holdings[later].batch.expires_at
-    }
+    every earlier in 0..later { goes_before(@holdings[earlier], @holdings[later]) }
   }
 
 // Ties are broken by what the batches are, and never by when they were issued.
 pub fn Wallet.new(holdings: [Holding], unpaid: Int = 0) -> Wallet {
+  proved require holdings.all_distinct(holding => holding.id)
   claim is_permutation(result.holdings, holdings) and result.unpaid == unpaid
 
   in_order = holdings.sorted_by(holding => {
@@ -102,13 +122,22 @@ pub fn Wallet.pay(edit self, use: Use) -> Payment {
     }
   }
 
+  // Each batch pays exactly its share, so ties too go by the order of spending.
+  claim every at, was in old @holdings {
+    @holdings[at].spent == was.spent + share_of(old @holdings, was, use)
+  }
+
   if not @listings.has(use.product) {
     @listings[use.product] = @holdings.map(holding => holding.batch.products.has(use.product))
   }
 
   is_listed = @listings.get(use.product) else panic("it was just added")
   var draws = List<Draw>(), owed: Int = use.credits
+  spec was = @holdings
   for at in 0..@holdings.size {
+    invariant owed == max(use.credits - was[..at].sum(holding => usable(holding, use)), 0)
+    invariant every i in 0..at { @holdings[i].spent == was[i].spent + share_at(was, i, use) }
+
     if owed == 0 { break }
     if not (is_listed[at] and @holdings[at].batch.is_valid_at(use.used_at)) { continue }
     unspent = @holdings[at].unspent()
@@ -120,6 +149,42 @@ pub fn Wallet.pay(edit self, use: Use) -> Payment {
     draws.push(Draw { holding: at, credits })
   }
 
+  prove every i in 0..was.size { @holdings[i].spent == was[i].spent + share_at(was, i, use) }
+  prove every i in 0..was.size { share_at(was, i, use) == share_of(was, was[i], use) } by {
+    shares_go_by_position(was, i, use)
+  }
+
   @unpaid += owed
   Payment { draws, unpaid: owed }
+}
+
+// What the holding at a position pays, if the holdings pay in turn.
+spec fn share_at(holdings: [Holding], at: Int, use: Use) -> Int {
+  require 0 <= at < holdings.size
+
+  ahead = holdings[..at].sum(holding => usable(holding, use))
+  min(usable(holdings[at], use), max(use.credits - ahead, 0))
+}
+
+proof fn shares_go_by_position(holdings: [Holding], at: Int, use: Use) {
+  require 0 <= at < holdings.size
+  require every later in 0..holdings.size {
+    every earlier in 0..later { goes_before(holdings[earlier], holdings[later]) }
+  }
+
+  claim share_at(holdings, at, use) == share_of(holdings, holdings[at], use)
+
+  prove every other in holdings[..at] { goes_before(other, holdings[at]) }
+  prove every other in holdings[at..] { not goes_before(other, holdings[at]) }
+  prove holdings[..at].sum(other => if goes_before(other, holdings[at]) {
+    usable(other, use)
+  } else {
+    0
+  }) == holdings[..at].sum(holding => usable(holding, use))
+
+  prove holdings[at..].sum(other => if goes_before(other, holdings[at]) {
+    usable(other, use)
+  } else {
+    0
+  }) == 0
 }
