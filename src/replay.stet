@@ -3,7 +3,7 @@
 // the checkpoints after it, which are there to keep replays short.
 import json { Json }
 import ./state { Checkpoint, State, UseKey }
-import ./wallet { Credits, Holding, Use, Wallet, is_eligible }
+import ./wallet { Credits, Holding, Use, Wallet, is_eligible, payers, share_of }
 
 fn use_of(key: UseKey, credits: Credits) -> Use {
   (_, used_at, product, _) = key
@@ -54,6 +54,8 @@ pub fn wallet_at(state: State, customer: Str, at: Moment) -> Wallet {
 
 pub data Share { batch: Text, credits: Credits }
 
+pub spec fn Share.payer(self) -> (Text, Int) { (@batch, @credits) }
+
 pub data PaidUse is Json {
   id: Text,
   product: Text,
@@ -83,6 +85,13 @@ fn pay_and_show(edit wallet: Wallet, id: Str, use: Use) -> PaidUse {
     any holding in wallet.holdings {
       holding.id == share.batch and is_eligible(holding.batch, use)
     }
+  }
+
+  // It names just the batches that had to pay, with their shares, and that's what each one loses.
+  claim result.paid_by.map(share => share.payer()) == payers(old wallet.holdings, use)
+  claim wallet.holdings.size == (old wallet.holdings).size
+  claim every at, was in old wallet.holdings {
+    wallet.holdings[at].spent == was.spent + share_of(old wallet.holdings, was, use)
   }
 
   payment = wallet.pay(use)

@@ -53,6 +53,13 @@ pub spec fn share_of(holdings: [Holding], holding: Holding, use: Use) -> Int {
   min(usable(holding, use), max(use.credits - ahead, 0))
 }
 
+// The id and the share of each holding that has to pay something toward a use.
+pub spec fn payers(holdings: [Holding], use: Use) -> [(Text, Int)] {
+  holdings
+    .filter(holding => share_of(holdings, holding, use) > 0)
+    .map(holding => (holding.id, share_of(holdings, holding, use)))
+}
+
 // A customer's batches, in the order in which they're spent. `unpaid` is the usage so far that no
 // batch could pay for.
 pub type Wallet {
@@ -85,6 +92,10 @@ pub fn Wallet.new(holdings: [Holding], unpaid: Int = 0) -> Wallet {
 
 // What one batch paid toward a use. `holding` is its position in the wallet.
 pub data Draw { holding: Size, credits: Credits }
+
+pub spec fn Draw.payer(self, holdings: [Holding]) -> (Text, Int) {
+  (if @holding < holdings.size { holdings[@holding].id } else { "" }, @credits)
+}
 
 pub data Payment { draws: List<Draw>, unpaid: Int }
 
@@ -127,6 +138,9 @@ pub fn Wallet.pay(edit self, use: Use) -> Payment {
     @holdings[at].spent == was.spent + share_of(old @holdings, was, use)
   }
 
+  // The payment lists just the batches that paid, each once, in the order of spending.
+  claim result.draws.map(draw => draw.payer(old @holdings)) == payers(old @holdings, use)
+
   if not @listings.has(use.product) {
     @listings[use.product] = @holdings.map(holding => holding.batch.products.has(use.product))
   }
@@ -134,11 +148,23 @@ pub fn Wallet.pay(edit self, use: Use) -> Payment {
   is_listed = @listings.get(use.product) else panic("it was just added")
   var draws = List<Draw>(), owed: Int = use.credits
   spec was = @holdings
+  prove every i in 0..was.size { share_at(was, i, use) == share_of(was, was[i], use) } by {
+    shares_go_by_position(was, i, use)
+  }
+
+  spec var done = 0
   for at in 0..@holdings.size {
+    invariant done == at
     invariant owed == max(use.credits - was[..at].sum(holding => usable(holding, use)), 0)
     invariant every i in 0..at { @holdings[i].spent == was[i].spent + share_at(was, i, use) }
+    invariant draws.map(draw => draw.payer(was))
+      == was[..at]
+        .filter(holding => share_of(was, holding, use) > 0)
+        .map(holding => (holding.id, share_of(was, holding, use)))
 
     if owed == 0 { break }
+    spec done += 1
+    prove share_at(was, at, use) == share_of(was, was[at], use)
     if not (is_listed[at] and @holdings[at].batch.is_valid_at(use.used_at)) { continue }
     unspent = @holdings[at].unspent()
     if unspent == 0 { continue }
@@ -150,10 +176,10 @@ pub fn Wallet.pay(edit self, use: Use) -> Payment {
   }
 
   prove every i in 0..was.size { @holdings[i].spent == was[i].spent + share_at(was, i, use) }
-  prove every i in 0..was.size { share_at(was, i, use) == share_of(was, was[i], use) } by {
-    shares_go_by_position(was, i, use)
-  }
-
+  prove every i in done..was.size { share_at(was, i, use) == 0 }
+  proof filter_none(was[done..], holding => share_of(was, holding, use) > 0)
+  proof filter_join(was[..done], was[done..], holding => share_of(was, holding, use) > 0)
+  prove identical(was[..done] + was[done..], was)
   @unpaid += owed
   Payment { draws, unpaid: owed }
 }
