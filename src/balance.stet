@@ -15,6 +15,16 @@ pub data BatchBalance {
   remaining: Int,
 }
 
+pub spec fn BatchBalance.shows(self, holding: Holding) -> Bool {
+  @id == holding.id
+    and @kind == holding.batch.kind
+    and identical(@products, holding.batch.products)
+    and @starts_at == holding.batch.starts_at
+    and @expires_at == holding.batch.expires_at
+    and @issued == holding.batch.credits
+    and @spent == holding.spent
+}
+
 // The credits that will be lost next, unless they're spent before then.
 pub data Lapse { at: Moment, credits: Int, batches: List<Text> }
 
@@ -61,15 +71,7 @@ pub fn Balance.of(wallet: Wallet, at: Moment) -> Balance {
 
   // Every batch is shown as it was issued, with what the wallet has spent of it.
   claim result.batches.size == wallet.holdings.size and result.unpaid == wallet.unpaid
-  claim every i, holding in wallet.holdings {
-    result.batches[i].id == holding.id
-      and result.batches[i].kind == holding.batch.kind
-      and identical(result.batches[i].products, holding.batch.products)
-      and result.batches[i].starts_at == holding.batch.starts_at
-      and result.batches[i].issued == holding.batch.credits
-      and result.batches[i].expires_at == holding.batch.expires_at
-      and result.batches[i].spent == holding.spent
-  }
+  claim every i, holding in wallet.holdings { result.batches[i].shows(holding) }
 
   // No credits lapse before the customer was told to expect it, and the warning is about credits
   // that they really have.

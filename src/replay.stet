@@ -2,6 +2,8 @@
 // Payments aren't stored, so a late report or a backdated batch has none to undo. It only discards
 // the checkpoints after it, which are there to keep replays short.
 import json { Json }
+import ./key_order
+import ./meaning { has_paid, is_sound, is_through, issued_to, sums_up, uses_through, uses_until }
 import ./state { Checkpoint, State, UseKey }
 import ./wallet { Credits, Holding, Use, Wallet, is_eligible, payers, share_of }
 
@@ -12,26 +14,76 @@ fn use_of(key: UseKey, credits: Credits) -> Use {
 
 // A batch that was issued since the checkpoint starts after it, and so has spent nothing yet.
 fn restore_wallet(state: State, customer: Str, checkpoint: Checkpoint) -> Wallet {
-  holdings = state.batches.all().under(customer).to_list().map((((_, id), batch)) => {
+  spec issued = issued_to(state.batches, customer)
+  claim every covered: UseKey? {
+    uses = uses_through(state.usage, covered)
+    if sums_up(checkpoint, issued, uses) { has_paid(result, issued, uses) }
+  }
+
+  rows = state.batches.all().under(customer).to_list()
+  holdings = rows.map((((_, id), batch)) => {
     Holding { id, batch, spent: checkpoint.spent.get(id) else 0 }
   })
 
-  Wallet(holdings, checkpoint.unpaid)
+  proof meaning.walk_finds_issued(state.batches, customer, rows)
+  proof meaning.ids_differ(state.batches, customer)
+  wallet = Wallet(holdings, checkpoint.unpaid)
+  prove every covered: UseKey? {
+    if sums_up(checkpoint, issued, uses_through(state.usage, covered)) {
+      has_paid(wallet, issued, uses_through(state.usage, covered))
+    }
+  } by {
+    meaning.restores(wallet, holdings, checkpoint, issued, uses_through(state.usage, covered))
+  }
+
+  wallet
 }
 
 // The customer's wallet once it has paid for every use up to and including `last`.
 fn wallet_through(state: State, customer: Str, last: UseKey?) -> Wallet {
+  spec issued = issued_to(state.batches, customer)
+  proved require if last is some(key) { key.0 == customer }
+  claim if is_sound(state) { has_paid(result, issued, uses_through(state.usage, last)) }
+
+  proof meaning.empty_checkpoint_is_right(state.batches, state.usage, customer)
   end = last else return restore_wallet(state, customer, Checkpoint {})
+  proof key_order.range_ends_at_key(end)
   nearest = state.checkpoints.all().under(customer).through(end).reversed().limit(1).to_list().pop()
   var uses_left = state.usage.all().under(customer).through(end), checkpoint = Checkpoint {}
+  spec var done: UseKey? = none
   if nearest is some((covered, saved)) {
     uses_left = uses_left.after(covered)
     checkpoint = saved
+    spec done = covered
+    proof key_order.range_ends_at_key(covered)
+    proof meaning.checkpoint_is_right(state, covered)
   }
 
   var wallet = restore_wallet(state, customer, checkpoint)
-  for row in take uses_left { _ = wallet.pay(use_of(row.key(), row.value())) }
+  for row in take uses_left {
+    invariant if is_sound(state) and done is some(key) { is_through(key, end) }
+    invariant if is_sound(state) {
+      every key: UseKey {
+        _rest.rows_left().has(key)
+          == (state.usage.row(key) is not none
+            and is_through(key, end)
+            and not is_through(key, done))
+      }
+    }
 
+    invariant if is_sound(state) { has_paid(wallet, issued, uses_through(state.usage, done)) }
+
+    key = row.key()
+    credits = row.value()
+    use = use_of(key, credits)
+    spec was = wallet
+    _ = wallet.pay(use)
+    proof if is_sound(state) { meaning.one_more_use(state.usage, done, key, credits) }
+    proof meaning.pays_one_more(was, wallet, issued, uses_through(state.usage, done), use)
+    spec done = key
+  }
+
+  proof if is_sound(state) { meaning.same_uses(state.usage, done, last) }
   wallet
 }
 
@@ -48,7 +100,13 @@ pub fn checkpoint_through(state: State, last: UseKey) -> Checkpoint {
 
 // The customer's wallet once it has paid for every use up to and including that moment.
 pub fn wallet_at(state: State, customer: Str, at: Moment) -> Wallet {
+  claim if is_sound(state) {
+    has_paid(result, issued_to(state.batches, customer), uses_until(state.usage, customer, at))
+  }
+
   last = state.usage.all().under(customer).through((customer, at)).reversed().limit(1).keys().pop()
+  proof key_order.range_ends_at_moment(customer, at)
+  proof if is_sound(state) { meaning.uses_end_at(state.usage, customer, at, last) }
   wallet_through(state, customer, last)
 }
 

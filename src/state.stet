@@ -23,7 +23,7 @@ pub type UseKey = (Text, Moment, Text, Text)
 pub data UsageIndexes { pub report: store.Index<(Text, Text, Text)> }
 
 // Each product numbers its own reports, so a report is known by its customer, product and id.
-UsageIndexes is store.Indexes<UseKey, Credits> {
+pub UsageIndexes is store.Indexes<UseKey, Credits> {
   fn add_keys(edit self, key: UseKey, _credits: Credits) {
     (customer, _, product, id) = key
     @report.add_unique((customer, product, id))

@@ -5,8 +5,9 @@ import server/verbs { Verbs }
 import ./access { Viewer }
 import ./balance { Balance }
 import ./ledger
+import ./meaning { after_uses, has_paid, is_sound, issued_to, uses_until }
 import ./replay { PaidUse }
-import ./state { database }
+import ./state { State, database }
 import ./timestamp { Timestamp }
 
 pub fn add_routes(edit router: http.Router<Text>) {
@@ -17,12 +18,46 @@ pub fn add_routes(edit router: http.Router<Text>) {
 data BalanceQuery is http.Query { at: Timestamp? }
 
 fn show_balance(viewer: Viewer, request: Request, query: BalanceQuery) -> Balance {
+  claim before balance_of(_, asked, _) { asked == viewer.customer }
+
   customer = copy viewer.customer
   at: Moment = query.at else Clock.now()
-  database.read(request, state => {
-    ledger.check_customer(state, customer)
-    Balance.of(replay.wallet_at(state, customer, at), at)
-  })
+  database.read(request, state => balance_of(state, customer, at))
+}
+
+pub fn balance_of(state: State, customer: Str, at: Moment) -> Balance {
+  spec issued = issued_to(state.batches, customer)
+  spec uses = uses_until(state.usage, customer, at)
+  spec holdings = after_uses(issued, uses)
+
+  claim succeeds == (state.customers.row(customer) is not none)
+
+  // Each credit that the customer had used by then is counted once, as spent or as unpaid.
+  claim if succeeds and is_sound(state) {
+    result.spent + result.unpaid == uses.sum(use => use.credits)
+  }
+
+  // It shows just the customer's own batches, each with its shares of those uses.
+  claim if succeeds and is_sound(state) {
+    result.batches.size == holdings.size
+      and every holding in holdings {
+        any shown in result.batches { shown.shows(holding) }
+      }
+      and every shown in result.batches {
+        any holding in holdings { shown.shows(holding) }
+      }
+  }
+
+  // So all that's claimed of `Balance.of` is true of the reply.
+  claim if succeeds {
+    identical(result, Balance.of(replay.wallet_at(state, customer, at), at))
+  }
+
+  ledger.check_customer(state, customer)
+  wallet = replay.wallet_at(state, customer, at)
+  proof unfold has_paid(wallet, issued, uses)
+  proof permutation_sum(wallet.holdings, holdings, holding => holding.spent)
+  Balance.of(wallet, at)
 }
 
 type PageSize = Int where 1 <= it <= 500

@@ -114,6 +114,8 @@ pub fn Wallet.pay(edit self, use: Use) -> Payment {
   claim result.unpaid >= 0
   claim result.draws.sum(draw => draw.credits) + result.unpaid == use.credits
   claim @unpaid == old @unpaid + result.unpaid
+  claim @holdings.sum(holding => holding.spent) + result.unpaid
+    == (old @holdings).sum(holding => holding.spent) + use.credits
 
   // Each batch loses just what the payment shows, and is otherwise the same.
   claim @holdings.size == (old @holdings).size

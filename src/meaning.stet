@@ -1,0 +1,102 @@
+// What a customer's batches and uses come to, said as plainly as it can be, with no sorting, caches
+// or checkpoints. None of this runs. The claims in replay.stet say that the real replay agrees.
+part proofs/meaning
+
+import server/store
+import ./key_order { ranges_go_by_key }
+import ./state { Checkpoint, State, UsageIndexes, UseKey }
+import ./wallet { Batch, Credits, Holding, Use, Wallet, goes_before, payers, share_of, usable }
+
+pub type Batches = store.Table<(Text, Text), Batch>
+pub type Usage = store.Table<UseKey, Credits, store.InMemory, UsageIndexes>
+pub type Checkpoints = store.Table<UseKey, Checkpoint>
+
+// A customer's stored batches, with nothing spent.
+pub spec fn issued_to(batches: Batches, customer: Text) -> [Holding] {
+  opaque
+
+  batches.entries()
+    .filter(((key, _)) => key.0 == customer)
+    .map(((key, batch)) => Holding { id: key.1, batch })
+}
+
+// The stored uses of one customer up to and including `last`, in the order of their times.
+pub spec fn uses_through(usage: Usage, last: UseKey?) -> [Use] {
+  opaque
+
+  usage.entries().filter(((key, _)) => is_through(key, last)).map(row => as_use(row))
+}
+
+pub spec fn is_through(key: UseKey, last: UseKey?) -> Bool {
+  last is some(end) and key.0 == end.0 and key <= end
+}
+
+// The same, up to and including a moment.
+pub spec fn uses_until(usage: Usage, customer: Text, at: Moment) -> [Use] {
+  opaque
+
+  usage.entries().filter(((key, _)) => key.0 == customer and key.1 <= at).map(row => as_use(row))
+}
+
+pub spec fn as_use(row: (UseKey, Credits)) -> Use {
+  ((_, used_at, product, _), credits) = row
+  Use { product, used_at, credits }
+}
+
+pub spec fn after_use(holdings: [Holding], use: Use) -> [Holding] {
+  holdings.map(holding => {
+    Holding { ..holding, spent: holding.spent + share_of(holdings, holding, use) }
+  })
+}
+
+// The holdings once they have paid for each of the uses in turn.
+pub spec fn after_uses(holdings: [Holding], uses: [Use]) -> [Holding] {
+  claim result.size == holdings.size
+  claim every at, was in holdings {
+    result[at].id == was.id and identical(result[at].batch, was.batch)
+  }
+
+  last = uses.last() else return holdings
+  after_use(after_uses(holdings, uses[..uses.size - 1]), last)
+}
+
+pub spec fn unpaid_after(issued: [Holding], uses: [Use]) -> Int {
+  uses.sum(use => use.credits) - after_uses(issued, uses).sum(holding => holding.spent)
+}
+
+// Whether the wallet holds just those batches, and has paid for each of those uses once.
+pub spec fn has_paid(wallet: Wallet, issued: [Holding], uses: [Use]) -> Bool {
+  opaque
+
+  is_permutation(wallet.holdings, after_uses(issued, uses))
+    and wallet.unpaid == unpaid_after(issued, uses)
+}
+
+// Whether the checkpoint says what those uses took from each of those batches, and names no others.
+pub spec fn sums_up(checkpoint: Checkpoint, issued: [Holding], uses: [Use]) -> Bool {
+  opaque
+
+  checkpoint.unpaid == unpaid_after(issued, uses)
+    and every holding in after_uses(issued, uses) {
+      holding.spent == (checkpoint.spent.get(holding.id) else 0)
+    }
+    and every id, _ in checkpoint.spent {
+      any holding in issued { holding.id == id }
+    }
+}
+
+// Whether each checkpoint sums up its customer's uses as far as the one that it's stored under.
+pub spec fn are_right(checkpoints: Checkpoints, batches: Batches, usage: Usage) -> Bool {
+  opaque
+
+  every last: UseKey {
+    if checkpoints.row(last) is some(checkpoint) {
+      sums_up(checkpoint, issued_to(batches, last.0), uses_through(usage, last))
+    }
+  }
+}
+
+// What the claims about replays rest on.
+pub spec fn is_sound(state: State) -> Bool {
+  ranges_go_by_key() and are_right(state.checkpoints, state.batches, state.usage)
+}

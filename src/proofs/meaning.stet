@@ -1,0 +1,216 @@
+// Lemmas about the definitions in meaning.stet.
+part of meaning
+
+// A holding's share doesn't depend on how the holdings are listed.
+proof fn shares_ignore_order(a: [Holding], b: [Holding], holding: Holding, use: Use) {
+  require is_permutation(a, b)
+  claim share_of(a, holding, use) == share_of(b, holding, use)
+
+  permutation_sum(a, b, other => if goes_before(other, holding) { usable(other, use) } else { 0 })
+}
+
+proof fn after_use_ignores_order(a: [Holding], b: [Holding], use: Use) {
+  require is_permutation(a, b)
+  claim is_permutation(after_use(a, use), after_use(b, use))
+
+  prove every holding in a { share_of(a, holding, use) == share_of(b, holding, use) } by {
+    shares_ignore_order(a, b, holding, use)
+  }
+
+  prove identical(
+    after_use(a, use),
+    a.map(holding => Holding { ..holding, spent: holding.spent + share_of(b, holding, use) }),
+  )
+
+  permutation_map(a, b, holding => Holding {
+    ..holding,
+    spent: holding.spent + share_of(b, holding, use),
+  })
+}
+
+// What `Wallet.pay` does to a wallet.
+pub spec fn is_after_use(now: Wallet, was: Wallet, use: Use) -> Bool {
+  identical(now.holdings, after_use(was.holdings, use))
+    and now.holdings.sum(holding => holding.spent) + now.unpaid
+      == was.holdings.sum(holding => holding.spent) + was.unpaid + use.credits
+}
+
+pub proof fn pays_one_more(was: Wallet, now: Wallet, issued: [Holding], uses: [Use], use: Use) {
+  require is_after_use(now, was, use)
+  claim if has_paid(was, issued, uses) { has_paid(now, issued, uses + [use]) }
+
+  if not has_paid(was, issued, uses) { return }
+  unfold has_paid(was, issued, uses)
+  unfold has_paid(now, issued, uses + [use])
+  after_use_ignores_order(was.holdings, after_uses(issued, uses), use)
+  prove identical((uses + [use])[..uses.size], uses)
+  prove identical(after_uses(issued, uses + [use]), after_use(after_uses(issued, uses), use))
+  permutation_sum(was.holdings, after_uses(issued, uses), holding => holding.spent)
+  permutation_sum(now.holdings, after_uses(issued, uses + [use]), holding => holding.spent)
+}
+
+pub proof fn no_uses_at_first(usage: Usage) {
+  claim uses_through(usage, none).size == 0
+
+  unfold uses_through(usage, none)
+}
+
+// Whether `key` is the first of its customer's uses after `previous`.
+pub spec fn comes_next(usage: Usage, previous: UseKey?, key: UseKey) -> Bool {
+  every other: UseKey {
+    if usage.row(other) is not none {
+      is_through(other, previous) == (other.0 == key.0 and other < key)
+    }
+  }
+}
+
+pub proof fn one_more_use(usage: Usage, previous: UseKey?, key: UseKey, credits: Credits) {
+  require usage.row(key) == some(credits), comes_next(usage, previous, key)
+  claim identical(
+    uses_through(usage, key),
+    uses_through(usage, previous) + [as_use((key, credits))],
+  )
+
+  unfold uses_through(usage, key)
+  unfold uses_through(usage, previous)
+  rows = usage.entries()
+  prove any row in rows { row.0 == key }
+  if rows.find_where(row => row.0 == key) is some(at) {
+    prove identical(rows[at], (key, credits))
+    prove every row in rows[..at] { row.0 < key }
+    prove every row in rows[at + 1..] { key < row.0 }
+    prove every row in rows {
+      is_through(row.0, previous) == (row.0.0 == key.0 and row.0 < key)
+    }
+
+    filter_gains_last(rows, at, row => is_through(row.0, previous), row => is_through(row.0, key))
+  }
+}
+
+proof fn filter_gains_last<T: Exact>(xs: [T], at: Int, was: fn(T) -> Bool, now: fn(T) -> Bool) {
+  require 0 <= at < xs.size, now(xs[at]), not was(xs[at])
+  require every x in xs[..at] { was(x) == now(x) }
+  require every x in xs[at + 1..] { not was(x) and not now(x) }
+  claim identical(xs.filter(now), xs.filter(was) + [xs[at]])
+
+  prove identical(xs, xs[..at] + [xs[at]] + xs[at + 1..])
+
+  filter_same(xs[..at], was, now)
+  filter_none(xs[at + 1..], was)
+  filter_none(xs[at + 1..], now)
+  filter_join(xs[..at] + [xs[at]], xs[at + 1..], was)
+  filter_join(xs[..at] + [xs[at]], xs[at + 1..], now)
+}
+
+pub proof fn same_uses(usage: Usage, a: UseKey?, b: UseKey?) {
+  require every key: UseKey {
+    if usage.row(key) is not none { is_through(key, a) == is_through(key, b) }
+  }
+
+  claim identical(uses_through(usage, a), uses_through(usage, b))
+
+  unfold uses_through(usage, a)
+  unfold uses_through(usage, b)
+  filter_same(usage.entries(), row => is_through(row.0, a), row => is_through(row.0, b))
+}
+
+pub proof fn uses_end_at(usage: Usage, customer: Text, at: Moment, last: UseKey?) {
+  require every key: UseKey {
+    if usage.row(key) is not none { is_through(key, last) == (key.0 == customer and key.1 <= at) }
+  }
+
+  claim identical(uses_through(usage, last), uses_until(usage, customer, at))
+
+  unfold uses_through(usage, last)
+  unfold uses_until(usage, customer, at)
+  filter_same(
+    usage.entries(),
+    row => is_through(row.0, last),
+    row => row.0.0 == customer and row.0.1 <= at,
+  )
+}
+
+// A walk over a customer's batches finds those that `issued_to` lists.
+pub proof fn walk_finds_issued(batches: Batches, customer: Text, rows: [((Text, Text), Batch)]) {
+  require rows.strictly_sorted((a, b) => a.0 < b.0)
+  require every row in rows {
+    row.0.0 == customer and identical(batches.row(row.0), some(row.1))
+  }
+
+  require every key: (Text, Text) {
+    if key.0 == customer and batches.row(key) is not none {
+      any row in rows { row.0 == key }
+    }
+  }
+
+  claim identical(
+    issued_to(batches, customer),
+    rows.map(((key, batch)) => Holding { id: key.1, batch }),
+  )
+
+  unfold issued_to(batches, customer)
+  stored = batches.entries().filter(((key, _)) => key.0 == customer)
+  prove batches.entries().strictly_sorted((a, b) => a.0 < b.0)
+  prove every row in rows {
+    any other in batches.entries() { identical(other, row) }
+  } by {
+    prove any other in batches.entries() { other.0 == row.0 }
+  }
+
+  prove every row in stored {
+    any other in rows { identical(other, row) }
+  } by {
+    prove any other in rows { other.0 == row.0 }
+  }
+
+  same_members_sorted(rows, stored, (a, b) => a.0 < b.0)
+}
+
+pub proof fn ids_differ(batches: Batches, customer: Text) {
+  claim issued_to(batches, customer).all_distinct(holding => holding.id)
+
+  unfold issued_to(batches, customer)
+  prove batches.entries().strictly_sorted((a, b) => a.0 < b.0)
+  prove batches.entries()
+    .filter(((key, _)) => key.0 == customer)
+    .strictly_sorted((a, b) => a.0 < b.0)
+}
+
+pub proof fn empty_checkpoint_is_right(batches: Batches, usage: Usage, customer: Text) {
+  claim sums_up(Checkpoint {}, issued_to(batches, customer), uses_through(usage, none))
+
+  no_uses_at_first(usage)
+  unfold issued_to(batches, customer)
+  unfold sums_up(Checkpoint {}, issued_to(batches, customer), uses_through(usage, none))
+}
+
+pub proof fn checkpoint_is_right(state: State, last: UseKey) {
+  claim if is_sound(state) and state.checkpoints.row(last) is some(checkpoint) {
+    sums_up(checkpoint, issued_to(state.batches, last.0), uses_through(state.usage, last))
+  }
+
+  unfold are_right(state.checkpoints, state.batches, state.usage)
+}
+
+pub proof fn restores(
+  wallet: Wallet,
+  holdings: [Holding],
+  checkpoint: Checkpoint,
+  issued: [Holding],
+  uses: [Use],
+) {
+  require is_permutation(wallet.holdings, holdings), wallet.unpaid == checkpoint.unpaid
+  require holdings.size == issued.size
+  require every at, holding in holdings {
+    holding.id == issued[at].id
+      and identical(holding.batch, issued[at].batch)
+      and holding.spent == (checkpoint.spent.get(holding.id) else 0)
+  }
+
+  require sums_up(checkpoint, issued, uses)
+  claim has_paid(wallet, issued, uses)
+
+  unfold sums_up(checkpoint, issued, uses)
+  unfold has_paid(wallet, issued, uses)
+  prove identical(holdings, after_uses(issued, uses))
+}
