@@ -31,11 +31,27 @@ pub spec fn is_through(key: UseKey, last: UseKey?) -> Bool {
   last is some(end) and key.0 == end.0 and key <= end
 }
 
+// The same, up to but not including `next`.
+pub spec fn uses_before(usage: Usage, next: UseKey) -> [Use] {
+  opaque
+
+  usage.entries().filter(((key, _)) => key.0 == next.0 and key < next).map(row => as_use(row))
+}
+
 // The same, up to and including a moment.
 pub spec fn uses_until(usage: Usage, customer: Text, at: Moment) -> [Use] {
   opaque
 
   usage.entries().filter(((key, _)) => key.0 == customer and key.1 <= at).map(row => as_use(row))
+}
+
+// Whether `key` is the first of its customer's uses after `previous`.
+pub spec fn comes_next(usage: Usage, previous: UseKey?, key: UseKey) -> Bool {
+  every other: UseKey {
+    if usage.row(other) is not none {
+      is_through(other, previous) == (other.0 == key.0 and other < key)
+    }
+  }
 }
 
 pub spec fn as_use(row: (UseKey, Credits)) -> Use {
@@ -47,6 +63,13 @@ pub spec fn after_use(holdings: [Holding], use: Use) -> [Holding] {
   holdings.map(holding => {
     Holding { ..holding, spent: holding.spent + share_of(holdings, holding, use) }
   })
+}
+
+// What `Wallet.pay` does to a wallet.
+pub spec fn is_after_use(now: Wallet, was: Wallet, use: Use) -> Bool {
+  identical(now.holdings, after_use(was.holdings, use))
+    and now.holdings.sum(holding => holding.spent) + now.unpaid
+      == was.holdings.sum(holding => holding.spent) + was.unpaid + use.credits
 }
 
 // The holdings once they have paid for each of the uses in turn.

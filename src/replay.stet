@@ -3,7 +3,10 @@
 // the checkpoints after it, which are there to keep replays short.
 import json { Json }
 import ./key_order
-import ./meaning { has_paid, is_sound, is_through, issued_to, sums_up, uses_through, uses_until }
+import ./meaning {
+  after_uses, as_use, has_paid, is_sound, uses_before, is_through, issued_to, sums_up, uses_through,
+  uses_until,
+}
 import ./state { Checkpoint, State, UseKey }
 import ./wallet { Credits, Holding, Use, Wallet, is_eligible, payers, share_of }
 
@@ -123,17 +126,142 @@ pub data PaidUse is Json {
   unpaid: Int,
 }
 
+pub spec fn PaidUse.key(self, customer: Text) -> UseKey { (customer, @used_at, @product, @id) }
+
+// Whether it's one of the customer's stored uses, with the shares that their batches have to pay
+// after all of their earlier uses.
+pub spec fn PaidUse.is_right(self, state: State, customer: Text) -> Bool {
+  opaque
+
+  key = @key(customer)
+  holdings = after_uses(issued_to(state.batches, customer), uses_before(state.usage, key))
+  state.usage.row(key) == some(@credits)
+    and is_permutation(
+      @paid_by.map(share => share.payer()),
+      payers(holdings, as_use((key, @credits))),
+    )
+    and @paid_by.sum(share => share.credits) + @unpaid == @credits
+}
+
 // What paid for each of one customer's uses from `first` through `last`, oldest first.
 pub fn paid_uses(state: State, first: UseKey, last: UseKey) -> List<PaidUse> {
+  proved require first.0 == last.0
+  claim if is_sound(state) {
+    every shown in result {
+      shown.is_right(state, first.0) and first <= shown.key(first.0) <= last
+    }
+  }
+
+  // None is repeated or left out.
+  claim if is_sound(state) {
+    every j in 0..result.size {
+      every i in 0..j { result[i].key(first.0) < result[j].key(first.0) }
+    }
+  }
+
+  claim every key: UseKey {
+    if is_sound(state) and state.usage.row(key) is not none and first <= key <= last {
+      any shown in result { shown.key(first.0) == key }
+    }
+  }
+
   customer = first.0
-  previous = state.usage.all().under(customer).before(first).reversed().limit(1).keys().pop()
+  proof key_order.range_ends_at_key(first)
+  proof key_order.range_ends_at_key(last)
+  previous = previous_use(state, first)
   var wallet = wallet_through(state, customer, previous), paid = List<PaidUse>()
+  spec issued = issued_to(state.batches, customer)
+  spec var done = previous
   for row in state.usage.all().from(first).through(last) {
+    invariant if is_sound(state) and done is some(key) { key.0 == customer }
+    invariant if is_sound(state) {
+      every key: UseKey {
+        if state.usage.row(key) is not none and key.0 == customer and key < first {
+          is_through(key, done)
+        }
+      }
+    }
+
+    invariant if is_sound(state) {
+      every key: UseKey {
+        _rest.rows_left().has(key)
+          == (state.usage.row(key) is not none
+            and is_through(key, last)
+            and not is_through(key, done))
+      }
+    }
+
+    invariant if is_sound(state) { has_paid(wallet, issued, uses_through(state.usage, done)) }
+    invariant if is_sound(state) {
+      every shown in paid {
+        shown.is_right(state, customer)
+          and is_through(shown.key(customer), done)
+          and first <= shown.key(customer) <= last
+      }
+    }
+
+    invariant if is_sound(state) {
+      every j in 0..paid.size {
+        every i in 0..j { paid[i].key(customer) < paid[j].key(customer) }
+      }
+    }
+
+    invariant every key: UseKey {
+      if is_sound(state)
+          and state.usage.row(key) is not none
+          and first <= key
+          and is_through(key, done) {
+        any shown in paid { shown.key(customer) == key }
+      }
+    }
+
     key = row.key()
-    paid.push(pay_and_show(edit wallet, key.3, use_of(key, row.value())))
+    proof if is_sound(state) {
+      prove key.0 == customer and key <= last and not is_through(key, done)
+      prove every other: UseKey {
+        if is_through(other, done) { other.0 == customer and other < key }
+      }
+
+      prove every other: UseKey {
+        if other.0 == customer and other < key { is_through(other, last) }
+      }
+
+      prove every other: UseKey {
+        if state.usage.row(other) is not none
+            and is_through(other, last)
+            and not is_through(other, done) {
+          key <= other
+        }
+      }
+
+      prove meaning.comes_next(state.usage, done, key)
+    }
+
+    use = use_of(key, row.value())
+    spec was = wallet
+    shown = pay_and_show(edit wallet, key.3, use)
+    proof if is_sound(state) {
+      meaning.one_more_use(state.usage, done, key, use.credits)
+      meaning.pays_one_more(was, wallet, issued, uses_through(state.usage, done), use)
+      meaning.uses_end_before(state.usage, done, key)
+      meaning.same_payers(was, issued, uses_through(state.usage, done), use)
+      prove shown.key(customer) == key
+      prove shown.is_right(state, customer) by { unfold shown.is_right(state, customer) }
+    }
+
+    paid.push(shown)
+    spec done = key
   }
 
   paid
+}
+
+fn previous_use(state: State, key: UseKey) -> UseKey? {
+  claim if result is some(previous) { previous.0 == key.0 }
+  claim if is_sound(state) { meaning.comes_next(state.usage, result, key) }
+
+  proof key_order.range_ends_at_key(key)
+  state.usage.all().under(key.0).before(key).reversed().limit(1).keys().pop()
 }
 
 fn pay_and_show(edit wallet: Wallet, id: Str, use: Use) -> PaidUse {
@@ -147,10 +275,11 @@ fn pay_and_show(edit wallet: Wallet, id: Str, use: Use) -> PaidUse {
 
   // It names just the batches that had to pay, with their shares, and that's what each one loses.
   claim result.paid_by.map(share => share.payer()) == payers(old wallet.holdings, use)
-  claim wallet.holdings.size == (old wallet.holdings).size
-  claim every at, was in old wallet.holdings {
-    wallet.holdings[at].spent == was.spent + share_of(old wallet.holdings, was, use)
-  }
+  claim meaning.is_after_use(wallet, old wallet, use)
+
+  // The use is shown as it was reported.
+  claim (result.id, result.product, result.used_at, result.credits)
+    == (id, use.product, use.used_at, use.credits)
 
   payment = wallet.pay(use)
   paid_by = payment.draws.map(draw => {

@@ -7,7 +7,7 @@ import ./balance { Balance }
 import ./ledger
 import ./meaning { after_uses, has_paid, is_sound, issued_to, uses_until }
 import ./replay { PaidUse }
-import ./state { State, database }
+import ./state { State, UseKey, database }
 import ./timestamp { Timestamp }
 
 pub fn add_routes(edit router: http.Router<Text>) {
@@ -67,20 +67,49 @@ data UsageQuery is http.Query { until: Timestamp?, from: Text = "", limit: PageS
 data UsagePage { usage: List<PaidUse>, next: Text? }
 UsagePage is Json { writes_null = true }
 
-// Lists the newest uses first.
 fn list_usage(viewer: Viewer, request: Request, query: UsageQuery) -> UsagePage {
+  claim before usage_of(_, asked, _) { asked == viewer.customer }
+
   customer = copy viewer.customer
-  database.read(request, state => {
-    ledger.check_customer(state, customer)
-    var rows = state.usage.all().under(customer)
-    if query.until is some(until) { rows = rows.through((customer, until)) }
+  database.read(request, state => usage_of(state, customer, query))
+}
 
-    page = rows.reversed().page(query.from, query.limit, (key, _) => some(copy key))
-    usage = match (page.items.last(), page.items.first()) {
-      (some(oldest), some(newest)) => replay.paid_uses(state, oldest, newest).reversed()
-      else => []
+// Lists the newest uses first.
+fn usage_of(state: State, customer: Str, query: UsageQuery) -> UsagePage {
+  claim succeeds == (state.customers.row(customer) is not none)
+
+  // Whatever `from` is, a page has only the customer's own uses, each with what really paid for it.
+  claim if succeeds and is_sound(state) {
+    every shown in result.usage { shown.is_right(state, customer) }
+  }
+
+  // They're newest first, with none repeated, and none left out between two that are shown.
+  claim if succeeds and is_sound(state) {
+    every j in 0..result.usage.size {
+      every i in 0..j {
+        result.usage[i].key(customer) > result.usage[j].key(customer)
+      }
     }
+  }
 
-    UsagePage { usage, next: page.next }
-  })
+  claim if succeeds and is_sound(state) and result.usage.size > 0 {
+    (newest, oldest) = (result.usage[0], result.usage[result.usage.size - 1])
+    every key: UseKey {
+      if state.usage.row(key) is not none and oldest.key(customer) <= key <= newest.key(customer) {
+        any shown in result.usage { shown.key(customer) == key }
+      }
+    }
+  }
+
+  ledger.check_customer(state, customer)
+  var rows = state.usage.all().under(customer)
+  if query.until is some(until) { rows = rows.through((customer, until)) }
+
+  page = rows.reversed().page(query.from, query.limit, (key, _) => some(copy key))
+  usage = match (page.items.last(), page.items.first()) {
+    (some(oldest), some(newest)) => replay.paid_uses(state, oldest, newest).reversed()
+    else => []
+  }
+
+  UsagePage { usage, next: page.next }
 }

@@ -28,13 +28,6 @@ proof fn after_use_ignores_order(a: [Holding], b: [Holding], use: Use) {
   })
 }
 
-// What `Wallet.pay` does to a wallet.
-pub spec fn is_after_use(now: Wallet, was: Wallet, use: Use) -> Bool {
-  identical(now.holdings, after_use(was.holdings, use))
-    and now.holdings.sum(holding => holding.spent) + now.unpaid
-      == was.holdings.sum(holding => holding.spent) + was.unpaid + use.credits
-}
-
 pub proof fn pays_one_more(was: Wallet, now: Wallet, issued: [Holding], uses: [Use], use: Use) {
   require is_after_use(now, was, use)
   claim if has_paid(was, issued, uses) { has_paid(now, issued, uses + [use]) }
@@ -53,15 +46,6 @@ pub proof fn no_uses_at_first(usage: Usage) {
   claim uses_through(usage, none).size == 0
 
   unfold uses_through(usage, none)
-}
-
-// Whether `key` is the first of its customer's uses after `previous`.
-pub spec fn comes_next(usage: Usage, previous: UseKey?, key: UseKey) -> Bool {
-  every other: UseKey {
-    if usage.row(other) is not none {
-      is_through(other, previous) == (other.0 == key.0 and other < key)
-    }
-  }
 }
 
 pub proof fn one_more_use(usage: Usage, previous: UseKey?, key: UseKey, credits: Credits) {
@@ -213,4 +197,38 @@ pub proof fn restores(
   unfold sums_up(checkpoint, issued, uses)
   unfold has_paid(wallet, issued, uses)
   prove identical(holdings, after_uses(issued, uses))
+}
+
+pub proof fn uses_end_before(usage: Usage, previous: UseKey?, key: UseKey) {
+  require comes_next(usage, previous, key)
+  claim identical(uses_through(usage, previous), uses_before(usage, key))
+
+  unfold uses_through(usage, previous)
+  unfold uses_before(usage, key)
+  filter_same(
+    usage.entries(),
+    row => is_through(row.0, previous),
+    row => row.0.0 == key.0 and row.0 < key,
+  )
+}
+
+pub proof fn same_payers(wallet: Wallet, issued: [Holding], uses: [Use], use: Use) {
+  require has_paid(wallet, issued, uses)
+  claim is_permutation(payers(wallet.holdings, use), payers(after_uses(issued, uses), use))
+
+  unfold has_paid(wallet, issued, uses)
+  (a, b) = (wallet.holdings, after_uses(issued, uses))
+  prove every holding in a { share_of(a, holding, use) == share_of(b, holding, use) } by {
+    shares_ignore_order(a, b, holding, use)
+  }
+
+  filter_same(a, holding => share_of(a, holding, use) > 0, holding => share_of(b, holding, use) > 0)
+  paying = a.filter(holding => share_of(b, holding, use) > 0)
+  prove identical(payers(a, use), paying.map(holding => (holding.id, share_of(b, holding, use))))
+  permutation_filter(a, b, holding => share_of(b, holding, use) > 0)
+  permutation_map(
+    paying,
+    b.filter(holding => share_of(b, holding, use) > 0),
+    holding => (holding.id, share_of(b, holding, use)),
+  )
 }
