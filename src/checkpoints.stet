@@ -4,6 +4,8 @@ import server/http
 import server/jobs
 import server/saved_state { Tx }
 import server/store
+import ./key_order { ranges_go_by_key }
+import ./meaning { has_discarded, is_sound }
 import ./replay
 import ./state { State, UseKey, database }
 import ./wallet { Credits }
@@ -46,13 +48,21 @@ fn uncovered(state: State, customer: Str) -> store.Iter<UseKey, Credits> {
 // Saves a checkpoint `interval` uses after the customer's latest one, if they have that many.
 pub fn save_next(edit state: State, customer: Str, interval: Int) {
   require interval > 0
+  claim if is_sound(old state) { is_sound(state) }
 
   last = uncovered(state, customer).limit(interval).keys().get(interval - 1) else return
   state.checkpoints.insert(last, replay.checkpoint_through(state, last))
+  proof if is_sound(old state) { meaning.sound_after_checkpoint(old state, state, last) }
 }
 
 // Discards the checkpoints that are out of date, now that something has been added at that moment.
 pub fn discard_from(edit state: State, customer: Str, moment: Moment) {
+  claim identical(state, State { ..old state, checkpoints: state.checkpoints })
+  claim if ranges_go_by_key() {
+    has_discarded(state.checkpoints, old state.checkpoints, customer, moment)
+  }
+
+  proof key_order.range_ends_at_moment(customer, moment)
   while state.checkpoints.all().under(customer).from((customer, moment)).count() > 0 {
     state.checkpoints.remove(latest(state, customer) else panic("a checkpoint was just counted"))
   }

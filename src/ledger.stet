@@ -1,6 +1,7 @@
 // What each customer has been issued, and has used. These functions work on a plain State.
 import error
 import ./checkpoints
+import ./meaning { is_sound }
 import ./state { State }
 import ./wallet { Batch, Use }
 
@@ -21,6 +22,7 @@ pub fn issue(edit state: State, customer: Str, id: Str, batch: Batch) -> Outcome
   // An accepted batch is stored as it was issued, and no other batch is touched.
   claim if succeeds { state.batches.row((customer, id)) == some(batch) }
   claim state.batches.differs_only_at((old state).batches, (customer, id))
+  claim if is_sound(old state) { is_sound(state) }
 
   check_customer(state, customer)
   if state.batches.get((customer, id)) is some(issued) {
@@ -34,6 +36,10 @@ pub fn issue(edit state: State, customer: Str, id: Str, batch: Batch) -> Outcome
 
   state.batches.insert((customer, id), batch)
   checkpoints.discard_from(edit state, customer, batch.starts_at)
+  proof if is_sound(old state) {
+    meaning.sound_after_batch(old state, state, customer, id, batch)
+  }
+
   :added
 }
 
@@ -44,6 +50,7 @@ pub fn record(edit state: State, customer: Str, id: Str, use: Use) -> Outcome {
   // An accepted use is stored as it was reported, and no other use is touched.
   claim if succeeds { state.usage.row(key) == some(use.credits) }
   claim state.usage.differs_only_at((old state).usage, key)
+  claim if is_sound(old state) { is_sound(state) }
 
   // A known customer's report is never refused for being late, or for lack of credits.
   claim if (old state).customers.row(customer) is not none and fails {
@@ -67,5 +74,6 @@ pub fn record(edit state: State, customer: Str, id: Str, use: Use) -> Outcome {
 
   state.usage.insert((customer, use.used_at, use.product, id), use.credits)
   checkpoints.discard_from(edit state, customer, use.used_at)
+  proof if is_sound(old state) { meaning.sound_after_use(old state, state, key) }
   :added
 }

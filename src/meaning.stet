@@ -1,6 +1,6 @@
 // What a customer's batches and uses come to, said as plainly as it can be, with no sorting, caches
 // or checkpoints. None of this runs. The claims in replay.stet say that the real replay agrees.
-part proofs/meaning
+part proofs/meaning, proofs/soundness
 
 import server/store
 import ./key_order { ranges_go_by_key }
@@ -115,6 +115,21 @@ pub spec fn are_right(checkpoints: Checkpoints, batches: Batches, usage: Usage) 
   every last: UseKey {
     if checkpoints.row(last) is some(checkpoint) {
       sums_up(checkpoint, issued_to(batches, last.0), uses_through(usage, last))
+    }
+  }
+}
+
+// Whether `now` has only checkpoints that `was` had, and none of the customer's from that moment
+// on.
+pub spec fn has_discarded(
+  now: Checkpoints,
+  was: Checkpoints,
+  customer: Text,
+  moment: Moment,
+) -> Bool {
+  every last: UseKey {
+    if now.row(last) is not none {
+      identical(now.row(last), was.row(last)) and (last.0 != customer or last.1 < moment)
     }
   }
 }

@@ -93,7 +93,29 @@ fn wallet_through(state: State, customer: Str, last: UseKey?) -> Wallet {
 // The customer's wallet once it has paid for every use up to and including `last`, to be stored
 // under that key.
 pub fn checkpoint_through(state: State, last: UseKey) -> Checkpoint {
+  spec uses = uses_through(state.usage, last)
+  claim if is_sound(state) { sums_up(result, issued_to(state.batches, last.0), uses) }
+
   wallet = wallet_through(state, last.0, last)
+  checkpoint = checkpoint_of(wallet)
+  proof if is_sound(state) {
+    meaning.wallet_ids_differ(wallet, state.batches, last.0, uses)
+    meaning.checkpoint_sums_up(checkpoint, wallet, state.batches, last.0, uses)
+  }
+
+  checkpoint
+}
+
+fn checkpoint_of(wallet: Wallet) -> Checkpoint {
+  claim result.unpaid == wallet.unpaid
+  claim every id, _ in result.spent {
+    any holding in wallet.holdings { holding.id == id }
+  }
+
+  claim if wallet.holdings.all_distinct(holding => holding.id) {
+    every holding in wallet.holdings { holding.spent == (result.spent.get(holding.id) else 0) }
+  }
+
   drawn_on = wallet.holdings.filter(holding => holding.spent > 0)
   Checkpoint {
     spent: Map.of(drawn_on, holding => (copy holding.id, holding.spent)),
