@@ -138,3 +138,8 @@ pub spec fn has_discarded(
 pub spec fn is_sound(state: State) -> Bool {
   ranges_go_by_key() and are_right(state.checkpoints, state.batches, state.usage)
 }
+
+// `State.rules` has the other half: that every change keeps a state sound.
+pub proof fn new_state_is_sound() {
+  claim if ranges_go_by_key() { is_sound(State {}) }
+}

@@ -3,6 +3,7 @@
 import error
 import server/saved_state { Tx }
 import server/store
+import ./meaning { is_sound }
 import ./wallet { Batch, Credits }
 
 // A customer has one key at a time, and only its hash is stored.
@@ -96,5 +97,11 @@ pub State is saved_state.Stored {
     kept_batches_counted =
       tx.keeps_rule("no checkpoint misses a backdated batch", none_miss_a_batch)
     proved require kept_batches_counted
+
+    // Each checkpoint holds what a replay from the customer's first use would give. That's far too
+    // slow to test at each change, so it's only proved.
+    if not tx.skips_proof {
+      proved require if is_sound(before) { is_sound(after) }
+    }
   }
 }
