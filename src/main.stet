@@ -11,6 +11,7 @@ import ./access
 import ./batches
 import ./checkpoints
 import ./customers
+import ./independence
 import ./state { database }
 import ./statements
 import ./usage

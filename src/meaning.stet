@@ -134,6 +134,16 @@ pub spec fn has_discarded(
   }
 }
 
+pub spec fn has_same_rows(a: State, b: State, customer: Text) -> Bool {
+  (a.customers.row(customer) is none) == (b.customers.row(customer) is none)
+    and every id: Text {
+      identical(a.batches.row((customer, id)), b.batches.row((customer, id)))
+    }
+    and every key: UseKey {
+      if key.0 == customer { a.usage.row(key) == b.usage.row(key) }
+    }
+}
+
 // What the claims about replays rest on.
 pub spec fn is_sound(state: State) -> Bool {
   ranges_go_by_key() and are_right(state.checkpoints, state.batches, state.usage)

@@ -232,3 +232,30 @@ pub proof fn same_payers(wallet: Wallet, issued: [Holding], uses: [Use], use: Us
     holding => (holding.id, share_of(b, holding, use)),
   )
 }
+
+pub proof fn same_rows_same_wallet(
+  a: State,
+  b: State,
+  customer: Text,
+  at: Moment,
+  of_a: Wallet,
+  of_b: Wallet,
+) {
+  require has_same_rows(a, b, customer)
+  require has_paid(of_a, issued_to(a.batches, customer), uses_until(a.usage, customer, at))
+  require has_paid(of_b, issued_to(b.batches, customer), uses_until(b.usage, customer, at))
+  claim identical(of_a.holdings, of_b.holdings) and of_a.unpaid == of_b.unpaid
+
+  (issued, uses) = (issued_to(a.batches, customer), uses_until(a.usage, customer, at))
+  same_rows_same_issued(a.batches, b.batches, customer)
+  prove identical(uses, uses_until(b.usage, customer, at)) by {
+    unfold uses_until(a.usage, customer, at)
+    unfold uses_until(b.usage, customer, at)
+    same_rows_same_entries(a.usage, b.usage, key => key.0 == customer and key.1 <= at)
+  }
+
+  unfold has_paid(of_a, issued, uses)
+  unfold has_paid(of_b, issued, uses)
+  permutation_transitive(of_a.holdings, after_uses(issued, uses), of_b.holdings)
+  same_members_sorted(of_a.holdings, of_b.holdings, (x, y) => goes_before(x, y))
+}
