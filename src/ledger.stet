@@ -24,6 +24,14 @@ pub fn issue(edit state: State, customer: Str, id: Str, batch: Batch) -> Outcome
   claim state.batches.differs_only_at((old state).batches, (customer, id))
   claim if is_sound(old state) { is_sound(state) }
 
+  // A known customer's batch is refused only if it contradicts a stored one, or they have too many.
+  claim if (old state).customers.row(customer) is not none {
+    fails == match (old state).batches.row((customer, id)) {
+      some(stored) => stored != batch
+      none => (old state).batches.count_in(:under(customer)) >= 2_000
+    }
+  }
+
   check_customer(state, customer)
   if state.batches.get((customer, id)) is some(issued) {
     if issued == batch { return :repeated }
@@ -52,10 +60,12 @@ pub fn record(edit state: State, customer: Str, id: Str, use: Use) -> Outcome {
   claim state.usage.differs_only_at((old state).usage, key)
   claim if is_sound(old state) { is_sound(state) }
 
-  // A known customer's report is never refused for being late, or for lack of credits.
+  // A known customer's report is refused only if it contradicts a stored one, and so never for
+  // being late or a repeat, or for lack of credits.
   claim if (old state).customers.row(customer) is not none and fails {
     any at: Moment {
-      (old state).usage.row((customer, at, use.product, id)) is not none
+      (old state).usage.row((customer, at, use.product, id)) is some(credits)
+        and (at, credits) != (use.used_at, use.credits)
     }
   }
 
