@@ -7,6 +7,7 @@ import server/scenarios {
   Reply, TestClient, anonymous, as_user, becomes_true, checkpoint, kill, move_clock, start,
   stored_rows,
 }
+import server/two_worlds
 import ./replay { PaidUse }
 
 fn token_of(name: Str) -> Text { "{name}-0123456789abcdef" }
@@ -370,6 +371,70 @@ test "a customer and a product that share a name are still different callers" wi
 
     body = `{"id":"r1","used_at":"2027-02-03T00:00:00Z","credits":1}`
     expect with_new_key("render").post("/customers/render/usage", body).status() == 403
+  })
+}
+
+// Gives a customer a batch and three uses, with the same ids and times as every other customer's.
+fn add_history(customer: Str, credits: Int) -> Reply {
+  for day in 1..=3 {
+    expect report("r{day}", february(day), credits, customer: customer).status() == 201
+  }
+
+  issue(TestBatch { id: "b1" }, customer)
+}
+
+fn second_page_of(customer: Str) -> Text {
+  sales().get("/customers/{customer}/usage?limit=1").text_at("next")
+}
+
+// The rows of "acm" are stored just before those of "acme", and those of "acme2" just after.
+test "a cursor that's made up, or is another customer's, gets the first page" with scenarios {
+  other = each("acm", "acme2")
+  with_acme(() => {
+    _ = add_customer(other)
+    _ = add_history("acme", 60)
+    _ = add_history(other, 7)
+    first = usage("?limit=2")
+    expect payments(first) == ["r3: unpaid 60", "r2: b1 40, unpaid 20"]
+    for cursor in [second_page_of(other), other, "0", "%00", "A".repeat(500)] {
+      expect usage("?limit=2&from={cursor}").body == first.body
+    }
+  })
+}
+
+// Cursors that are nearly right: cut short, or with one character changed.
+fn forgeries_of(cursor: Str) -> List<Text> {
+  List.filled_by(cursor.size, at => "{cursor[..at]}")
+    + List.filled_by(cursor.size, at => "{cursor[..at]}1{cursor[at + 1..]}")
+}
+
+test "nothing that a customer is sent depends on another's batches or usage" with scenarios {
+  set_time_limit(120s)
+  other = each("acm", "acme2")
+  two_worlds.run(with_acme, worlds => {
+    _ = add_customer(other)
+    _ = add_history("acme", 60)
+    _ = add_history(other, 7)
+    (own_cursor, stolen_cursor) = (second_page_of("acme"), second_page_of(other))
+    (acme, owner) = (with_new_key("acme"), with_new_key(other))
+    _ = worlds.secretly(owner, [acme, anonymous()], () => {
+      _ = issue(TestBatch { id: "secret-batch", expires_at: february(9) }, other)
+      _ = report("secret-newest", february(8), 5, customer: other)
+      report("secret-oldest", "2027-01-01T00:00:00Z", 5, customer: other)
+    })
+
+    for cursor in [own_cursor, stolen_cursor] {
+      for sent in [copy cursor] + forgeries_of(cursor) {
+        expect acme.get("/customers/acme/usage?limit=2&from={sent}").status() == 200
+      }
+    }
+  })
+}
+
+test "a customer can't tell whether another exists" with scenarios {
+  two_worlds.run(with_acme, worlds => {
+    _ = worlds.secretly(sales(), [with_new_key("acme"), anonymous()], () => add_customer("acme2"))
+    worlds.also_get(["/customers/acme2/balance", "/customers/acme2/usage"])
   })
 }
 
