@@ -277,6 +277,28 @@ test "usage comes in pages, newest first, and each page counts the uses before i
   })
 }
 
+test "pages of any size have each use once, even among uses at the same moment" with scenarios {
+  with_acme(() => {
+    _ = issue(TestBatch { id: "b1" })
+    _ = report("later", february(3), 30)
+    _ = report("r1", february(2), 40, product: "search")
+    for id in ["r2", "r10", "r1"] { _ = report(id, february(2), 30) }
+
+    expected: List<Text> = ["r1: b1 10, unpaid 30", "r2: b1 30", "r10: b1 30", "r1: b1 30"]
+    for limit in 1..=5 {
+      var next: Text? = ""
+      for part in expected.chunks(limit) {
+        cursor = next else panic("the pages ended early")
+        page = usage("?until={february(2)}&limit={limit}&from={cursor}")
+        expect payments(page) == part
+        next = json.decode<Text?>(page.json_at("next"))
+      }
+
+      expect next is none
+    }
+  })
+}
+
 test "when the same report comes twice at once, it's charged once" with scenarios {
   with_acme(() => {
     _ = issue(TestBatch { id: "b1" })

@@ -4,6 +4,7 @@ import server/http { Request }
 import server/verbs { Verbs }
 import ./access { Viewer }
 import ./balance { Balance }
+import ./key_order
 import ./ledger
 import ./meaning { after_uses, has_paid, is_sound, issued_to, uses_until }
 import ./replay { PaidUse }
@@ -83,6 +84,10 @@ fn usage_of(state: State, customer: Str, query: UsageQuery) -> UsagePage {
     every shown in result.usage { shown.is_right(state, customer) }
   }
 
+  claim if succeeds and is_sound(state) and query.until is some(until) {
+    every shown in result.usage { shown.used_at <= until }
+  }
+
   // They're newest first, with none repeated, and none left out between two that are shown.
   claim if succeeds and is_sound(state) {
     every j in 0..result.usage.size {
@@ -103,7 +108,10 @@ fn usage_of(state: State, customer: Str, query: UsageQuery) -> UsagePage {
 
   ledger.check_customer(state, customer)
   var rows = state.usage.all().under(customer)
-  if query.until is some(until) { rows = rows.through((customer, until)) }
+  if query.until is some(until) {
+    rows = rows.through((customer, until))
+    proof key_order.range_ends_at_moment(customer, until)
+  }
 
   page = rows.reversed().page(query.from, query.limit, (key, _) => some(copy key))
   usage = match (page.items.last(), page.items.first()) {
