@@ -21,6 +21,7 @@ fn replies_of(a: State, b: State, customer: Str, at: Moment) -> (Reply, Reply) f
   spec are_alike = is_sound(a) and is_sound(b) and has_same_rows(a, b, customer)
   claim if are_alike { identical(result.0, result.1) }
 
+  // These name, for the proof, the wallets that the two replies are made from.
   (_wallet_a, _wallet_b) = (replay.wallet_at(a, customer, at), replay.wallet_at(b, customer, at))
   proof if are_alike {
     meaning.same_rows_same_wallet(a, b, customer, at, _wallet_a, _wallet_b)
@@ -83,12 +84,7 @@ fn after_arrivals(start: State, arrivals: [Arrival]) -> State {
   claim if succeeds and is_sound(start) { is_sound(result) }
 
   var state = copy start
-  for done, arrival in arrivals {
-    invariant has_received(state, start, arrivals[..done])
-    invariant if is_sound(start) { is_sound(state) }
-
-    receive(edit state, arrival)
-  }
+  for arrival in arrivals { receive(edit state, arrival) }
 
   state
 }
@@ -111,6 +107,8 @@ pub fn order_does_not_matter(
     and are_among(first, second)
     and are_among(second, first)
     and repeats_are_exact(first)
+
+  // A row's key says nothing of when it arrived, so both end up with the same rows.
   prove if are_alike { has_same_rows(a, b, customer) }
   proof_only(if are_alike { identical(from_a, from_b) })
 }

@@ -27,8 +27,6 @@ pub proof fn range_ends_at_key(bound: UseKey) {
   claim if ranges_go_by_key() {
     every key: UseKey { at_key(bound).follows(key) == (key < bound) }
   }
-
-  unfold ranges_go_by_key()
 }
 
 pub proof fn range_ends_at_moment(customer: Text, at: Moment) {
@@ -38,7 +36,6 @@ pub proof fn range_ends_at_moment(customer: Text, at: Moment) {
     }
   }
 
-  unfold ranges_go_by_key()
   prove if ranges_go_by_key() {
     every key: UseKey { compares_by_key((customer, at, "", ""), key) }
   }

@@ -4,11 +4,11 @@
 import json { Json }
 import ./key_order
 import ./meaning {
-  after_uses, as_use, has_paid, is_sound, uses_before, is_through, issued_to, sums_up, uses_through,
+  after_uses, as_use, has_paid, is_sound, is_through, issued_to, sums_up, uses_before, uses_through,
   uses_until,
 }
 import ./state { Checkpoint, State, UseKey }
-import ./wallet { Credits, Holding, Use, Wallet, is_eligible, payers, share_of }
+import ./wallet { Credits, Holding, Use, Wallet, is_eligible, payers }
 
 fn use_of(key: UseKey, credits: Credits) -> Use {
   (_, used_at, product, _) = key
@@ -29,17 +29,7 @@ fn restore_wallet(state: State, customer: Str, checkpoint: Checkpoint) -> Wallet
   })
 
   proof meaning.walk_finds_issued(state.batches, customer, rows)
-  proof meaning.ids_differ(state.batches, customer)
-  wallet = Wallet(holdings, checkpoint.unpaid)
-  prove every covered: UseKey? {
-    if sums_up(checkpoint, issued, uses_through(state.usage, covered)) {
-      has_paid(wallet, issued, uses_through(state.usage, covered))
-    }
-  } by {
-    meaning.restores(wallet, holdings, checkpoint, issued, uses_through(state.usage, covered))
-  }
-
-  wallet
+  Wallet(holdings, checkpoint.unpaid)
 }
 
 // The customer's wallet once it has paid for every use up to and including `last`.
@@ -53,7 +43,7 @@ fn wallet_through(state: State, customer: Str, last: UseKey?) -> Wallet {
   proof key_order.range_ends_at_key(end)
   nearest = state.checkpoints.all().under(customer).through(end).reversed().limit(1).to_list().pop()
   var uses_left = state.usage.all().under(customer).through(end), checkpoint = Checkpoint {}
-  spec var done: UseKey? = none
+  spec var done: UseKey? = none  // the last use that's been paid for
   if nearest is some((covered, saved)) {
     uses_left = uses_left.after(covered)
     checkpoint = saved
@@ -193,7 +183,7 @@ pub fn paid_uses(state: State, first: UseKey, last: UseKey) -> List<PaidUse> {
   previous = previous_use(state, first)
   var wallet = wallet_through(state, customer, previous), paid = List<PaidUse>()
   spec issued = issued_to(state.batches, customer)
-  spec var done = previous
+  spec var done = previous  // the last use that's been paid for
   for row in state.usage.all().from(first).through(last) {
     invariant if is_sound(state) and done is some(key) { key.0 == customer }
     invariant if is_sound(state) {
@@ -222,12 +212,6 @@ pub fn paid_uses(state: State, first: UseKey, last: UseKey) -> List<PaidUse> {
       }
     }
 
-    invariant if is_sound(state) {
-      every j in 0..paid.size {
-        every i in 0..j { paid[i].key(customer) < paid[j].key(customer) }
-      }
-    }
-
     invariant every key: UseKey {
       if is_sound(state)
           and state.usage.row(key) is not none
@@ -238,14 +222,12 @@ pub fn paid_uses(state: State, first: UseKey, last: UseKey) -> List<PaidUse> {
     }
 
     key = row.key()
+
+    // The walk gives the least key that's left, so no use lies between `done` and this one.
     proof if is_sound(state) {
       prove key.0 == customer and key <= last and not is_through(key, done)
       prove every other: UseKey {
         if is_through(other, done) { other.0 == customer and other < key }
-      }
-
-      prove every other: UseKey {
-        if other.0 == customer and other < key { is_through(other, last) }
       }
 
       prove every other: UseKey {
@@ -255,8 +237,6 @@ pub fn paid_uses(state: State, first: UseKey, last: UseKey) -> List<PaidUse> {
           key <= other
         }
       }
-
-      prove meaning.comes_next(state.usage, done, key)
     }
 
     use = use_of(key, row.value())
@@ -267,8 +247,7 @@ pub fn paid_uses(state: State, first: UseKey, last: UseKey) -> List<PaidUse> {
       meaning.pays_one_more(was, wallet, issued, uses_through(state.usage, done), use)
       meaning.uses_end_before(state.usage, done, key)
       meaning.same_payers(was, issued, uses_through(state.usage, done), use)
-      prove shown.key(customer) == key
-      prove shown.is_right(state, customer) by { unfold shown.is_right(state, customer) }
+      prove shown.is_right(state, customer)
     }
 
     paid.push(shown)

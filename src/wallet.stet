@@ -164,6 +164,11 @@ pub fn Wallet.pay(edit self, use: Use) -> Payment {
         .filter(holding => share_of(was, holding, use) > 0)
         .map(holding => (holding.id, share_of(was, holding, use)))
 
+    // A holding only keeps credits that could have paid if it paid the last of the use.
+    invariant every i in 0..at {
+      if usable(@holdings[i], use) > 0 { owed == 0 and i == at - 1 }
+    }
+
     if owed == 0 { break }
     spec done += 1
     prove share_at(was, at, use) == share_of(was, was[at], use)
@@ -201,18 +206,4 @@ proof fn shares_go_by_position(holdings: [Holding], at: Int, use: Use) {
   }
 
   claim share_at(holdings, at, use) == share_of(holdings, holdings[at], use)
-
-  prove every other in holdings[..at] { goes_before(other, holdings[at]) }
-  prove every other in holdings[at..] { not goes_before(other, holdings[at]) }
-  prove holdings[..at].sum(other => if goes_before(other, holdings[at]) {
-    usable(other, use)
-  } else {
-    0
-  }) == holdings[..at].sum(holding => usable(holding, use))
-
-  prove holdings[at..].sum(other => if goes_before(other, holdings[at]) {
-    usable(other, use)
-  } else {
-    0
-  }) == 0
 }

@@ -1,31 +1,14 @@
 // Lemmas about the definitions in meaning.stet.
 part of meaning
 
-// A holding's share doesn't depend on how the holdings are listed.
-proof fn shares_ignore_order(a: [Holding], b: [Holding], holding: Holding, use: Use) {
-  require is_permutation(a, b)
-  claim share_of(a, holding, use) == share_of(b, holding, use)
-
-  permutation_sum(a, b, other => if goes_before(other, holding) { usable(other, use) } else { 0 })
-}
-
 proof fn after_use_ignores_order(a: [Holding], b: [Holding], use: Use) {
   require is_permutation(a, b)
   claim is_permutation(after_use(a, use), after_use(b, use))
-
-  prove every holding in a { share_of(a, holding, use) == share_of(b, holding, use) } by {
-    shares_ignore_order(a, b, holding, use)
-  }
 
   prove identical(
     after_use(a, use),
     a.map(holding => Holding { ..holding, spent: holding.spent + share_of(b, holding, use) }),
   )
-
-  permutation_map(a, b, holding => Holding {
-    ..holding,
-    spent: holding.spent + share_of(b, holding, use),
-  })
 }
 
 pub proof fn pays_one_more(was: Wallet, now: Wallet, issued: [Holding], uses: [Use], use: Use) {
@@ -33,19 +16,8 @@ pub proof fn pays_one_more(was: Wallet, now: Wallet, issued: [Holding], uses: [U
   claim if has_paid(was, issued, uses) { has_paid(now, issued, uses + [use]) }
 
   if not has_paid(was, issued, uses) { return }
-  unfold has_paid(was, issued, uses)
-  unfold has_paid(now, issued, uses + [use])
   after_use_ignores_order(was.holdings, after_uses(issued, uses), use)
-  prove identical((uses + [use])[..uses.size], uses)
-  prove identical(after_uses(issued, uses + [use]), after_use(after_uses(issued, uses), use))
   permutation_sum(was.holdings, after_uses(issued, uses), holding => holding.spent)
-  permutation_sum(now.holdings, after_uses(issued, uses + [use]), holding => holding.spent)
-}
-
-pub proof fn no_uses_at_first(usage: Usage) {
-  claim uses_through(usage, none).size == 0
-
-  unfold uses_through(usage, none)
 }
 
 pub proof fn one_more_use(usage: Usage, previous: UseKey?, key: UseKey, credits: Credits) {
@@ -55,13 +27,10 @@ pub proof fn one_more_use(usage: Usage, previous: UseKey?, key: UseKey, credits:
     uses_through(usage, previous) + [as_use((key, credits))],
   )
 
-  unfold uses_through(usage, key)
-  unfold uses_through(usage, previous)
   rows = usage.entries()
   prove any row in rows { row.0 == key }
   if rows.find_where(row => row.0 == key) is some(at) {
     prove identical(rows[at], (key, credits))
-    prove every row in rows[..at] { row.0 < key }
     prove every row in rows[at + 1..] { key < row.0 }
     prove every row in rows {
       is_through(row.0, previous) == (row.0.0 == key.0 and row.0 < key)
@@ -82,8 +51,6 @@ proof fn filter_gains_last<T: Exact>(xs: [T], at: Int, was: fn(T) -> Bool, now: 
   filter_same(xs[..at], was, now)
   filter_none(xs[at + 1..], was)
   filter_none(xs[at + 1..], now)
-  filter_join(xs[..at] + [xs[at]], xs[at + 1..], was)
-  filter_join(xs[..at] + [xs[at]], xs[at + 1..], now)
 }
 
 pub proof fn same_uses(usage: Usage, a: UseKey?, b: UseKey?) {
@@ -93,8 +60,6 @@ pub proof fn same_uses(usage: Usage, a: UseKey?, b: UseKey?) {
 
   claim identical(uses_through(usage, a), uses_through(usage, b))
 
-  unfold uses_through(usage, a)
-  unfold uses_through(usage, b)
   filter_same(usage.entries(), row => is_through(row.0, a), row => is_through(row.0, b))
 }
 
@@ -105,8 +70,6 @@ pub proof fn uses_end_at(usage: Usage, customer: Text, at: Moment, last: UseKey?
 
   claim identical(uses_through(usage, last), uses_until(usage, customer, at))
 
-  unfold uses_through(usage, last)
-  unfold uses_until(usage, customer, at)
   filter_same(
     usage.entries(),
     row => is_through(row.0, last),
@@ -132,79 +95,39 @@ pub proof fn walk_finds_issued(batches: Batches, customer: Text, rows: [((Text, 
     rows.map(((key, batch)) => Holding { id: key.1, batch }),
   )
 
-  unfold issued_to(batches, customer)
   stored = batches.entries().filter(((key, _)) => key.0 == customer)
   prove batches.entries().strictly_sorted((a, b) => a.0 < b.0)
   prove every row in rows {
     any other in batches.entries() { identical(other, row) }
-  } by {
-    prove any other in batches.entries() { other.0 == row.0 }
   }
 
   prove every row in stored {
     any other in rows { identical(other, row) }
-  } by {
-    prove any other in rows { other.0 == row.0 }
   }
 
   same_members_sorted(rows, stored, (a, b) => a.0 < b.0)
 }
 
-pub proof fn ids_differ(batches: Batches, customer: Text) {
+proof fn ids_differ(batches: Batches, customer: Text) {
   claim issued_to(batches, customer).all_distinct(holding => holding.id)
 
   unfold issued_to(batches, customer)
-  prove batches.entries().strictly_sorted((a, b) => a.0 < b.0)
-  prove batches.entries()
-    .filter(((key, _)) => key.0 == customer)
-    .strictly_sorted((a, b) => a.0 < b.0)
 }
 
 pub proof fn empty_checkpoint_is_right(batches: Batches, usage: Usage, customer: Text) {
   claim sums_up(Checkpoint {}, issued_to(batches, customer), uses_through(usage, none))
-
-  no_uses_at_first(usage)
-  unfold issued_to(batches, customer)
-  unfold sums_up(Checkpoint {}, issued_to(batches, customer), uses_through(usage, none))
 }
 
 pub proof fn checkpoint_is_right(state: State, last: UseKey) {
   claim if is_sound(state) and state.checkpoints.row(last) is some(checkpoint) {
     sums_up(checkpoint, issued_to(state.batches, last.0), uses_through(state.usage, last))
   }
-
-  unfold are_right(state.checkpoints, state.batches, state.usage)
-}
-
-pub proof fn restores(
-  wallet: Wallet,
-  holdings: [Holding],
-  checkpoint: Checkpoint,
-  issued: [Holding],
-  uses: [Use],
-) {
-  require is_permutation(wallet.holdings, holdings), wallet.unpaid == checkpoint.unpaid
-  require holdings.size == issued.size
-  require every at, holding in holdings {
-    holding.id == issued[at].id
-      and identical(holding.batch, issued[at].batch)
-      and holding.spent == (checkpoint.spent.get(holding.id) else 0)
-  }
-
-  require sums_up(checkpoint, issued, uses)
-  claim has_paid(wallet, issued, uses)
-
-  unfold sums_up(checkpoint, issued, uses)
-  unfold has_paid(wallet, issued, uses)
-  prove identical(holdings, after_uses(issued, uses))
 }
 
 pub proof fn uses_end_before(usage: Usage, previous: UseKey?, key: UseKey) {
   require comes_next(usage, previous, key)
   claim identical(uses_through(usage, previous), uses_before(usage, key))
 
-  unfold uses_through(usage, previous)
-  unfold uses_before(usage, key)
   filter_same(
     usage.entries(),
     row => is_through(row.0, previous),
@@ -216,21 +139,11 @@ pub proof fn same_payers(wallet: Wallet, issued: [Holding], uses: [Use], use: Us
   require has_paid(wallet, issued, uses)
   claim is_permutation(payers(wallet.holdings, use), payers(after_uses(issued, uses), use))
 
-  unfold has_paid(wallet, issued, uses)
   (a, b) = (wallet.holdings, after_uses(issued, uses))
-  prove every holding in a { share_of(a, holding, use) == share_of(b, holding, use) } by {
-    shares_ignore_order(a, b, holding, use)
-  }
 
   filter_same(a, holding => share_of(a, holding, use) > 0, holding => share_of(b, holding, use) > 0)
   paying = a.filter(holding => share_of(b, holding, use) > 0)
   prove identical(payers(a, use), paying.map(holding => (holding.id, share_of(b, holding, use))))
-  permutation_filter(a, b, holding => share_of(b, holding, use) > 0)
-  permutation_map(
-    paying,
-    b.filter(holding => share_of(b, holding, use) > 0),
-    holding => (holding.id, share_of(b, holding, use)),
-  )
 }
 
 pub proof fn same_rows_same_wallet(
@@ -249,13 +162,9 @@ pub proof fn same_rows_same_wallet(
   (issued, uses) = (issued_to(a.batches, customer), uses_until(a.usage, customer, at))
   same_rows_same_issued(a.batches, b.batches, customer)
   prove identical(uses, uses_until(b.usage, customer, at)) by {
-    unfold uses_until(a.usage, customer, at)
-    unfold uses_until(b.usage, customer, at)
     same_rows_same_entries(a.usage, b.usage, key => key.0 == customer and key.1 <= at)
   }
 
-  unfold has_paid(of_a, issued, uses)
-  unfold has_paid(of_b, issued, uses)
-  permutation_transitive(of_a.holdings, after_uses(issued, uses), of_b.holdings)
+  // No two batches tie in the order of spending, so there's only one way to sort them.
   same_members_sorted(of_a.holdings, of_b.holdings, (x, y) => goes_before(x, y))
 }

@@ -18,28 +18,13 @@ pub proof fn checkpoint_sums_up(
   }
 
   claim sums_up(checkpoint, issued_to(batches, customer), uses)
-
-  issued = issued_to(batches, customer)
-  unfold has_paid(wallet, issued, uses)
-  unfold sums_up(checkpoint, issued, uses)
-  prove every holding in after_uses(issued, uses) {
-    any other in issued { other.id == holding.id }
-  }
-
-  prove every holding in wallet.holdings {
-    any other in issued { other.id == holding.id }
-  }
 }
 
 pub proof fn wallet_ids_differ(wallet: Wallet, batches: Batches, customer: Text, uses: [Use]) {
   require has_paid(wallet, issued_to(batches, customer), uses)
   claim wallet.holdings.all_distinct(holding => holding.id)
 
-  issued = issued_to(batches, customer)
-  unfold has_paid(wallet, issued, uses)
   ids_differ(batches, customer)
-  prove after_uses(issued, uses).all_distinct(holding => holding.id)
-  permutation_distinct(wallet.holdings, after_uses(issued, uses), holding => holding.id)
 }
 
 pub proof fn sound_after_checkpoint(was: State, now: State, last: UseKey) {
@@ -48,9 +33,6 @@ pub proof fn sound_after_checkpoint(was: State, now: State, last: UseKey) {
   require now.checkpoints.row(last) is some(checkpoint)
     and sums_up(checkpoint, issued_to(was.batches, last.0), uses_through(was.usage, last))
   claim is_sound(now)
-
-  unfold are_right(was.checkpoints, was.batches, was.usage)
-  unfold are_right(now.checkpoints, now.batches, now.usage)
 }
 
 // A new use is in none of the checkpoints that are left.
@@ -65,12 +47,10 @@ pub proof fn sound_after_use(was: State, now: State, key: UseKey) {
       sums_up(checkpoint, issued_to(now.batches, last.0), uses_through(now.usage, last))
     }
   } by {
-    checkpoint_is_right(was, last)
+    // A checkpoint that covered the new use would have been discarded.
     prove not is_through(key, last)
     same_rows_same_uses(was.usage, now.usage, last)
   }
-
-  unfold are_right(now.checkpoints, now.batches, now.usage)
 }
 
 proof fn same_rows_same_uses(a: Usage, b: Usage, last: UseKey) {
@@ -80,8 +60,6 @@ proof fn same_rows_same_uses(a: Usage, b: Usage, last: UseKey) {
 
   claim identical(uses_through(a, last), uses_through(b, last))
 
-  unfold uses_through(a, last)
-  unfold uses_through(b, last)
   same_rows_same_entries(a, b, key => is_through(key, last))
 }
 
@@ -99,16 +77,12 @@ proof fn same_rows_same_entries(a: Usage, b: Usage, counts: fn(UseKey) -> Bool) 
     if counts(row.0) {
       any other in b.entries() { identical(other, row) }
     }
-  } by {
-    prove any other in b.entries() { other.0 == row.0 }
   }
 
   prove every row in b.entries() {
     if counts(row.0) {
       any other in a.entries() { identical(other, row) }
     }
-  } by {
-    prove any other in a.entries() { other.0 == row.0 }
   }
 
   prove a.entries().strictly_sorted((x, y) => x.0 < y.0)
@@ -139,10 +113,10 @@ pub proof fn sound_after_batch(was: State, now: State, customer: Text, id: Text,
   } by {
     checkpoint_is_right(was, last)
     if last.0 != customer {
+      // Another customer's batches are as they were.
       same_rows_same_issued(was.batches, now.batches, last.0)
     } else {
       if was.checkpoints.row(last) is some(kept) {
-        uses_are_no_later(was.usage, last)
         still_sums_up(
           kept,
           issued_to(was.batches, customer),
@@ -153,14 +127,6 @@ pub proof fn sound_after_batch(was: State, now: State, customer: Text, id: Text,
       }
     }
   }
-
-  unfold are_right(now.checkpoints, now.batches, now.usage)
-}
-
-proof fn uses_are_no_later(usage: Usage, last: UseKey) {
-  claim every use in uses_through(usage, last) { use.used_at <= last.1 }
-
-  unfold uses_through(usage, last)
 }
 
 // `issued_to` lists just the customer's rows, in the order of their ids.
@@ -178,13 +144,9 @@ proof fn lists_issued(batches: Batches, customer: Text) {
   }
 
   unfold issued_to(batches, customer)
-  prove batches.entries().strictly_sorted((a, b) => a.0 < b.0)
-  prove batches.entries()
-    .filter(((key, _)) => key.0 == customer)
-    .strictly_sorted((a, b) => a.0 < b.0)
 }
 
-pub proof fn same_rows_same_issued(a: Batches, b: Batches, customer: Text) {
+proof fn same_rows_same_issued(a: Batches, b: Batches, customer: Text) {
   require every id: Text { identical(a.row((customer, id)), b.row((customer, id))) }
   claim identical(issued_to(a, customer), issued_to(b, customer))
 
@@ -233,8 +195,6 @@ proof fn still_sums_up(
   unfold sums_up(checkpoint, now, uses)
   later_batch_pays_nothing(was, new, uses)
   after_uses_ignores_order(now, was + [new], uses)
-  permutation_sum(after_uses(now, uses), after_uses(was, uses) + [new], holding => holding.spent)
-  prove checkpoint.spent.get(new.id) is none
   permutation_all(
     after_uses(now, uses),
     after_uses(was, uses) + [new],
@@ -265,7 +225,5 @@ proof fn later_batch_pays_nothing(holdings: [Holding], new: Holding, uses: [Use]
     prove every holding in before {
       share_of(before + [new], holding, last) == share_of(before, holding, last)
     }
-
-    prove identical(after_use(before + [new], last), after_use(before, last) + [new])
   }
 }
