@@ -187,6 +187,12 @@ pub fn Wallet.pay(edit self, use: Use) -> Payment {
   proof filter_none(was[done..], holding => share_of(was, holding, use) > 0)
   proof filter_join(was[..done], was[done..], holding => share_of(was, holding, use) > 0)
   prove identical(was[..done] + was[done..], was)
+
+  // Nothing after that holding was drawn on, and nothing before it expires later.
+  prove every draw in draws {
+    draw.holding < done and was[draw.holding].batch.expires_at <= was[done - 1].batch.expires_at
+  }
+
   @unpaid += owed
   Payment { draws, unpaid: owed }
 }
