@@ -50,17 +50,43 @@ Times are RFC 3339. An id or a product's name is 1 to 64 letters, digits or `-_.
 All the data is kept in memory as well as on disk. One customer with 2,000 batches and a million uses took about 500 MB. Their balance took 70 ms, or 2 s just after a report that came before all the others.
 
 ## What's proved
-These take the library's store at its word.
-- Every batch's spent, lapsed and remaining credits add up to what was issued, and none is negative. Credits neither lapse early nor outlast their batch.
-- When a use is paid for, only batches that were valid for that product at that moment pay. None is passed over for one that expires later, or to leave the use unpaid. The shares and the unpaid part add up to the use, and each batch loses just its share.
-- The next lapse is at the soonest expiry among the batches that have credits remaining.
-- The ledger stores an accepted batch or report as it's given, and no route changes or removes one. It never stores a report's id twice for one customer and product, and refuses a known customer's report only if its id is taken.
-- No route keeps a checkpoint that's later than a newly reported use or a new batch's start.
-- The checks on callers admit only sales staff, only a product, or only sales staff and the customer in the path.
+**Paying**
+- Only batches that were valid for that product at that moment pay for a use. None is passed over for one that expires later, or to leave the use unpaid.
+- Each batch pays as much as it can of what the batches before it can't, and loses just that. Of those that expire together, a promotional one goes first, then the earlier start, then the lower id. The shares and the unpaid part add up to the use.
+
+**A balance**
+- It shows just that customer's stored batches, each as it was issued, after paying once for each of their stored uses up to that moment, in time order. So `spent` and `unpaid` add up to that usage.
+- Every batch's spent, lapsed and remaining credits add up to what was issued, and none is negative. Credits neither lapse early nor outlast their batch. The totals are those of the batches, and `available` is what's unspent in the ones that are valid at that moment.
+- The next lapse is at the soonest expiry among the batches that have credits remaining, and has just the credits and batches that would lapse then.
+- It's the same whatever is stored for other customers, and whichever checkpoints there are. So is the refusal for an unknown customer.
+- Two ledgers that accept the same batches and reports give the same balances, in whatever order those arrive and however often each is repeated exactly.
+
+**A page of usage**
+- Whatever `from` is, it has only that customer's stored uses, and none after `until`. They're newest first, with none repeated and none left out between two that are shown.
+- `paid_by` names just the batches that paid, with their shares, as worked out from that customer's own batches and earlier uses.
+
+**Storing**
+- The ledger stores an accepted batch or report as it's given, and no route changes or removes one. It never stores a report's id twice for one customer and product.
+- It refuses a known customer's report only if that contradicts a stored one, and their batch only for that or for being the 2,001st.
+- After every route and job, each checkpoint holds what a replay from the customer's first use would give. None is kept that's later than a newly reported use or a new batch's start.
+
+**Callers**
+- The checks on callers admit only sales staff, only a product, or only sales staff and the customer in the path. A balance or a page is worked out for the customer that the caller was admitted to.
+
+### Where the proofs stop
+- They take the library's store at its word. The prover doesn't know how the store's ranges compare a use's four-part key, so that's a condition of every claim about replays and what checkpoints hold. src/key_order.stet states it, and it's only tested.
+- That checkpoints are right is proved from an empty store onward. Nothing checks their contents as the server runs, so any that an earlier build saved are trusted. The other rules in `State.rules` are also checked at every change.
+- They're about calls that return, and say nothing of panics or of how long a reply takes.
+- They begin at the ledger's arguments, and end at the record that's sent as JSON.
+
+src/meaning.stet has the plain definitions that the replay is proved against, and src/independence.stet has the proofs about arrival order and other customers.
 
 ## What's only tested
-- That the same reports give the same balances in any order. The replay that feeds the stored batches and uses to the proved payment, and what its checkpoints hold, are compared with a slow model, and with the same events shuffled and repeated.
-- The order among batches that expire together, the `available` total, and the amount and batches of the next lapse.
-- That nothing acknowledged is lost or counted twice, despite crashes, disk faults and requests that race.
-- Signing in, that each route has the right check on its caller, reading requests, and paging.
+- Where a page begins and ends, and its `next`: that paging reaches each use once, and that it doesn't depend on another customer's data, even if `from` is made up or comes from their page.
+- That no route's response tells a customer about another's batches or usage, or whether they exist.
+- That batches and reports which are all accepted in one order are all accepted in any other.
+- That nothing acknowledged is lost or counted twice, despite crashes, disk faults and requests that race, and that the job does save checkpoints.
+- Signing in, that each route has the right check on its caller, reading requests and passing them to the ledger, writing replies, and the refusals at startup.
 - The largest customer that the limits allow, on the built server (test/largest.stet).
+
+The ledger is also compared with a slow model that shares nothing with the proofs (src/replay.tests).
