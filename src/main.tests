@@ -157,6 +157,14 @@ test "a report needs a customer, some credits and a time that has come" with sce
   })
 }
 
+test "a stored report is still a repeat after the server's clock is set back" with scenarios {
+  with_acme(() => {
+    expect report("r1", "2027-03-01T09:04:00Z", 5).status() == 201
+    move_clock(-2m)
+    expect report("r1", "2027-03-01T09:04:00Z", 5).status() == 200
+  })
+}
+
 test "a product can't issue credits, and sales staff can't report usage" with scenarios {
   with_acme(() => {
     batch = json.encode(TestBatch { id: "b1" })
