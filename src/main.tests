@@ -165,6 +165,65 @@ test "a stored report is still a repeat after the server's clock is set back" wi
   })
 }
 
+// The writes that have ids of their own. There are so few values that ids and contents often tie.
+type Few = Int where 1 <= it <= 2
+type Minute = Int where 0 <= it <= 15  // after 09:00 on the scene's first day
+
+type Write =
+  | customer(id: Few)
+  | batch(customer: Few, id: Few, credits: Few)
+  | report(customer: Few, id: Few, credits: Few, minute: Minute)
+
+fn Write.send(self) -> Reply {
+  match self {
+    :customer(id) => add_customer("c{id}")
+    :batch(customer, id, credits) => issue(TestBatch { id: "b{id}", credits }, "c{customer}")
+    :report(customer, id, credits, minute) =>
+      report("r{id}", "2027-03-01T09:{minute.zero_pad(2)}:30Z", credits, customer: "c{customer}")
+  }
+}
+
+fn Write.name(self) -> Text {
+  match self {
+    :customer(id) => "c{id}"
+    :batch(customer, id, _) => "c{customer}/b{id}"
+    :report(customer, id, _, _) => "c{customer}/r{id}"
+  }
+}
+
+// What README.md and NOTES.md say that it gets.
+fn Write.status(self, stored: [Write], now: Minute) -> Int {
+  if stored.has(self) { return 200 }
+  if stored.any(other => other.name() == @name()) { return 409 }
+  match self {
+    :batch(customer, _, _) | :report(customer, _, _, _) if not stored.has(:customer(customer)) =>
+      404
+    :report(_, _, _, minute) if minute >= now + 5 => 400
+    else => 201
+  }
+}
+
+data Step { now: Minute, write: Write }
+type Steps = List<Step> where it.size <= 8
+
+test "a write's status depends only on what's stored, and on the clock if it's a new report" (
+  steps: Steps,
+) with scenarios {
+  with_server(() => {
+    var stored: List<Write> = [:customer(1)], clock = 0
+    expect stored[0].send().status() == 201
+    for step in steps {
+      move_clock(1m * (step.now - clock))
+      clock = step.now
+      for repeat in stored { expect repeat.send().status() == 200 }
+
+      expected = step.write.status(stored, step.now)
+      expect step.write.send().status() == expected
+      if expected == 201 { stored.push(step.write) }
+    }
+  })
+}
+
 test "a product can't issue credits, and sales staff can't report usage" with scenarios {
   with_acme(() => {
     batch = json.encode(TestBatch { id: "b1" })
