@@ -24,7 +24,7 @@
 - A batch that's sent again with its products in another order is a repeat. A balance lists them as they first came.
 - A `from` that can't be read, or that comes from another customer's page, gets the first page.
 - A report for a customer who hasn't been added gets 404, and can be sent again once they have.
-- A report dated more than 5 minutes ahead of the server's clock gets 400 `in_the_future`.
+- A new report dated more than 5 minutes ahead of the server's clock gets 400 `in_the_future`. One that's already stored is a repeat, whatever the clock says.
 - A balance counts the uses up to and including its moment, and all of the batches issued so far, even if it's for a moment before they were issued.
 - A batch that hasn't started counts as `remaining` and can be the next to lapse, but isn't `available`.
 - A batch may list a product that has no token yet, and may already have expired when it's issued.

@@ -58,6 +58,7 @@ pub fn record(edit state: State, customer: Str, id: Str, use: Use) -> Outcome {
   // An accepted use is stored as it was reported, and no other use is touched.
   claim if succeeds { state.usage.row(key) == some(use.credits) }
   claim state.usage.differs_only_at((old state).usage, key)
+  claim if succeeds { (result is :added) == ((old state).usage.row(key) is none) }
   claim if is_sound(old state) { is_sound(state) }
 
   // A known customer's report is refused only if it contradicts a stored one, and so never for

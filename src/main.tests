@@ -210,16 +210,22 @@ test "a write's status depends only on what's stored, and on the clock if it's a
   steps: Steps,
 ) with scenarios {
   with_server(() => {
-    var stored: List<Write> = [:customer(1)], clock = 0
+    var stored: List<Write> = [:customer(1)], clock: Minute = 0, last_saved: Minute = 0
     expect stored[0].send().status() == 201
     for step in steps {
       move_clock(1m * (step.now - clock))
       clock = step.now
       for repeat in stored { expect repeat.send().status() == 200 }
 
-      expected = step.write.status(stored, step.now)
+      // The store's clock stays at its last save through a step back of up to a minute.
+      if last_saved - clock > 1 { last_saved = clock }
+      now = max(last_saved, clock)
+      expected = step.write.status(stored, now)
       expect step.write.send().status() == expected
-      if expected == 201 { stored.push(step.write) }
+      if expected == 201 {
+        stored.push(step.write)
+        last_saved = now
+      }
     }
   })
 }

@@ -27,11 +27,13 @@ fn report(server: ProductServer, request: Request, customer: Name, sent: Report)
   Report { id, used_at, credits } = sent
   product = server.product()
   database.write(request, server.caller, (state, tx) => {
-    if used_at > tx.now + clock_tolerance {
+    outcome = ledger.record(edit state, customer, id, Use { product, used_at, credits })
+
+    // A repeat stands even if our clock has since been set back. A change that fails saves nothing.
+    if outcome is :added and used_at > tx.now + clock_tolerance {
       fail error.bad_request("used_at is in the future", code: "in_the_future")
     }
 
-    outcome = ledger.record(edit state, customer, id, Use { product, used_at, credits })
     checkpoints.schedule(edit state, customer, tx.now)
     http.json_of(outcome.status, Receipt { id, product, used_at, credits })
   })
