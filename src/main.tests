@@ -165,6 +165,18 @@ test "a stored report is still a repeat after the server's clock is set back" wi
   })
 }
 
+// The library allows a caller 100,000 stored keys a day, and a product's servers are one caller.
+test "a report's idempotency-key isn't stored, so a busy product can't run out of them"
+    with scenarios {
+  with_acme(() => {
+    server = client("render").with_header("idempotency-key", "k1")
+    body = `{"id":"r1","used_at":"2027-02-03T00:00:00Z","credits":5}`
+    expect server.post("/customers/acme/usage", body).status() == 201
+    expect stored_rows("kit_keys_used").is_empty()
+    expect server.post("/customers/acme/usage", body).status() == 200
+  })
+}
+
 // The writes that have ids of their own. There are so few values that ids and contents often tie.
 type Few = Int where 1 <= it <= 2
 type Minute = Int where 0 <= it <= 15  // after 09:00 on the scene's first day
