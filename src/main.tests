@@ -122,6 +122,10 @@ test "a batch that makes no sense is refused, and the reply names the field" wit
 // A scene begins on 1 March 2027, just after 09:00, so all of February is in the past.
 fn february(day: Int) -> Text { "2027-02-{day.zero_pad(2)}T00:00:00.000Z" }
 
+fn report_body(id: Str, used_at: Str, credits: Int) -> Text {
+  json.object().put("id", id).put("used_at", used_at).put("credits", credits).finish()
+}
+
 fn report(
   id: Str,
   used_at: Str,
@@ -129,8 +133,7 @@ fn report(
   product: Str = "render",
   customer: Str = "acme",
 ) -> Reply {
-  body = json.object().put("id", id).put("used_at", used_at).put("credits", credits).finish()
-  client(product).post("/customers/{customer}/usage", body)
+  client(product).post("/customers/{customer}/usage", report_body(id, used_at, credits))
 }
 
 test "a report is recorded once, and its id can't be used for another" with scenarios {
@@ -170,7 +173,7 @@ test "a report's idempotency-key isn't stored, so a busy product can't run out o
     with scenarios {
   with_acme(() => {
     server = client("render").with_header("idempotency-key", "k1")
-    body = `{"id":"r1","used_at":"2027-02-03T00:00:00Z","credits":5}`
+    body = report_body("r1", february(3), 5)
     expect server.post("/customers/acme/usage", body).status() == 201
     expect stored_rows("kit_keys_used").is_empty()
     expect server.post("/customers/acme/usage", body).status() == 200
@@ -186,12 +189,19 @@ type Write =
   | batch(customer: Few, id: Few, credits: Few)
   | report(customer: Few, id: Few, credits: Few, minute: Minute)
 
-fn Write.send(self) -> Reply {
+// An empty key sends no header.
+fn Write.send(self, key: Str = "") -> Reply {
+  sender = client(if self is :report(_, _, _, _) { "render" } else { "sam" })
+    .with_header("idempotency-key", key)
+
   match self {
-    :customer(id) => add_customer("c{id}")
-    :batch(customer, id, credits) => issue(TestBatch { id: "b{id}", credits }, "c{customer}")
-    :report(customer, id, credits, minute) =>
-      report("r{id}", "2027-03-01T09:{minute.zero_pad(2)}:30Z", credits, customer: "c{customer}")
+    :customer(id) => sender.post("/customers", json.object().put("id", "c{id}").finish())
+    :batch(customer, id, credits) =>
+      sender.post("/customers/c{customer}/batches", json.encode(TestBatch { id: "b{id}", credits }))
+    :report(customer, id, credits, minute) => {
+      used_at = "2027-03-01T09:{minute.zero_pad(2)}:30Z"
+      sender.post("/customers/c{customer}/usage", report_body("r{id}", used_at, credits))
+    }
   }
 }
 
@@ -215,7 +225,7 @@ fn Write.status(self, stored: [Write], now: Minute) -> Int {
   }
 }
 
-data Step { now: Minute, write: Write }
+data Step { now: Minute, write: Write, idempotency_key: Few? }
 type Steps = List<Step> where it.size <= 8
 
 test "a write's status depends only on what's stored, and on the clock if it's a new report" (
@@ -233,7 +243,8 @@ test "a write's status depends only on what's stored, and on the clock if it's a
       if last_saved - clock > 1 { last_saved = clock }
       now = max(last_saved, clock)
       expected = step.write.status(stored, now)
-      expect step.write.send().status() == expected
+      key = if step.idempotency_key is some(number) { "k{number}" } else { "" }
+      expect step.write.send(key).status() == expected
       if expected == 201 {
         stored.push(step.write)
         last_saved = now
