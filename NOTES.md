@@ -22,6 +22,7 @@
 - Uses at the same moment are paid for in the order of their product's name and then their report id, compared byte by byte.
 - A batch's id is unique for its customer, and a report's id for its customer and product. Case matters in every id and name.
 - A batch that's sent again with its products in another order is a repeat. A balance lists them as they first came.
+- An `idempotency-key` header is ignored on a customer, a batch or a report. A request for a customer's key that repeats one gets 409 `already_done`, and the key stays as it is.
 - A `from` that can't be read, or that comes from another customer's page, gets the first page.
 - A report for a customer who hasn't been added gets 404, and can be sent again once they have.
 - A new report dated more than 5 minutes ahead of the server's clock gets 400 `in_the_future`. One that's already stored is a repeat, whatever the clock says.

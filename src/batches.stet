@@ -7,7 +7,7 @@ import ./access { Sales }
 import ./checkpoints
 import ./ledger
 import ./name { Name }
-import ./state { database }
+import ./state { database, without_idempotency_key }
 import ./timestamp { Timestamp }
 import ./wallet { Batch, Credits, Kind }
 
@@ -33,7 +33,7 @@ fn issue(sales: Sales, request: Request, customer: Name, new: NewBatch) -> Respo
   }
 
   batch = Batch { kind, credits, starts_at, expires_at, products: Set.of(products) }
-  database.write(request, sales.caller, (state, tx) => {
+  database.write(request, without_idempotency_key(sales.caller), (state, tx) => {
     outcome = ledger.issue(edit state, customer, id, batch)
     checkpoints.schedule(edit state, customer, tx.now)
     if outcome is :added {

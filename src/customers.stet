@@ -7,7 +7,7 @@ import server/http { Request, Response }
 import server/verbs { Verbs }
 import ./access { Sales }
 import ./name { Name }
-import ./state { database, Customer }
+import ./state { database, Customer, without_idempotency_key }
 
 pub fn add_routes(edit router: http.Router<Text>) {
   router.write("POST /customers", add)
@@ -17,7 +17,7 @@ pub fn add_routes(edit router: http.Router<Text>) {
 data NewCustomer is Json { id: Name }
 
 fn add(sales: Sales, request: Request, new: NewCustomer) -> Response {
-  database.write(request, sales.caller, (state, tx) => {
+  database.write(request, without_idempotency_key(sales.caller), (state, tx) => {
     if state.customers.has(new.id) { return http.json_of(200, new) }
     state.customers.insert(new.id, Customer { added_by: tx.user_id })
     http.json_of(201, new)

@@ -482,6 +482,16 @@ test "a customer's key shows their own credits, until it's replaced" with scenar
   })
 }
 
+test "a request for a key that comes twice with one idempotency-key revokes nothing"
+    with scenarios {
+  with_acme(() => {
+    sam = sales().with_header("idempotency-key", "k1")
+    acme = as_user("acme").with_login(sam.post("/customers/acme/key", ""), token_at: "key")
+    expect sam.post("/customers/acme/key", "").text_at("error") == "already_done"
+    expect acme.get("/customers/acme/balance").status() == 200
+  })
+}
+
 test "a customer and a product that share a name are still different callers" with scenarios {
   with_server(() => {
     _ = add_customer("render")

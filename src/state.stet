@@ -1,6 +1,8 @@
 // The stored data, and the rules that it follows. Rows are kept in memory, and each change is
 // synced to a log on disk before its response is sent.
 import error
+import server/http { SignedIn }
+import server/rules
 import server/saved_state { Tx }
 import server/store
 import ./meaning { is_sound }
@@ -56,6 +58,12 @@ pub type State {
 pub State is store.Tables
 
 pub const database = saved_state.Database<State>.new()
+
+// The author of a write whose own id tells a repeat. The library would otherwise store each
+// idempotency-key that's sent, and refuse a caller's writes once they had 100,000 in a day.
+pub fn without_idempotency_key(caller: SignedIn<Text>) -> rules.Actor<Text> {
+  rules.caller(caller).ignore_idempotency_key()
+}
 
 pub State is saved_state.Stored {
   // A key that was replaced while its request was running can't save anything.

@@ -7,7 +7,7 @@ import ./access { ProductServer }
 import ./checkpoints
 import ./ledger
 import ./name { Name }
-import ./state { database }
+import ./state { database, without_idempotency_key }
 import ./timestamp { Timestamp }
 import ./wallet { Credits, Use }
 
@@ -26,7 +26,7 @@ data Receipt is Json { id: Text, product: Text, used_at: Moment, credits: Credit
 fn report(server: ProductServer, request: Request, customer: Name, sent: Report) -> Response {
   Report { id, used_at, credits } = sent
   product = server.product()
-  database.write(request, server.caller, (state, tx) => {
+  database.write(request, without_idempotency_key(server.caller), (state, tx) => {
     outcome = ledger.record(edit state, customer, id, Use { product, used_at, credits })
 
     // A repeat stands even if our clock has since been set back. A change that fails saves nothing.
