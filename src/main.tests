@@ -482,6 +482,25 @@ test "a customer's key shows their own credits, until it's replaced" with scenar
   })
 }
 
+test "a key that has leaked can be revoked while the disk is full" with scenarios {
+  with_acme(() => {
+    leaked = with_new_key("acme")
+    scenarios.set_disk_fault(:full)
+    expect report("r1", february(3), 5).status() == 507
+
+    reply = sales().post("/customers/acme/key", "")
+    expect reply.status() == 201
+    acme = as_user("acme").with_login(reply, token_at: "key")
+    expect leaked.get("/customers/acme/balance").status() == 401
+
+    scenarios.power_loss()
+    scenarios.set_disk_fault(:ok)
+    start([])
+    expect leaked.get("/customers/acme/balance").status() == 401
+    expect acme.get("/customers/acme/balance").status() == 200
+  })
+}
+
 test "a request for a key that comes twice with one idempotency-key revokes nothing"
     with scenarios {
   with_acme(() => {
