@@ -29,5 +29,6 @@
 - A balance counts the uses up to and including its moment, and all of the batches issued so far, even if it's for a moment before they were issued.
 - A batch that hasn't started counts as `remaining` and can be the next to lapse, but isn't `available`.
 - A batch may list a product that has no token yet, and may already have expired when it's issued.
+- When the disk or memory is full, a new customer, batch or report gets 507. Reads and repeats still work, and so does replacing a customer's key, while a small reserve lasts.
 - Every member of the sales staff works with every customer. A product can't read balances or usage.
 - The server won't start if a token is in both lists, or a product's name isn't one that a batch could list.

@@ -28,6 +28,7 @@ fn add(sales: Sales, request: Request, new: NewCustomer) -> Response {
 fn replace_key(sales: Sales, request: Request, customer: Name) -> Response {
   key = auth.new_token()
   database.write(request, sales.caller, (state, tx) => {
+    tx.allow_when_full()  // Reads go on when there's no room, so a leaked key has to be revocable.
     exists = state.customers.update(customer, row => { row.key_hash = codec.hex(key.hash) })
     if not exists { fail error.not_found("there's no such customer") }
     tx.log_after_commit("{tx.user_id} gave {customer} a new key")

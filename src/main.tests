@@ -485,8 +485,11 @@ test "a customer's key shows their own credits, until it's replaced" with scenar
 test "a key that has leaked can be revoked while the disk is full" with scenarios {
   with_acme(() => {
     leaked = with_new_key("acme")
-    scenarios.set_disk_fault(:full)
-    expect report("r1", february(3), 5).status() == 507
+
+    // Unlike `set_disk_fault(:full)`, this lets the store use the room that it had set aside.
+    scenarios.main_host().edit_disk(disk => { disk.free_bytes = 0 })
+    expect any number in 0..2_000 { report("r{number}", february(3), 5).status() == 507 }
+    expect add_customer("bolt").status() == 507 and add_customer("acme").status() == 200
 
     reply = sales().post("/customers/acme/key", "")
     expect reply.status() == 201
@@ -494,7 +497,6 @@ test "a key that has leaked can be revoked while the disk is full" with scenario
     expect leaked.get("/customers/acme/balance").status() == 401
 
     scenarios.power_loss()
-    scenarios.set_disk_fault(:ok)
     start([])
     expect leaked.get("/customers/acme/balance").status() == 401
     expect acme.get("/customers/acme/balance").status() == 200
