@@ -289,6 +289,19 @@ test "a balance shows each batch, and what will lapse next" with scenarios {
   })
 }
 
+test "a balance is the same whichever copy of a repeated batch came first" with scenarios {
+  with_acme(() => {
+    _ = add_customer("bolt")
+    one = TestBatch { id: "b1", products: ["render", "search"] }
+    other = TestBatch { id: "b1", products: ["search", "render"] }
+    expect [issue(one).status(), issue(other).status()] == [201, 200]
+    expect [issue(other, "bolt").status(), issue(one, "bolt").status()] == [201, 200]
+
+    query = "?at={february(20)}"
+    expect sales().get("/customers/bolt/balance{query}").body == balance(query).body
+  })
+}
+
 test "credits lapse as time passes, and a late report can still spend them" with scenarios {
   with_acme(() => {
     _ = issue(TestBatch { id: "b1" })
