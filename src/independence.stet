@@ -103,10 +103,7 @@ pub fn order_does_not_matter(
   a = after_arrivals(start, first) catch _ { return proof_only(true) }
   b = after_arrivals(start, second) catch _ { return proof_only(true) }
   (from_a, from_b) = replies_of(a, b, customer, at)
-  spec are_alike = is_sound(start)
-    and are_among(first, second)
-    and are_among(second, first)
-    and repeats_are_exact(first)
+  spec are_alike = is_sound(start) and are_among(first, second) and are_among(second, first)
 
   // A row's key says nothing of when it arrived, so both end up with the same rows.
   prove if are_alike { has_same_rows(a, b, customer) }
@@ -116,17 +113,5 @@ pub fn order_does_not_matter(
 spec fn are_among(arrivals: [Arrival], others: [Arrival]) -> Bool {
   every arrival in arrivals {
     any other in others { identical(arrival, other) }
-  }
-}
-
-// A batch may be repeated with its products in another order, and a balance lists them as they
-// first came.
-spec fn repeats_are_exact(arrivals: [Arrival]) -> Bool {
-  every one in arrivals {
-    every other in arrivals {
-      if one is :batch(customer, id, batch) and other is :batch(other_customer, other_id, repeat) {
-        (customer, id) != (other_customer, other_id) or identical(batch, repeat)
-      }
-    }
   }
 }
