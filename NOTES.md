@@ -21,7 +21,7 @@
 - One use can be split across several batches.
 - Uses at the same moment are paid for in the order of their product's name and then their report id, compared byte by byte.
 - A batch's id is unique for its customer, and a report's id for its customer and product. Case matters in every id and name.
-- A batch that's sent again with its products in another order is a repeat. A balance lists them as they first came.
+- A batch that's sent again with its products in another order is a repeat. A balance lists them once each, sorted byte by byte, except in a batch that an earlier build stored as they came.
 - An `idempotency-key` header is ignored on a customer, a batch or a report. A request for a customer's key that repeats one gets 409 `already_done`, and the key stays as it is.
 - A `from` that can't be read, or that comes from another customer's page, gets the first page.
 - A report for a customer who hasn't been added gets 404, and can be sent again once they have.

@@ -59,7 +59,7 @@ All the data is kept in memory as well as on disk. One customer with 2,000 batch
 - Every batch's spent, lapsed and remaining credits add up to what was issued, and none is negative. Credits neither lapse early nor outlast their batch. The totals are those of the batches, and `available` is what's unspent in the ones that are valid at that moment.
 - The next lapse is at the soonest expiry among the batches that have credits remaining, and has just the credits and batches that would lapse then.
 - It's the same whatever is stored for other customers, and whichever checkpoints there are. So is the refusal for an unknown customer.
-- Two ledgers that accept the same batches and reports give the same balances, in whatever order those arrive and however often each is repeated exactly.
+- Two ledgers that accept the same batches and reports give the same balances, in whatever order those arrive and however often each is repeated.
 
 **A page of usage**
 - Whatever `from` is, it has only that customer's stored uses, and none after `until`. They're newest first, with none repeated and none left out between two that are shown.

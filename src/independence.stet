@@ -37,14 +37,18 @@ pub type Arrival =
 // Whether the state has a row for it.
 spec fn Arrival.is_in(self, state: State) -> Bool {
   match self {
-    :batch(customer, id, _) => state.batches.row((customer, id)) is not none
+    :batch(customer, id, batch) => state.batches.row((customer, id)) == some(batch)
     :report(customer, id, use) =>
       state.usage.row((customer, use.used_at, use.product, id)) == some(use.credits)
   }
 }
 
 spec fn Arrival.is_batch(self, key: (Text, Text), row: Batch?) -> Bool {
-  self is :batch(customer, id, batch) and key == (customer, id) and identical(row, some(batch))
+  self is :batch(customer, id, batch)
+    and key == (customer, id)
+    and row is some(stored)
+    and stored == batch
+    and stored.has_sorted_products()
 }
 
 spec fn Arrival.is_report(self, key: UseKey, row: Credits?) -> Bool {
@@ -106,6 +110,18 @@ pub fn order_does_not_matter(
   spec are_alike = is_sound(start) and are_among(first, second) and are_among(second, first)
 
   // A row's key says nothing of when it arrived, so both end up with the same rows.
+  prove every id: Text {
+    if are_alike {
+      identical(a.batches.row((customer, id)), b.batches.row((customer, id)))
+    }
+  } by {
+    if (a.batches.row((customer, id)), b.batches.row((customer, id))) is (some(in_a), some(in_b)) {
+      if in_a == in_b and in_a.has_sorted_products() and in_b.has_sorted_products() {
+        wallet.sorted_batches_are_identical(in_a, in_b)
+      }
+    }
+  }
+
   prove if are_alike { has_same_rows(a, b, customer) }
   proof_only(if are_alike { identical(from_a, from_b) })
 }

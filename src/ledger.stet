@@ -27,7 +27,7 @@ pub fn issue(edit state: State, customer: Str, id: Str, batch: Batch) -> Outcome
   // A known customer's batch is refused only if it contradicts a stored one, or they have too many.
   claim if (old state).customers.row(customer) is not none {
     fails == match (old state).batches.row((customer, id)) {
-      some(stored) => stored != batch
+      some(first) => first != batch
       none => (old state).batches.count_in(:under(customer)) >= 2_000
     }
   }
@@ -42,10 +42,12 @@ pub fn issue(edit state: State, customer: Str, id: Str, batch: Batch) -> Outcome
     fail error.conflict("the customer has too many batches", code: "too_many_batches")
   }
 
-  state.batches.insert((customer, id), batch)
+  sorted = batch.with_sorted_products()
+  spec stored = sorted
+  state.batches.insert((customer, id), sorted)
   checkpoints.discard_from(edit state, customer, batch.starts_at)
   proof if is_sound(old state) {
-    meaning.sound_after_batch(old state, state, customer, id, batch)
+    meaning.sound_after_batch(old state, state, customer, id, stored)
   }
 
   :added

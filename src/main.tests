@@ -299,6 +299,7 @@ test "a balance is the same whichever copy of a repeated batch came first" with 
 
     query = "?at={february(20)}"
     expect sales().get("/customers/bolt/balance{query}").body == balance(query).body
+    expect balance().json_at("batches.0.products") == `["render","search"]`
   })
 }
 

@@ -16,6 +16,29 @@ pub data Batch {
   products: Set<Text>,
 } where starts_at < expires_at
 
+// The same batch, with nothing left of the order in which its products were listed.
+pub fn Batch.with_sorted_products(self) -> Batch {
+  claim result == self and result.has_sorted_products()
+
+  names = @products.keys().sorted()
+  prove names.strictly_sorted((a, b) => a < b)
+  products = Set.of(names)
+  prove identical(products.keys(), names)
+  Batch { ..self, products }
+}
+
+pub spec fn Batch.has_sorted_products(self) -> Bool {
+  @products.keys().strictly_sorted((a, b) => a < b)
+}
+
+pub proof fn sorted_batches_are_identical(a: Batch, b: Batch) {
+  require a == b, a.has_sorted_products(), b.has_sorted_products()
+  claim identical(a, b)
+
+  maps_go_by_entries()
+  same_members_sorted(a.products.keys(), b.products.keys(), (x, y) => x < y)
+}
+
 pub data Use { product: Text, used_at: Moment, credits: Credits }
 
 // A batch is valid from the moment that it starts, and no longer at the moment that it expires.
