@@ -74,7 +74,7 @@ All the data is kept in memory as well as on disk. One customer with 2,000 batch
 - The checks on callers admit only sales staff, only a product, or only sales staff and the customer in the path. A balance or a page is worked out for the customer that the caller was admitted to.
 
 ### Where the proofs stop
-- They take the library's store at its word. The prover doesn't know how the store's ranges compare a use's four-part key, so that's a condition of every claim about replays and what checkpoints hold. src/key_order.stet states it, and it's only tested.
+- They take the library's store at its word, and leave out the hash tables of maps and sets, which no code can see.
 - That checkpoints are right is proved from an empty store onward. Nothing checks their contents as the server runs, so any that an earlier build saved are trusted. The other rules in `State.rules` are also checked at every change.
 - They're about calls that return, and say nothing of panics or of how long a reply takes.
 - They begin at the ledger's arguments, and end at the record that's sent as JSON.

@@ -4,7 +4,7 @@ import server/http
 import server/jobs
 import server/saved_state { Tx }
 import server/store
-import ./key_order { ranges_go_by_key }
+import ./key_order
 import ./meaning { has_discarded, is_sound }
 import ./replay
 import ./state { State, UseKey, database }
@@ -58,9 +58,7 @@ pub fn save_next(edit state: State, customer: Str, interval: Int) {
 // Discards the checkpoints that are out of date, now that something has been added at that moment.
 pub fn discard_from(edit state: State, customer: Str, moment: Moment) {
   claim identical(state, State { ..old state, checkpoints: state.checkpoints })
-  claim if ranges_go_by_key() {
-    has_discarded(state.checkpoints, old state.checkpoints, customer, moment)
-  }
+  claim has_discarded(state.checkpoints, old state.checkpoints, customer, moment)
 
   proof key_order.range_ends_at_moment(customer, moment)
   while state.checkpoints.all().under(customer).from((customer, moment)).count() > 0 {

@@ -3,7 +3,6 @@
 part proofs/meaning, proofs/soundness
 
 import server/store
-import ./key_order { ranges_go_by_key }
 import ./state { Checkpoint, State, UsageIndexes, UseKey }
 import ./wallet { Batch, Credits, Holding, Use, Wallet, goes_before, payers, share_of, usable }
 
@@ -146,10 +145,8 @@ pub spec fn has_same_rows(a: State, b: State, customer: Text) -> Bool {
 
 // What the claims about replays rest on.
 pub spec fn is_sound(state: State) -> Bool {
-  ranges_go_by_key() and are_right(state.checkpoints, state.batches, state.usage)
+  are_right(state.checkpoints, state.batches, state.usage)
 }
 
 // `State.rules` has the other half: that every change keeps a state sound.
-pub proof fn new_state_is_sound() {
-  claim if ranges_go_by_key() { is_sound(State {}) }
-}
+pub proof fn new_state_is_sound() { claim is_sound(State {}) }
