@@ -67,11 +67,11 @@ All the data is kept in memory as well as on disk. One customer with 2,000 batch
 
 **Storing**
 - The ledger stores an accepted batch or report as it's given, and no route changes or removes one. It never stores a report's id twice for one customer and product.
-- It refuses a known customer's report only if that contradicts a stored one, and their batch only for that or for being the 2,001st.
+- It refuses a known customer's report only if that contradicts a stored one, and their batch only for that or for being the 2,001st. It stores nothing for an unknown customer, and says that a batch or a report was added just when it's new.
 - After every route and job, each checkpoint holds what a replay from the customer's first use would give. None is kept that's later than a newly reported use or a new batch's start.
 
 **Callers**
-- The checks on callers admit only sales staff, only a product, or only sales staff and the customer in the path. A balance or a page is worked out for the customer that the caller was admitted to.
+- The checks on callers admit only sales staff, only a product, or only sales staff and the customer in the path. The balance or page that a route returns is the one that was worked out for the customer that the caller was admitted to.
 
 ### Where the proofs stop
 - They take the library's store at its word, and leave out the hash tables of maps and sets, which no code can see.

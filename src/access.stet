@@ -18,6 +18,9 @@ pub table Role | number: Int {
   sales        | 2
 }
 
+// The checks below, and their claims, tell the roles apart by number alone.
+claim Role.all.all_distinct(role => role.number)
+
 fn Role.caller_id(self, name: Str) -> Text { "{@name}:{name}" }
 
 fn Role.name_in(self, caller_id: Str) -> Text {

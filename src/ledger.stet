@@ -22,7 +22,14 @@ pub fn issue(edit state: State, customer: Str, id: Str, batch: Batch) -> Outcome
   // An accepted batch is stored as it was issued, and no other batch is touched.
   claim if succeeds { state.batches.row((customer, id)) == some(batch) }
   claim state.batches.differs_only_at((old state).batches, (customer, id))
+  claim if succeeds {
+    (result is :added) == ((old state).batches.row((customer, id)) is none)
+  }
+
   claim if is_sound(old state) { is_sound(state) }
+
+  // Nothing waits in the store for whoever is later given a mistyped id.
+  claim if (old state).customers.row(customer) is none { fails and identical(state, old state) }
 
   // A known customer's batch is refused only if it contradicts a stored one, or they have too many.
   claim if (old state).customers.row(customer) is not none {
@@ -62,6 +69,9 @@ pub fn record(edit state: State, customer: Str, id: Str, use: Use) -> Outcome {
   claim state.usage.differs_only_at((old state).usage, key)
   claim if succeeds { (result is :added) == ((old state).usage.row(key) is none) }
   claim if is_sound(old state) { is_sound(state) }
+
+  // Nothing waits in the store for whoever is later given a mistyped id.
+  claim if (old state).customers.row(customer) is none { fails and identical(state, old state) }
 
   // A known customer's report is refused only if it contradicts a stored one, and so never for
   // being late or a repeat, or for lack of credits.

@@ -20,6 +20,7 @@ data BalanceQuery is http.Query { at: Timestamp? }
 
 fn show_balance(viewer: Viewer, request: Request, query: BalanceQuery) -> Balance {
   claim before balance_of(_, asked, _) { asked == viewer.customer }
+  claim if succeeds { balance_of returned result }
 
   customer = copy viewer.customer
   at: Moment = query.at else Clock.now()
@@ -70,6 +71,7 @@ UsagePage is Json { writes_null = true }
 
 fn list_usage(viewer: Viewer, request: Request, query: UsageQuery) -> UsagePage {
   claim before usage_of(_, asked, _) { asked == viewer.customer }
+  claim if succeeds { usage_of returned result }
 
   customer = copy viewer.customer
   database.read(request, state => usage_of(state, customer, query))
