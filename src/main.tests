@@ -537,6 +537,35 @@ test "a customer and a product that share a name are still different callers" wi
   })
 }
 
+test "each route admits just the callers that README.md lists" with scenarios {
+  with_acme(() => {
+    _ = add_customer("bolt")
+    callers = [
+      ("sales", sales()),
+      ("product", client("render")),
+      ("owner", with_new_key("acme")),
+      ("other", with_new_key("bolt")),
+    ]
+
+    // A new key revokes the owner's, so it's last.
+    for (method, path, body, admitted) in [
+      ("GET", "/acme/balance", "", "sales owner"),
+      ("GET", "/acme/usage", "", "sales owner"),
+      ("POST", "", `{"id":"cogs"}`, "sales"),
+      ("POST", "/acme/batches", json.encode(TestBatch { id: "b1" }), "sales"),
+      ("POST", "/acme/usage", report_body("r1", february(3), 5), "product"),
+      ("POST", "/acme/key", "", "sales"),
+    ] {
+      success = if method == "GET" { 200 } else { 201 }
+      expect anonymous().call(method, "/customers{path}", body).status() == 401
+      for (name, caller) in reverse callers {
+        expect caller.call(method, "/customers{path}", body).status()
+          == if admitted.words().has(name) { success } else { 403 }
+      }
+    }
+  })
+}
+
 // Gives a customer a batch and three uses, with the same ids and times as every other customer's.
 fn add_history(customer: Str, credits: Int) -> Reply {
   for day in 1..=3 {
