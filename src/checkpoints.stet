@@ -52,6 +52,8 @@ pub fn save_next(edit state: State, customer: Str, interval: Int) {
 
   last = uncovered(state, customer).limit(interval).keys().get(interval - 1) else return
   state.checkpoints.insert(last, replay.checkpoint_through(state, last))
+
+  // The other checkpoints are as they were, and this one is a replay's own answer.
   proof if is_sound(old state) { meaning.sound_after_checkpoint(old state, state, last) }
 }
 

@@ -109,7 +109,7 @@ pub fn order_does_not_matter(
   (from_a, from_b) = replies_of(a, b, customer, at)
   spec are_alike = is_sound(start) and are_among(first, second) and are_among(second, first)
 
-  // A row's key says nothing of when it arrived, so both end up with the same rows.
+  // Every copy of a batch is stored alike, whichever came first.
   prove every id: Text {
     if are_alike {
       identical(a.batches.row((customer, id)), b.batches.row((customer, id)))
@@ -122,6 +122,7 @@ pub fn order_does_not_matter(
     }
   }
 
+  // A row's key says nothing of when it arrived, so both end up with the same rows.
   prove if are_alike { has_same_rows(a, b, customer) }
   proof_only(if are_alike { identical(from_a, from_b) })
 }

@@ -22,9 +22,7 @@ pub fn Batch.with_sorted_products(self) -> Batch {
 
   names = @products.keys().sorted()
   prove names.strictly_sorted((a, b) => a < b)
-  products = Set.of(names)
-  prove identical(products.keys(), names)
-  Batch { ..self, products }
+  Batch { ..self, products: Set.of(names) }
 }
 
 pub spec fn Batch.has_sorted_products(self) -> Bool {

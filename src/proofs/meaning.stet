@@ -17,7 +17,6 @@ pub proof fn pays_one_more(was: Wallet, now: Wallet, issued: [Holding], uses: [U
 
   if not has_paid(was, issued, uses) { return }
   after_use_ignores_order(was.holdings, after_uses(issued, uses), use)
-  permutation_sum(was.holdings, after_uses(issued, uses), holding => holding.spent)
 }
 
 pub proof fn one_more_use(usage: Usage, previous: UseKey?, key: UseKey, credits: Credits) {
@@ -28,14 +27,7 @@ pub proof fn one_more_use(usage: Usage, previous: UseKey?, key: UseKey, credits:
   )
 
   rows = usage.entries()
-  prove any row in rows { row.0 == key }
   if rows.find_where(row => row.0 == key) is some(at) {
-    prove identical(rows[at], (key, credits))
-    prove every row in rows[at + 1..] { key < row.0 }
-    prove every row in rows {
-      is_through(row.0, previous) == (row.0.0 == key.0 and row.0 < key)
-    }
-
     filter_gains_last(rows, at, row => is_through(row.0, previous), row => is_through(row.0, key))
   }
 }
@@ -97,9 +89,6 @@ pub proof fn walk_finds_issued(batches: Batches, customer: Text, rows: [((Text, 
 
   stored = batches.entries().filter(((key, _)) => key.0 == customer)
   prove batches.entries().strictly_sorted((a, b) => a.0 < b.0)
-  prove every row in rows {
-    any other in batches.entries() { identical(other, row) }
-  }
 
   prove every row in stored {
     any other in rows { identical(other, row) }

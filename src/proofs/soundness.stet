@@ -111,7 +111,6 @@ pub proof fn sound_after_batch(was: State, now: State, customer: Text, id: Text,
       sums_up(checkpoint, issued_to(now.batches, last.0), uses_through(now.usage, last))
     }
   } by {
-    checkpoint_is_right(was, last)
     if last.0 != customer {
       // Another customer's batches are as they were.
       same_rows_same_issued(was.batches, now.batches, last.0)
