@@ -6,6 +6,9 @@
 - **Which batch pays when two expire together?** A promotional one before a purchased one, then the one that started first, then the lower id.
 - **Is a balance ever final?** No. There's no cut-off for late reports, and a batch may be backdated, so credits that showed as lapsed can turn into spent ones.
 - **Can a mistake be corrected?** Not yet. The spec has no refunds or cancellations, so a batch or a report stands once it's accepted.
+- **Is 2,000 batches enough for a customer, for good?** The spec has no limit. Expired batches count, so a customer who's given one a day can't be issued any more after five and a half years. Counting only live ones would let balances grow without bound.
+- **Should a batch for fewer products pay first, among those that expire together?** It doesn't. So a use may take a batch for all products, and leave another product's use unpaid while a narrower batch lapses.
+- **How often may a customer ask?** There's no limit, and one very large customer who asks many times at once slows the others' reads. A rate limit would stop that, and would also refuse some legitimate callers.
 
 ## Rules that must always hold
 1. Every batch's spent, lapsed and remaining credits add up to what was issued.
@@ -17,7 +20,7 @@
 7. Only sales staff issue credits, only a product's own servers report its use, and no other customer sees mine.
 
 ## Other rules
-- A batch is valid from `starts_at` up to, but not including, `expires_at`. Times count to the microsecond, and have to fall in the years 0 to 9999 in UTC.
+- A batch is valid from `starts_at` up to, but not including, `expires_at`. Times count to the microsecond, with anything finer dropped and a leap second read as the next day's first, and have to fall in the years 0 to 9999 in UTC.
 - One use can be split across several batches.
 - Uses at the same moment are paid for in the order of their product's name and then their report id, compared byte by byte.
 - A batch's id is unique for its customer, and a report's id for its customer and product. Case matters in every id and name.

@@ -11,7 +11,7 @@ It stores the batches and the reports, and works out the payments by replaying t
     export PRODUCT_TOKENS=render:[REDACTED]
     tmp/main
 
-Each variable is a comma-separated list of `name:token`, with random tokens of your own. A product's token reports usage for the product that it's named after. The server listens on `HOST` and `PORT` (127.0.0.1:8080), and keeps its data in the folder `DATA` (data).
+Each variable is a comma-separated list of `name:token`, with random tokens of your own. A product's token reports usage for the product that it's named after. A name ends at the first `:`, so if one has a colon, write that variable as JSON, as in `{"TOKEN":"api:v2"}`. The server listens on `HOST` and `PORT` (127.0.0.1:8080), and keeps its data in the folder `DATA` (data). After the first start, set `DATA_THERE=1`, or it will start empty if that folder goes missing.
 
 In another shell:
 
@@ -43,7 +43,7 @@ job-1 arrived late but happened first, so it's paid in full. job-2 gets the othe
 | `GET /customers/:customer/usage` | That customer, or sales | Lists uses, newest first, each with `paid_by` and `unpaid`. It takes `limit` (50, up to 500), `until=TIME`, and `from`, which is the previous page's `next` |
 | `GET /healthz` | Anyone | Says whether the server is ready |
 
-A new customer, batch or report gets 201. An exact repeat gets 200 and changes nothing, so it's always safe to retry. The same id with other contents gets 409 `id_reused`. An error's body has `error`, `message` and sometimes `field`.
+A new customer, batch or report gets 201. A repeat gets 200 and changes nothing, so it's always safe to retry. The same id with other contents gets 409 `id_reused`. An error's body has `error`, `message` and sometimes `field`.
 
 Times are RFC 3339. An id or a product's name is 1 to 64 letters, digits or `-_.:`, and begins with a letter or a digit. A batch or a use has 1 to 1,000,000,000 whole credits, a batch lists up to 50 products, and a customer can have 2,000 batches in all.
 
@@ -75,17 +75,18 @@ All the data is kept in memory as well as on disk. One customer with 2,000 batch
 
 ### Where the proofs stop
 - They take the library's store at its word, and leave out the hash tables of maps and sets, which no code can see.
-- That checkpoints are right is proved from an empty store onward. Nothing checks their contents as the server runs, so any that an earlier build saved are trusted. The other rules in `State.rules` are also checked at every change.
+- That checkpoints are right is proved from an empty store onward. Nothing checks their contents as the server runs, so any that an earlier build saved are trusted, and a release that changes which batch pays has to discard them. The other rules in `State.rules` are also checked at every change.
 - They're about calls that return, and say nothing of panics or of how long a reply takes.
 - They begin at the ledger's arguments, and end at the record that's sent as JSON.
 
 src/meaning.stet has the plain definitions that the replay is proved against, and src/independence.stet has the proofs about arrival order and other customers.
 
 ## What's only tested
-- Where a page begins and ends, and its `next`: that paging reaches each use once, and that it doesn't depend on another customer's data, even if `from` is made up or comes from their page.
+- Where a page begins and ends, and its `next`: that a page isn't empty or short while uses are left, that paging reaches each use once, and that it doesn't depend on another customer's data, even if `from` is made up or comes from their page.
 - That no route's response tells a customer about another's batches or usage, or whether they exist.
 - That batches and reports which are all accepted in one order are all accepted in any other.
 - That nothing acknowledged is lost or counted twice, despite crashes, disk faults and requests that race, and that the job does save checkpoints.
+- That a repeat gets 200 whatever the clock or an `idempotency-key` says, and that a key can be replaced while the disk is full.
 - Signing in, that each route has the right check on its caller, reading requests and passing them to the ledger, writing replies, and the refusals at startup.
 - The largest customer that the limits allow, on the built server (test/largest.stet).
 
