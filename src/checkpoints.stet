@@ -57,7 +57,7 @@ pub fn save_next(edit state: State, customer: Str, interval: Int) {
   proof if is_sound(old state) { meaning.sound_after_checkpoint(old state, state, last) }
 }
 
-// Discards the checkpoints that are out of date, now that something has been added at that moment.
+// Discards the checkpoints that are out of date, now that something has changed at that moment.
 pub fn discard_from(edit state: State, customer: Str, moment: Moment) {
   claim identical(state, State { ..old state, checkpoints: state.checkpoints })
   claim has_discarded(state.checkpoints, old state.checkpoints, customer, moment)

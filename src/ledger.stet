@@ -2,7 +2,8 @@
 import error
 import ./checkpoints
 import ./meaning { is_sound }
-import ./state { State }
+import ./state { AcceptedCorrection, Corrected, State }
+import ./versions { Contents, Correction, Subject, batch_subject, correction_key, no_product }
 import ./wallet { Batch, Use }
 
 // Working out a balance goes through all of a customer's batches, expired or not.
@@ -40,28 +41,30 @@ pub fn issue(edit state: State, customer: Str, id: Str, batch: Batch) -> Outcome
   }
 
   check_customer(state, customer)
-  if state.batches.get((customer, id)) is some(issued) {
-    if issued == batch { return :repeated }
+  subject = batch_subject(customer, id)
+  if versions.original(state, subject) is some(first) {
+    if first == :batch(batch) { return :repeated }
     fail error.conflict("a different batch has that id", code: "id_reused")
   }
 
-  if state.batches.count_under(customer) >= max_batches {
+  if batch_count(state, customer) >= max_batches {
     fail error.conflict("the customer has too many batches", code: "too_many_batches")
   }
 
-  sorted = batch.with_sorted_products()
-  spec stored = sorted
-  state.batches.insert((customer, id), sorted)
-  checkpoints.discard_from(edit state, customer, batch.starts_at)
-  proof if is_sound(old state) {
-    meaning.sound_after_batch(old state, state, customer, id, stored)
-  }
-
+  add_original(edit state, subject, Contents.batch(batch).to_store())
   :added
+}
+
+// Each batch counts once, void or not.
+fn batch_count(state: State, customer: Str) -> Int {
+  corrected = state.corrected.all().under((customer, no_product)).keys()
+  void = corrected.count(((_, _, id)) => not state.batches.has((customer, id)))
+  state.batches.count_under(customer) + void
 }
 
 // Stores a reported use in its place in time, however late the report is.
 pub fn record(edit state: State, customer: Str, id: Str, use: Use) -> Outcome {
+  require use.product != no_product
   spec key = (customer, use.used_at, use.product, id)
 
   // An accepted use is stored as it was reported, and no other use is touched.
@@ -90,13 +93,101 @@ pub fn record(edit state: State, customer: Str, id: Str, use: Use) -> Outcome {
   }
 
   check_customer(state, customer)
-  if state.usage.find(it => it.report, (customer, use.product, id)) is some((first, credits)) {
-    if first.1 == use.used_at and credits == use.credits { return :repeated }
+  subject: Subject = (customer, use.product, id)
+  contents = Contents.report(use.used_at, use.credits)
+  if versions.original(state, subject) is some(first) {
+    if first == contents { return :repeated }
     fail error.conflict("a different report has that id", code: "id_reused")
   }
 
-  state.usage.insert((customer, use.used_at, use.product, id), use.credits)
-  checkpoints.discard_from(edit state, customer, use.used_at)
-  proof if is_sound(old state) { meaning.sound_after_use(old state, state, key) }
+  add_original(edit state, subject, contents)
   :added
+}
+
+// An original stands unless a correction has come before it.
+fn add_original(edit state: State, subject: Subject, contents: Contents) {
+  is_corrected = state.corrected.update(subject, corrected => { corrected.original = contents })
+  if not is_corrected { enter(edit state, subject, contents) }
+}
+
+// Stores a correction, and has it stand unless a higher revision does.
+pub fn correct(
+  edit state: State,
+  subject: Subject,
+  correction: Correction,
+  by: Str,
+  now: Moment,
+) -> Outcome {
+  require if correction.contents is some(sent) { sent.suits(subject) }
+
+  (customer, _, _) = subject
+  check_customer(state, customer)
+  key = correction_key(subject, correction.revision)
+  if state.corrections.get(key) is some(first) {
+    if first.reason == correction.reason and first.contents == correction.contents {
+      return :repeated
+    }
+
+    fail error.conflict("a different correction has that revision", code: "revision_reused")
+  }
+
+  original = versions.original(state, subject)
+  if versions.is_batch(subject) and original is none {
+    fail error.not_found("there's no such batch")
+  }
+
+  contents = correction.contents.map(sent => sent.to_store())
+  position = state.corrections.count_under(customer)
+  state.corrections.insert(key, AcceptedCorrection {
+    reason: correction.reason,
+    contents,
+    by,
+    received_at: now,
+    position,
+  })
+
+  if correction.revision > versions.standing_revision(state, subject) {
+    state.corrected.put(subject, Corrected { original, standing: correction.revision })
+    withdraw(edit state, subject)
+    if contents is some(standing) { enter(edit state, subject, standing) }
+  }
+
+  :added
+}
+
+// Has a version count toward the payments. No other version of its subject may be counting.
+fn enter(edit state: State, subject: Subject, contents: Contents) {
+  (customer, product, id) = subject
+  match contents {
+    :batch(batch) => {
+      state.batches.insert((customer, id), batch)
+      checkpoints.discard_from(edit state, customer, batch.starts_at)
+      proof if is_sound(old state) {
+        meaning.sound_after_batch(old state, state, customer, id, batch)
+      }
+    }
+    :report(used_at, credits) => {
+      state.usage.insert((customer, used_at, product, id), credits)
+      checkpoints.discard_from(edit state, customer, used_at)
+      proof if is_sound(old state) {
+        meaning.sound_after_use(old state, state, (customer, used_at, product, id))
+      }
+    }
+  }
+}
+
+// Takes a batch or a report out of the payments, if it's in them.
+fn withdraw(edit state: State, subject: Subject) {
+  (customer, product, id) = subject
+  contents = versions.standing_contents(state, subject) else return
+  match contents {
+    :batch(batch) => {
+      state.batches.remove((customer, id))
+      checkpoints.discard_from(edit state, customer, batch.starts_at)
+    }
+    :report(used_at, _) => {
+      state.usage.remove((customer, used_at, product, id))
+      checkpoints.discard_from(edit state, customer, used_at)
+    }
+  }
 }

@@ -6,6 +6,10 @@ import server/rules
 import server/saved_state { Tx }
 import server/store
 import ./meaning { is_sound }
+import ./versions {
+  Contents, CorrectionKey, Reason, Revision, Subject, batch_subject, correction_key,
+  standing_revision,
+}
 import ./wallet { Batch, Credits }
 
 // A customer has one key at a time, and only its hash is stored.
@@ -33,6 +37,26 @@ pub UsageIndexes is store.Indexes<UseKey, Credits> {
   }
 }
 
+// A correction as it's stored. `position` counts those that its customer had before it.
+pub data AcceptedCorrection {
+  reason: Reason,
+  contents: Contents?,
+  by: Text,
+  received_at: Moment,
+  position: Int,
+}
+
+pub data CorrectionIndexes { pub arrival: store.Index<(Text, Int)> }
+
+pub CorrectionIndexes is store.Indexes<CorrectionKey, AcceptedCorrection> {
+  fn add_keys(edit self, key: CorrectionKey, correction: AcceptedCorrection) {
+    @arrival.add_unique((key.0, correction.position))
+  }
+}
+
+// A batch or a report that has corrections. A report's may arrive before its original.
+pub data Corrected { original: Contents?, standing: Revision }
+
 // What a customer's uses had come to at some point, so that a replay can begin there. `spent` is by
 // batch id, and leaves out the batches that hadn't paid for anything.
 pub data Checkpoint { spent: Map<Text, Int> = Map(), unpaid: Int = 0 }
@@ -45,8 +69,14 @@ ScheduleIndexes is store.Indexes<Text, Moment> {
 
 pub type State {
   pub customers: store.Table<Text, Customer, store.InMemory, CustomerIndexes> = store.Table(),
+
+  // The versions that stand, other than void ones. Payments are worked out from these alone.
   pub batches: store.Table<(Text, Text), Batch> = store.Table(),  // by customer and id
   pub usage: store.Table<UseKey, Credits, store.InMemory, UsageIndexes> = store.Table(),
+
+  pub corrected: store.Table<Subject, Corrected> = store.Table(),
+  pub corrections: store.Table<CorrectionKey, AcceptedCorrection, store.InMemory, CorrectionIndexes> =
+    store.Table(),
 
   // By the last use that each covers. Removing any of these changes no answer.
   pub checkpoints: store.Table<UseKey, Checkpoint> = store.Table(),
@@ -75,20 +105,64 @@ pub State is saved_state.Stored {
   // This runs after every change, whichever route made it. If a rule is broken, nothing is saved.
   fn rules(before: State, after: State, edit tx: Tx) {
     // A new table won't compile until it's listed here. Give it a rule, or write `name: _`.
-    State { customers, batches, usage, checkpoints, checkpoints_due: _ } = after
+    State { customers, batches, usage, corrected, corrections, checkpoints, checkpoints_due: _ } =
+      after
 
     // Otherwise a new customer could take over the id, and with it the credits.
     none_removed = customers.all_changes(before.customers, (_, _, now) => now is not none)
     kept_customers = tx.keeps_rule("a customer is never removed", none_removed)
     proved require kept_customers
 
-    batches_are_fixed = batches.all_old_rows(before.batches, _ => false)
-    kept_batches = tx.keeps_rule("a batch is never changed or removed", batches_are_fixed)
+    batches_are_accounted_for = batches.all_changes(before.batches, ((customer, id), was, _) => {
+      may_change(before, after, batch_subject(customer, id), is_new_row: was is none)
+    })
+
+    kept_batches =
+      tx.keeps_rule("only a higher revision changes a batch", batches_are_accounted_for)
     proved require kept_batches
 
-    usage_is_fixed = usage.all_old_rows(before.usage, _ => false)
-    kept_usage = tx.keeps_rule("a use is never changed or removed", usage_is_fixed)
+    usage_is_accounted_for = usage.all_changes(
+      before.usage,
+      ((customer, _, product, id), was, _) => {
+        may_change(before, after, (customer, product, id), is_new_row: was is none)
+      },
+    )
+
+    kept_usage = tx.keeps_rule("only a higher revision changes a use", usage_is_accounted_for)
     proved require kept_usage
+
+    originals_are_fixed = corrected.all_changes(before.corrected, (subject, _, now) => {
+      first = versions.original(before, subject)
+      now is some(row) and (first is none or row.original == first)
+    })
+
+    kept_originals = tx.keeps_rule("an original is never lost or altered", originals_are_fixed)
+    proved require kept_originals
+
+    corrections_are_fixed = corrections.all_old_rows(before.corrections, _ => false)
+    kept_corrections =
+      tx.keeps_rule("a correction is never changed or removed", corrections_are_fixed)
+    proved require kept_corrections
+
+    none_is_higher = corrections.all_changes(
+      before.corrections,
+      ((customer, product, id, revision), _, _) => {
+        revision <= standing_revision(after, (customer, product, id))
+      },
+    )
+
+    kept_highest = tx.keeps_rule("no correction is above the standing revision", none_is_higher)
+    proved require kept_highest
+
+    rises_are_listed = corrected.all_changes(before.corrected, (subject, _, _) => {
+      (was, now) = (standing_revision(before, subject), standing_revision(after, subject))
+      if now == was { return true }
+      listed = corrections.get(correction_key(subject, now)) else return false
+      now > was and listed.contents == versions.standing_contents(after, subject)
+    })
+
+    kept_listed = tx.keeps_rule("a revision comes to stand just as it's listed", rises_are_listed)
+    proved require kept_listed
 
     none_miss_a_use = usage.all_changes(before.usage, ((customer, used_at, _, _), _, _) => {
       checkpoints.all().under(customer).from((customer, used_at)).count() == 0
@@ -97,9 +171,8 @@ pub State is saved_state.Stored {
     kept_uses_counted = tx.keeps_rule("no checkpoint misses a late use", none_miss_a_use)
     proved require kept_uses_counted
 
-    none_miss_a_batch = batches.all_changes(before.batches, ((customer, _), _, added) => {
-      batch = added else return true
-      checkpoints.all().under(customer).from((customer, batch.starts_at)).count() == 0
+    none_miss_a_batch = batches.all_changes(before.batches, ((customer, _), was, now) => {
+      follows_checkpoints(after, customer, was) and follows_checkpoints(after, customer, now)
     })
 
     kept_batches_counted =
@@ -112,4 +185,16 @@ pub State is saved_state.Stored {
       proved require if is_sound(before) { is_sound(after) }
     }
   }
+}
+
+// A row of `batches` or `usage` is added by an original that has no correction. Any other change
+// takes a higher revision.
+fn may_change(before: State, after: State, subject: Subject, is_new_row: Bool) -> Bool {
+  standing = standing_revision(after, subject)
+  if standing == 0 { is_new_row } else { standing > standing_revision(before, subject) }
+}
+
+fn follows_checkpoints(state: State, customer: Str, row: Batch?) -> Bool {
+  batch = row else return true
+  state.checkpoints.all().under(customer).from((customer, batch.starts_at)).count() == 0
 }

@@ -17,8 +17,9 @@ fn example_state() -> State {
   state
 }
 
-fn is_allowed(make_edit: fn(edit State)) -> Bool {
-  before = example_state()
+fn is_allowed(make_edit: fn(edit State)) -> Bool { is_allowed_from(example_state(), make_edit) }
+
+fn is_allowed_from(before: State, make_edit: fn(edit State)) -> Bool {
   var after = copy before, tx = saved_state.fake_tx("someone", Moment.epoch())
   make_edit(edit after)
   saved_state.run_rules(before, after, edit tx)
@@ -30,7 +31,7 @@ test "a customer is never removed" {
   expect not is_allowed(state => state.customers.remove("acme"))
 }
 
-test "a batch is never changed or removed" {
+test "a batch isn't changed or removed without a correction" {
   expect is_allowed(state => state.batches.insert(("bolt", "b2"), example_batch()))
   expect not is_allowed(state => state.batches.remove(("acme", "b1")))
   expect not is_allowed(state => {
@@ -38,7 +39,7 @@ test "a batch is never changed or removed" {
   })
 }
 
-test "a use is never changed or removed" {
+test "a use isn't changed or removed without a correction" {
   expect is_allowed(state => state.usage.insert(("acme", day(3), "render", "r2"), 3))
   expect not is_allowed(state => state.usage.remove(("acme", day(2), "render", "r1")))
   expect not is_allowed(state => state.usage.put(("acme", day(2), "render", "r1"), 4))
@@ -57,4 +58,93 @@ test "no checkpoint misses a backdated batch" {
   starts = each(1, 2, 3)
   batch = Batch { ..example_batch(), starts_at: day(starts) }
   expect is_allowed(state => state.batches.insert(("acme", "b2"), batch)) == (starts > 2)
+}
+
+fn listed(contents: Contents?, position: Int) -> AcceptedCorrection {
+  AcceptedCorrection { reason: "typo", contents, by: "sam", received_at: day(5), position }
+}
+
+// All that the ledger does to correct the credits of r1.
+fn correct_r1(edit state: State, revision: Revision, credits: Credits) {
+  state.corrections.insert(
+    ("acme", "render", "r1", revision),
+    listed(:report(day(2), credits), revision),
+  )
+  state.corrected.put(("acme", "render", "r1"), Corrected {
+    original: :report(day(2), 3),
+    standing: revision,
+  })
+
+  state.usage.put(("acme", day(2), "render", "r1"), credits)
+  state.checkpoints.clear()
+}
+
+// The edit is made once r1 has been corrected, as revision 2.
+fn is_allowed_later(make_edit: fn(edit State)) -> Bool {
+  var before = example_state()
+  correct_r1(edit before, 2, 4)
+  is_allowed_from(before, make_edit)
+}
+
+test "only a higher revision changes a use" {
+  revision: Revision = each(1, 3)
+  expect is_allowed_later(state => correct_r1(edit state, revision, 5)) == (revision == 3)
+  expect not is_allowed_later(state => state.usage.put(("acme", day(2), "render", "r1"), 3))
+  expect not is_allowed_later(state => state.usage.insert(("acme", day(3), "render", "r1"), 3))
+}
+
+test "an original is never lost or altered" {
+  wrong: Contents? = each(none, some(Contents.report(day(2), 4)))
+  expect is_allowed(state => correct_r1(edit state, 1, 4))
+  expect not is_allowed(state => {
+    correct_r1(edit state, 1, 4)
+    state.corrected.put(("acme", "render", "r1"), Corrected { original: wrong, standing: 1 })
+  })
+
+  expect not is_allowed_later(state => state.corrected.remove(("acme", "render", "r1")))
+  expect not is_allowed_later(state => {
+    state.corrected.put(("acme", "render", "r1"), Corrected { original: wrong, standing: 2 })
+  })
+}
+
+test "a correction is never changed or removed" {
+  expect not is_allowed_later(state => state.corrections.remove(("acme", "render", "r1", 2)))
+  expect not is_allowed_later(
+    state => state.corrections.put(("acme", "render", "r1", 2), listed(none, 2))
+  )
+}
+
+test "no correction is above the standing revision" {
+  revision = each(1, 3)
+  key: CorrectionKey = ("acme", "render", "r1", revision)
+  expect is_allowed_later(state => state.corrections.insert(key, listed(none, 3)))
+    == (revision == 1)
+}
+
+test "a revision comes to stand just as it's listed" {
+  expect not is_allowed(state => {
+    correct_r1(edit state, 1, 4)
+    state.corrections.clear()
+  })
+
+  expect not is_allowed(state => {
+    correct_r1(edit state, 1, 4)
+    state.usage.put(("acme", day(2), "render", "r1"), 3)
+  })
+
+  expect not is_allowed_later(state => correct_r1(edit state, 1, 4))
+}
+
+test "no checkpoint counts a void batch" {
+  discards = each(false, true)
+  expect discards == is_allowed(state => {
+    state.corrections.insert(("acme", "", "b1", 1), listed(none, 0))
+    state.corrected.insert(("acme", "", "b1"), Corrected {
+      original: :batch(example_batch()),
+      standing: 1,
+    })
+
+    state.batches.remove(("acme", "b1"))
+    if discards { state.checkpoints.clear() }
+  })
 }

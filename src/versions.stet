@@ -1,0 +1,55 @@
+// The versions of a batch or a report: its original, which is revision 0, and its corrections.
+import ./state { State }
+import ./wallet { Batch, Credits }
+
+// A batch or a report, by its customer, product and id. A batch has `no_product`.
+pub type Subject = (Text, Text, Text)
+
+// No product's name is empty.
+pub const no_product = ""
+
+pub fn batch_subject(customer: Str, id: Str) -> Subject { (customer, no_product, id) }
+
+pub fn is_batch(subject: Subject) -> Bool { subject.1 == no_product }
+
+// What one version says. Where that's optional, a void version has none.
+pub type Contents = batch(Batch) | report(used_at: Moment, credits: Credits)
+
+pub fn Contents.suits(self, subject: Subject) -> Bool { (self is :batch(_)) == is_batch(subject) }
+
+// Every copy is stored alike, whichever came first.
+pub fn Contents.to_store(self) -> Contents {
+  if self is :batch(batch) { :batch(batch.with_sorted_products()) } else { self }
+}
+
+pub type Revision = Int where 1 <= it <= 1_000_000_000
+pub type Reason = Text where 1 <= it.char_count() <= 200
+
+pub data Correction { revision: Revision, reason: Reason, contents: Contents? }
+
+// A correction's subject, and then its revision.
+pub type CorrectionKey = (Text, Text, Text, Int)
+
+pub fn correction_key(subject: Subject, revision: Int) -> CorrectionKey {
+  (customer, product, id) = subject
+  (customer, product, id, revision)
+}
+
+// The highest revision so far.
+pub fn standing_revision(state: State, subject: Subject) -> Int {
+  state.corrected.read(subject, corrected => corrected.standing) else 0
+}
+
+// This is none if the standing version is void, or there's no version at all.
+pub fn standing_contents(state: State, subject: Subject) -> Contents? {
+  (customer, _, id) = subject
+  if is_batch(subject) { return :batch(try state.batches.get((customer, id))) }
+  ((_, used_at, _, _), credits) = try state.usage.find(it => it.report, subject)
+  :report(used_at, credits)
+}
+
+// This is none until the original arrives.
+pub fn original(state: State, subject: Subject) -> Contents? {
+  corrected = state.corrected.get(subject) else return standing_contents(state, subject)
+  corrected.original
+}
