@@ -5,6 +5,7 @@ import ./wallet { Holding, Kind, Wallet }
 
 pub data BatchBalance {
   id: Text,
+  revision: Int,
   kind: Kind,
   products: Set<Text>,
   starts_at: Moment,
@@ -43,8 +44,9 @@ pub data Balance {
 
 pub Balance is Json { writes_null = true }
 
-// The wallet has to have paid for the uses up to `at`, and no later ones.
-pub fn Balance.of(wallet: Wallet, at: Moment) -> Balance {
+// The wallet has to have paid for the uses up to `at`, and no later ones. `revision_of` is given
+// a batch's id.
+pub fn Balance.of(wallet: Wallet, at: Moment, revision_of: pure fn(Str) -> Int) -> Balance {
   // Each batch's credits are all accounted for, and so are the customer's as a whole.
   claim every batch in result.batches {
     batch.spent >= 0
@@ -69,9 +71,10 @@ pub fn Balance.of(wallet: Wallet, at: Moment) -> Balance {
     if at < batch.expires_at { batch.lapsed == 0 } else { batch.remaining == 0 }
   }
 
-  // Every batch is shown as it was issued, with what the wallet has spent of it.
+  // Every batch is shown as it stands, with what the wallet has spent of it.
   claim result.batches.size == wallet.holdings.size and result.unpaid == wallet.unpaid
   claim every i, holding in wallet.holdings { result.batches[i].shows(holding) }
+  claim every batch in result.batches { batch.revision == revision_of(batch.id) }
 
   // No credits lapse before the customer was told to expect it, and the warning is about credits
   // that they really have.
@@ -93,7 +96,7 @@ pub fn Balance.of(wallet: Wallet, at: Moment) -> Balance {
       and lapse.batches == lapsing.map(batch => batch.id)
   }
 
-  batches = wallet.holdings.map(holding => BatchBalance.of(holding, at))
+  batches = wallet.holdings.map(holding => BatchBalance.of(holding, revision_of(holding.id), at))
   Balance {
     at,
     issued: batches.sum(batch => batch.issued),
@@ -107,11 +110,12 @@ pub fn Balance.of(wallet: Wallet, at: Moment) -> Balance {
   }
 }
 
-fn BatchBalance.of(holding: Holding, at: Moment) -> BatchBalance {
+fn BatchBalance.of(holding: Holding, revision: Int, at: Moment) -> BatchBalance {
   batch = holding.batch
   has_expired = batch.expires_at <= at
   BatchBalance {
     id: holding.id,
+    revision,
     kind: batch.kind,
     products: batch.products,
     starts_at: batch.starts_at,

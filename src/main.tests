@@ -278,7 +278,7 @@ test "a balance shows each batch, and what will lapse next" with scenarios {
       == `{"at":"2027-02-20T00:00:00.000Z","issued":100,"spent":30,"lapsed":0,"remaining":70,`
         + `"available":70,"unpaid":4,`
         + `"next_lapse":{"at":"2027-04-01T00:00:00.000Z","credits":70,"batches":["b1"]},`
-        + `"batches":[{"id":"b1","kind":"promotional","products":["render"],`
+        + `"batches":[{"id":"b1","revision":0,"kind":"promotional","products":["render"],`
         + `"starts_at":"2027-02-01T00:00:00.000Z","expires_at":"2027-04-01T00:00:00.000Z",`
         + `"issued":100,"spent":30,"lapsed":0,"remaining":70}]}`
 

@@ -1,6 +1,6 @@
 // Works out what paid for what, by paying for a customer's stored uses in the order of their times.
-// Payments aren't stored, so a late report or a backdated batch has none to undo. It only discards
-// the checkpoints after it, which are there to keep replays short.
+// Payments aren't stored, so a late report, a backdated batch or a correction has none to undo. It
+// only discards the checkpoints after it, which are there to keep replays short.
 import json { Json }
 import ./key_order
 import ./meaning {
@@ -8,6 +8,7 @@ import ./meaning {
   uses_until,
 }
 import ./state { Checkpoint, State, UseKey }
+import ./versions { standing_revision }
 import ./wallet { Credits, Holding, Use, Wallet, is_eligible, payers }
 
 fn use_of(key: UseKey, credits: Credits) -> Use {
@@ -15,7 +16,7 @@ fn use_of(key: UseKey, credits: Credits) -> Use {
   Use { product, used_at, credits }
 }
 
-// A batch that was issued since the checkpoint starts after it, and so has spent nothing yet.
+// A batch that was issued or corrected since the checkpoint starts after it, so has spent nothing.
 fn restore_wallet(state: State, customer: Str, checkpoint: Checkpoint) -> Wallet {
   spec issued = issued_to(state.batches, customer)
   claim every covered: UseKey? {
@@ -131,6 +132,7 @@ pub spec fn Share.payer(self) -> (Text, Int) { (@batch, @credits) }
 
 pub data PaidUse is Json {
   id: Text,
+  revision: Int,
   product: Text,
   used_at: Moment,
   credits: Credits,
@@ -148,6 +150,7 @@ pub spec fn PaidUse.is_right(self, state: State, customer: Text) -> Bool {
   key = @key(customer)
   holdings = after_uses(issued_to(state.batches, customer), uses_before(state.usage, key))
   state.usage.row(key) == some(@credits)
+    and @revision == standing_revision(state, (customer, @product, @id))
     and is_permutation(
       @paid_by.map(share => share.payer()),
       payers(holdings, as_use((key, @credits))),
@@ -241,7 +244,8 @@ pub fn paid_uses(state: State, first: UseKey, last: UseKey) -> List<PaidUse> {
 
     use = use_of(key, row.value())
     spec was = wallet
-    shown = pay_and_show(edit wallet, key.3, use)
+    revision = standing_revision(state, (customer, use.product, key.3))
+    shown = pay_and_show(edit wallet, key.3, revision, use)
     proof if is_sound(state) {
       meaning.one_more_use(state.usage, done, key, use.credits)
       meaning.pays_one_more(was, wallet, issued, uses_through(state.usage, done), use)
@@ -265,7 +269,7 @@ fn previous_use(state: State, key: UseKey) -> UseKey? {
   state.usage.all().under(key.0).before(key).reversed().limit(1).keys().pop()
 }
 
-fn pay_and_show(edit wallet: Wallet, id: Str, use: Use) -> PaidUse {
+fn pay_and_show(edit wallet: Wallet, id: Str, revision: Int, use: Use) -> PaidUse {
   // What the customer is shown adds up, and names only batches that were valid for the use.
   claim result.paid_by.sum(share => share.credits) + result.unpaid == use.credits
   claim every share in result.paid_by {
@@ -278,9 +282,9 @@ fn pay_and_show(edit wallet: Wallet, id: Str, use: Use) -> PaidUse {
   claim result.paid_by.map(share => share.payer()) == payers(old wallet.holdings, use)
   claim meaning.is_after_use(wallet, old wallet, use)
 
-  // The use is shown as it was reported.
-  claim (result.id, result.product, result.used_at, result.credits)
-    == (id, use.product, use.used_at, use.credits)
+  // The use is shown as it stands.
+  claim (result.id, result.revision, result.product, result.used_at, result.credits)
+    == (id, revision, use.product, use.used_at, use.credits)
 
   payment = wallet.pay(use)
   paid_by = payment.draws.map(draw => {
@@ -288,5 +292,5 @@ fn pay_and_show(edit wallet: Wallet, id: Str, use: Use) -> PaidUse {
   })
 
   Use { product, used_at, credits } = use
-  PaidUse { id, product, used_at, credits, paid_by, unpaid: payment.unpaid }
+  PaidUse { id, revision, product, used_at, credits, paid_by, unpaid: payment.unpaid }
 }

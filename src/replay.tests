@@ -5,6 +5,7 @@ import ./balance { Balance }
 import ./checkpoints
 import ./ledger
 import ./state { Customer }
+import ./statements
 import ./versions { Contents, Correction, Subject }
 import ./wallet { Batch }
 
@@ -140,6 +141,8 @@ fn Model.highest(self, subject: Subject) -> Revised? {
   @corrections.filter(it => it.sent.subject() == subject).max_by(it => it.revision)
 }
 
+fn Model.revision(self, subject: Subject) -> Int { @highest(subject)?.revision else 0 }
+
 // What should have been sent in the first place.
 fn Model.standing(self) -> List<Sent> {
   highest = @corrections.filter(it => @highest(it.sent.subject()) == it)
@@ -179,7 +182,7 @@ fn Model.coins(self, customer: Who) -> List<Coin> {
 }
 
 fn balance_on(state: State, customer: Who, today: Int) -> Balance {
-  Balance.of(wallet_at(state, customer.name, day(today)), day(today))
+  statements.balance_of(state, customer.name, day(today))
 }
 
 fn expect_balance(state: State, model: Model, customer: Who, today: Int) {
@@ -192,6 +195,7 @@ fn expect_balance(state: State, model: Model, customer: Who, today: Int) {
     line = shown.batches.first_where(it => it.id == "b{batch.id}") else panic("a batch is missing")
     spent = coins.count(coin => coin.batch == batch)
     lapsed = if today >= batch.starts + batch.days { batch.credits - spent } else { 0 }
+    expect line.revision == model.revision(Sent.issued(batch).subject())
     expect (line.spent, line.lapsed, line.remaining)
       == (spent, lapsed, batch.credits - spent - lapsed)
   }
@@ -210,6 +214,7 @@ fn expect_payments(state: State, model: Model, customer: Who) {
     var shown = List<Text>()
     page = paid_uses(state, first, keys[keys.size - 1])
     for use in page {
+      expect use.revision == model.revision((customer.name, use.product, use.id))
       for share in use.paid_by + [Share { batch: "nobody", credits: 1 }].repeat(use.unpaid) {
         shown.grow_by(share.credits, "{use.product} {use.id} by {share.batch}")
       }

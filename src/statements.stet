@@ -10,6 +10,7 @@ import ./meaning { after_uses, has_paid, is_sound, issued_to, uses_until }
 import ./replay { PaidUse }
 import ./state { State, UseKey, database }
 import ./timestamp { Timestamp }
+import ./versions { batch_subject, standing_revision }
 
 pub fn add_routes(edit router: http.Router<Text>) {
   router.read("GET /customers/:customer/balance", show_balance)
@@ -52,14 +53,21 @@ pub fn balance_of(state: State, customer: Str, at: Moment) -> Balance {
 
   // So all that's claimed of `Balance.of` is true of the reply.
   claim if succeeds {
-    identical(result, Balance.of(replay.wallet_at(state, customer, at), at))
+    identical(
+      result,
+      Balance.of(
+        replay.wallet_at(state, customer, at),
+        at,
+        id => standing_revision(state, batch_subject(customer, id)),
+      ),
+    )
   }
 
   ledger.check_customer(state, customer)
   wallet = replay.wallet_at(state, customer, at)
   proof unfold has_paid(wallet, issued, uses)
   proof permutation_sum(wallet.holdings, holdings, holding => holding.spent)
-  Balance.of(wallet, at)
+  Balance.of(wallet, at, id => standing_revision(state, batch_subject(customer, id)))
 }
 
 type PageSize = Int where 1 <= it <= 500
