@@ -275,6 +275,43 @@ test "after each event, the ledger agrees with the model" (steps: Steps) {
   }
 }
 
+// Generated events seldom put a checkpoint between a version's old time and its new one.
+test "a correction reworks the payments, though every use has a checkpoint" {
+  (was, now, is_void) = (each(0..=5), each(0..=5), each(false, true))
+  batch = Issued {
+    customer: :acme,
+    id: 1,
+    is_promotional: false,
+    credits: 3,
+    starts: was,
+    days: 6,
+    only_for: none,
+  }
+
+  use = Used { customer: :acme, id: 1, product: :search, day: was, credits: 2 }
+  sent = each(
+    Sent.issued(Issued { ..batch, starts: now, credits: 1 }),
+    Sent.used(Used { ..use, day: now, credits: 1 }),
+  )
+
+  var events: List<Event> = [:original(:issued(batch)), :original(:used(use))]
+  for day in 0..=5 {
+    events.push(:original(:used(Used { ..use, id: day + 1, product: :render, day, credits: 1 })))
+  }
+
+  events.grow_by(7, :checkpoint(:acme, 1))
+  events.push(:revised(Revised { sent, revision: 1, is_void, is_typo: true }))
+
+  var state = empty_state(), model = Model {}
+  for event in events { expect apply(edit state, event) == model.apply(event) }
+
+  expect_agreement(state, model)
+
+  // As many checkpoints are left as after a report that's equally late.
+  earliest = if is_void { was } else { min(was, now) }
+  expect state.checkpoints.size() == earliest
+}
+
 test "the same events give the same balances, shuffled and repeated" (steps: Steps, seed: u32) {
   var in_order = empty_state(), accepted = List<Event>()
   for event in events_of(steps) {
