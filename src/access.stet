@@ -78,6 +78,8 @@ pub Sales is verbs.Caller<Text> {
   }
 }
 
+pub fn Sales.name(self) -> Text { Role.sales.name_in(@caller.id) }
+
 // A server that reports the use of one product, which is the one that its token is for.
 pub check ProductServer { pub readonly caller: SignedIn<Text> }
 

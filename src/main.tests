@@ -115,6 +115,9 @@ test "a batch that makes no sense is refused, and the reply names the field" wit
     ] {
       refusal = issue(bad)
       expect refusal.status() == 400 and refusal.text_at("field") == field
+      if field == "id" { continue }
+      as_correction = correct_batch("b1", bad.correction(1))
+      expect as_correction.status() == 400 and as_correction.text_at("field") == field
     }
   })
 }
@@ -450,6 +453,121 @@ test "whatever fails, what was acknowledged is kept and a retry isn't counted tw
   })
 }
 
+fn void_body(revision: Int, reason: Str = "typo") -> Text {
+  json.object().put("revision", revision).put("reason", reason).put("void", true).finish()
+}
+
+fn TestBatch.correction(self, revision: Int, reason: Str = "typo") -> Text {
+  json.object()
+    .put("revision", revision)
+    .put("reason", reason)
+    .put("kind", @kind)
+    .put("credits", @credits)
+    .put("starts_at", @starts_at)
+    .put("expires_at", @expires_at)
+    .put("products", @products)
+    .finish()
+}
+
+fn correct_batch(id: Str, body: Str, customer: Str = "acme") -> Reply {
+  sales().post("/customers/{customer}/batches/{id}/corrections", body)
+}
+
+// A correction's status, and the revision that stands after it.
+fn standing(reply: Reply) -> (Int, Int) { (reply.status(), reply.int_at("standing")) }
+
+fn is_refusal(reply: Reply, status: Int, code: Str) -> Bool {
+  reply.status() == status and reply.text_at("error") == code
+}
+
+test "a batch's highest revision stands, and its original never undoes that" with scenarios {
+  with_acme(() => {
+    (original, fixed) =
+      (TestBatch { id: "b1" }, TestBatch { id: "b1", credits: 7, products: ["search", "render"] })
+    _ = issue(original)
+    since = checkpoint()
+    first = correct_batch("b1", fixed.correction(5))
+    expect first.status() == 201 and first.body == `{"id":"b1","revision":5,"standing":5}`
+    expect since.was_logged("as revision 5")
+    expect standing(correct_batch("b1", void_body(2))) == (201, 5)
+    expect standing(correct_batch("b1", TestBatch { id: "b1", credits: 7 }.correction(5)))
+      == (200, 5)
+    for other in [original.correction(5), fixed.correction(5, "refund"), void_body(5)] {
+      expect is_refusal(correct_batch("b1", other), 409, "revision_reused")
+    }
+
+    expect issue(original).status() == 200 and is_refusal(issue(fixed), 409, "id_reused")
+    expect balance().int_at("issued") == 7 and balance().int_at("batches.0.revision") == 5
+    expect balance().json_at("batches.0.products") == `["render","search"]`
+
+    expect standing(correct_batch("b1", void_body(6))) == (201, 6)
+    expect standing(correct_batch("b1", fixed.correction(5))) == (200, 6)
+    expect issue(original).status() == 200 and is_refusal(issue(fixed), 409, "id_reused")
+    expect balance().json_at("batches") == "[]"
+
+    expect correct_batch("b2", void_body(1)).status() == 404
+    expect correct_batch("b1", void_body(1), "nobody").status() == 404
+  })
+}
+
+// `fields` are a correction's valid fields, as names and JSON.
+fn expect_strict_bodies(fields: [(Str, Str)], send: fn(Str) -> Reply) {
+  head = `{"revision":1,"reason":"typo"`
+  all = fields.map(((name, value)) => ",\"{name}\":{value}")
+  var bad: List<Text> = [
+    "",
+    `,"void":false`,
+    `,"void":null`,
+    `,"void":"true"`,
+    `,"void":true,"id":"a"`,
+  ]
+  for extra in [`,"void":true`, `,"void":false`, `,"void":null`, `,"id":"a"`] {
+    bad.push(all.join("") + extra)
+  }
+
+  for at, (name, _) in fields {
+    others = all.filter(field => field != all[at]).join("")
+    expect send(head + others + "}").text_at("field") == name
+    bad.append([others, `,"void":true` + all[at], ",\"void\":true,\"{name}\":null"])
+  }
+
+  for rest in bad { expect send(head + rest + "}").status() == 400 }
+
+  for revision in [-1, 0, 1_000_000_001] {
+    expect send(void_body(revision)).text_at("field") == "revision"
+  }
+
+  for reason in ["", "a".repeat(201)] {
+    expect send(void_body(1, reason)).text_at("field") == "reason"
+  }
+
+  for body in [
+    `{"revision":1.5,"reason":"typo","void":true}`,
+    `{"revision":1,"void":true}`,
+    `{"reason":"typo","void":true}`,
+  ] {
+    expect send(body).status() == 400
+  }
+
+  expect send(head + all.join("") + "}").status() == 201
+  expect send(void_body(1_000_000_000, "𝄞".repeat(200))).status() == 201
+}
+
+test "a batch's correction is a void, or has all of its fields" with scenarios {
+  with_acme(() => {
+    _ = issue(TestBatch { id: "b1" })
+    fields = [
+      ("kind", `"promotional"`),
+      ("credits", "5"),
+      ("starts_at", `"2027-01-01T00:00:00Z"`),
+      ("expires_at", `"2027-02-01T00:00:00Z"`),
+      ("products", `["search"]`),
+    ]
+
+    expect_strict_bodies(fields, body => correct_batch("b1", body))
+  })
+}
+
 fn checkpoint_count() -> Int { stored_rows("checkpoints").size }
 
 test "checkpoints are saved in the background, and again after anything late" with scenarios {
@@ -553,6 +671,7 @@ test "each route admits just the callers that README.md lists" with scenarios {
       ("GET", "/acme/usage", "", "sales owner"),
       ("POST", "", `{"id":"cogs"}`, "sales"),
       ("POST", "/acme/batches", json.encode(TestBatch { id: "b1" }), "sales"),
+      ("POST", "/acme/batches/b1/corrections", void_body(1), "sales"),
       ("POST", "/acme/usage", report_body("r1", february(3), 5), "product"),
       ("POST", "/acme/key", "", "sales"),
     ] {
@@ -635,6 +754,11 @@ fn set_up_customer(name: Str) -> access_test.Customer {
   _ = add_customer(name)
   _ = issue(TestBatch { id: "{name}-batch", credits: 3 }, name)
   _ = report("{name}-report", february(3), 2, customer: name)
+  _ = correct_batch(
+    "{name}-batch",
+    TestBatch { id: "", credits: 4 }.correction(1, "{name}'s typo"),
+    name,
+  )
   person = with_new_key(name)
   access_test.Customer {
     people: [person],
