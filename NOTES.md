@@ -1,6 +1,7 @@
 # Notes
 
 ## Open questions about the spec
+- **Should a void get 507 on a full disk?** It may get 201, and is then saved like any other. The store lets a change that removes rows use its reserve, and has no setting against that. That covers most voids, and a report, a batch or a correction that discards checkpoints. Very many of them could use up the reserve that replacing a key relies on.
 - **How many corrections may there be?** The ticket gives no limit, so there's none, and each is kept for good. Nothing can follow revision 1,000,000,000, so a mistake that's sent with that number stands for good.
 - **What if a report that's been corrected then arrives dated in the future?** It gets 400 `in_the_future`, like any new report, although it would change no payment. Its `original` stays null until it's sent again in time.
 
@@ -34,6 +35,6 @@
 - A balance counts the uses up to and including its moment, and all of the batches issued so far, even if it's for a moment before they were issued.
 - A batch that hasn't started counts as `remaining` and can be the next to lapse, but isn't `available`.
 - A batch may list a product that has no token yet, and may already have expired when it's issued.
-- When the disk or memory is full, a new customer, batch, report or correction gets 507. Reads and repeats still work, and so does replacing a customer's key, while a small reserve lasts.
+- When the disk or memory is full, a new customer, batch, report or correction gets 507, except as the first question says. Reads and repeats still work, and so does replacing a customer's key, while a small reserve lasts.
 - Every member of the sales staff works with every customer. A product can't read balances or usage.
 - The server won't start if a token is in both lists, or a product's name isn't one that a batch could list.

@@ -568,6 +568,97 @@ test "a batch's correction is a void, or has all of its fields" with scenarios {
   })
 }
 
+fn use_correction(revision: Int, used_at: Str, credits: Int, reason: Str = "typo") -> Text {
+  json.object()
+    .put("revision", revision)
+    .put("reason", reason)
+    .put("used_at", used_at)
+    .put("credits", credits)
+    .finish()
+}
+
+fn correct_report(id: Str, body: Str, product: Str = "render", customer: Str = "acme") -> Reply {
+  client(product).post("/customers/{customer}/usage/{id}/corrections", body)
+}
+
+test "a report's correction is a void, or has all of its fields, checked as a new report's"
+    with scenarios {
+  with_acme(() => {
+    for credits in [0, 1_000_000_001] {
+      expect correct_report("r1", use_correction(1, february(3), credits)).text_at("field")
+        == "credits"
+    }
+
+    too_early = use_correction(1, "0000-01-01T00:00:00+01:00", 1)
+    expect correct_report("r1", too_early).text_at("field") == "used_at"
+    expect correct_report("r1", void_body(1), customer: "nobody").status() == 404
+    expect correct_report("-r1", void_body(1)).status() == 404
+
+    fields = [("used_at", `"2027-02-01T00:00:00Z"`), ("credits", "5")]
+    expect_strict_bodies(fields, body => correct_report("r1", body))
+  })
+}
+
+test "only a new version of a report is refused for being in the future" with scenarios {
+  with_acme(() => {
+    soon = "2027-03-01T09:04:00Z"
+    expect correct_report("r1", use_correction(2, soon, 5)).status() == 201
+    move_clock(-2m)
+    for revision in [1, 3] {
+      expect is_refusal(
+        correct_report("r1", use_correction(revision, soon, 5)),
+        400,
+        "in_the_future",
+      )
+    }
+
+    expect is_refusal(report("r1", soon, 5), 400, "in_the_future")
+    expect standing(correct_report("r1", use_correction(2, soon, 5))) == (200, 2)
+  })
+}
+
+test "a correction's idempotency-key is ignored" with scenarios {
+  (sender, path) = each(("sam", "batches/b1"), ("render", "usage/r1"))
+  with_acme(() => {
+    _ = issue(TestBatch { id: "b1" })
+    caller = client(sender).with_header("idempotency-key", "k1")
+    for (revision, status) in [(1, 201), (1, 200), (2, 201)] {
+      expect caller.post("/customers/acme/{path}/corrections", void_body(revision)).status()
+        == status
+    }
+
+    expect stored_rows("kit_keys_used").is_empty()
+  })
+}
+
+test "while the disk is full, a correction is refused unless it's a repeat or removes rows"
+    with scenarios {
+  with_acme(() => {
+    large = TestBatch { id: "b1", products: List.filled_by(50, i => i.zero_pad(64)) }
+    _ = issue(large)
+    _ = correct_batch("b1", large.correction(1))
+    _ = correct_report("first", use_correction(1, february(3), 5))
+    scenarios.main_host().edit_disk(disk => { disk.free_bytes = 0 })
+    expect any number in 0..2_000 { report("r{number}", february(3), 5).status() == 507 }
+
+    expect correct_batch("b1", large.correction(1)).status() == 200
+    expect correct_report("first", use_correction(1, february(3), 5)).status() == 200
+    expect correct_batch("b1", large.correction(2)).status() == 507
+    expect correct_report("first", use_correction(2, february(4), 5)).status() == 507
+    expect correct_report("unsent", void_body(1)).status() == 507
+
+    // The store lets a change that removes rows use its reserve, as it does for a late report that
+    // discards checkpoints.
+    expect correct_report("first", void_body(3)).status() == 201
+    expect correct_batch("b1", void_body(3)).status() == 201
+    expect sales().post("/customers/acme/key", "").status() == 201
+    scenarios.power_loss()
+    start([])
+    expect standing(correct_report("first", void_body(3))) == (200, 3)
+    expect standing(correct_batch("b1", void_body(3))) == (200, 3)
+  })
+}
+
 fn checkpoint_count() -> Int { stored_rows("checkpoints").size }
 
 test "checkpoints are saved in the background, and again after anything late" with scenarios {
@@ -673,6 +764,7 @@ test "each route admits just the callers that README.md lists" with scenarios {
       ("POST", "/acme/batches", json.encode(TestBatch { id: "b1" }), "sales"),
       ("POST", "/acme/batches/b1/corrections", void_body(1), "sales"),
       ("POST", "/acme/usage", report_body("r1", february(3), 5), "product"),
+      ("POST", "/acme/usage/r1/corrections", void_body(1), "product"),
       ("POST", "/acme/key", "", "sales"),
     ] {
       success = if method == "GET" { 200 } else { 201 }
@@ -759,6 +851,14 @@ fn set_up_customer(name: Str) -> access_test.Customer {
     TestBatch { id: "", credits: 4 }.correction(1, "{name}'s typo"),
     name,
   )
+  _ = correct_report(
+    "{name}-report",
+    use_correction(1, february(4), 1, "{name}'s slip"),
+    customer: name,
+  )
+  _ = issue(TestBatch { id: "{name}-void" }, name)
+  _ = correct_batch("{name}-void", void_body(2), name)
+  _ = correct_report("{name}-void", void_body(2), customer: name)
   person = with_new_key(name)
   access_test.Customer {
     people: [person],

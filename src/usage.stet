@@ -1,22 +1,32 @@
-// The route by which product servers report usage.
+// The routes by which product servers report usage, and correct it.
 import error
 import json { Json }
 import server/http { Request, Response }
 import server/verbs { Verbs }
 import ./access { ProductServer }
 import ./checkpoints
+import ./corrections { Void, needed }
 import ./ledger
 import ./name { Name }
 import ./state { database, without_idempotency_key }
 import ./timestamp { Timestamp }
+import ./versions { Contents, Correction, Reason, Revision, Subject }
 import ./wallet { Credits, Use }
 
 pub fn add_routes(edit router: http.Router<Text>) {
   router.write("POST /customers/:customer/usage", report)
+  router.write("POST /customers/:customer/usage/:id/corrections", correct)
 }
 
 // How far a product server's clock may be ahead of ours.
 const clock_tolerance = 5m
+
+// A repeat stands even if our clock has since been set back. A change that fails saves nothing.
+fn check_not_future(outcome: ledger.Outcome, used_at: Moment, now: Moment) {
+  if outcome is :added and used_at > now + clock_tolerance {
+    fail error.bad_request("used_at is in the future", code: "in_the_future")
+  }
+}
 
 data Report is Json { id: Name, used_at: Timestamp, credits: Credits }
 
@@ -28,13 +38,53 @@ fn report(server: ProductServer, request: Request, customer: Name, sent: Report)
   product = server.product()
   database.write(request, without_idempotency_key(server.caller), (state, tx) => {
     outcome = ledger.record(edit state, customer, id, Use { product, used_at, credits })
+    check_not_future(outcome, used_at, tx.now)
+    checkpoints.schedule(edit state, customer, tx.now)
+    http.json_of(outcome.status, Receipt { id, product, used_at, credits })
+  })
+}
 
-    // A repeat stands even if our clock has since been set back. A change that fails saves nothing.
-    if outcome is :added and used_at > tx.now + clock_tolerance {
-      fail error.bad_request("used_at is in the future", code: "in_the_future")
+data ReportCorrection {
+  revision: Revision,
+  reason: Reason,
+  void: Void?,
+  used_at: Timestamp?,
+  credits: Credits?,
+}
+
+ReportCorrection is Json { null_is_none = false }
+
+fn ReportCorrection.contents(self) -> Contents? {
+  if @void is not none {
+    if (@used_at, @credits) is (none, none) { return none }
+    fail corrections.void_with_fields()
+  }
+
+  :report(needed("used_at", @used_at), needed("credits", @credits))
+}
+
+fn correct(
+  server: ProductServer,
+  request: Request,
+  customer: Name,
+  id: Name,
+  sent: ReportCorrection,
+) -> Response {
+  product = server.product()
+  subject: Subject = (customer, product, id)
+  correction = Correction {
+    revision: sent.revision,
+    reason: sent.reason,
+    contents: sent.contents(),
+  }
+
+  database.write(request, without_idempotency_key(server.caller), (state, tx) => {
+    outcome = ledger.correct(edit state, subject, correction, by: product, now: tx.now)
+    if correction.contents is some(:report(used_at, _)) {
+      check_not_future(outcome, used_at, tx.now)
     }
 
     checkpoints.schedule(edit state, customer, tx.now)
-    http.json_of(outcome.status, Receipt { id, product, used_at, credits })
+    corrections.receipt(state, subject, sent.revision, outcome)
   })
 }
