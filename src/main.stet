@@ -11,6 +11,7 @@ import ./access
 import ./batches
 import ./checkpoints
 import ./customers
+import ./history
 import ./independence
 import ./state { database }
 import ./statements
@@ -21,6 +22,7 @@ fn add_routes(edit router: http.Router<Text>) {
   batches.add_routes(edit router)
   usage.add_routes(edit router)
   statements.add_routes(edit router)
+  history.add_routes(edit router)
   checkpoints.add_job(edit router)
   router.health("/healthz", () => true)
 }

@@ -659,6 +659,62 @@ test "while the disk is full, a correction is refused unless it's a repeat or re
   })
 }
 
+fn corrections(query: Str = "") -> Reply { sales().get("/customers/acme/corrections{query}") }
+
+data Listed is json.Json { id: Text, product: Text?, revision: Int }
+
+// Names each correction on a page, as in "render r1 2" or "batch b1 1".
+fn listed(page: Reply) -> List<Text> {
+  json.decode<List<Listed>>(page.json_at("corrections"))
+    .map(it => "{it.product else "batch"} {it.id} {it.revision}")
+}
+
+test "the list says what was corrected, why, by whom and when" with scenarios {
+  with_acme(() => {
+    expect corrections().body == `{"corrections":[],"next":null}`
+    _ = issue(TestBatch { id: "x", products: ["search", "render"] })
+    _ = correct_batch("x", void_body(3, "sent twice"))
+    move_clock(1h)
+    _ = correct_report("x", use_correction(1, february(3), 5))
+    move_clock(1h)
+    expect correct_batch("x", void_body(3, "sent twice")).status() == 200
+
+    page = corrections()
+    (later, earlier) =
+      (page.text_at("corrections.0.received_at"), page.text_at("corrections.1.received_at"))
+    expect earlier.starts_with("2027-03-01T09:00:") and later.starts_with("2027-03-01T10:00:")
+    expect page.json_at("corrections.0").replace(later, "TIME")
+      == `{"of":"report","id":"x","product":"render","revision":1,"reason":"typo","by":"render",`
+        + `"received_at":"TIME","contents":{"used_at":"2027-02-03T00:00:00.000Z","credits":5},`
+        + `"original":null}`
+    expect page.json_at("corrections.1").replace(earlier, "TIME")
+      == `{"of":"batch","id":"x","product":null,"revision":3,"reason":"sent twice","by":"sam",`
+        + `"received_at":"TIME","contents":null,"original":{"kind":"purchased","credits":100,`
+        + `"starts_at":"2027-02-01T00:00:00.000Z","expires_at":"2027-04-01T00:00:00.000Z",`
+        + `"products":["render","search"]}}`
+
+    for limit in [0, 501] { expect corrections("?limit={limit}").status() == 400 }
+    expect sales().get("/customers/nobody/corrections").status() == 404
+  })
+}
+
+test "the last accepted is listed first, though the clock goes back and more arrive between pages"
+    with scenarios {
+  with_acme(() => {
+    for number in 1..=52 {
+      _ = correct_report("r{number}", void_body(1))
+      move_clock(-5m)
+    }
+
+    first = corrections()
+    expect listed(first) == List.filled_by(50, i => "render r{52 - i} 1")
+
+    _ = correct_report("r1", void_body(2))
+    second = corrections("?from={first.text_at("next")}")
+    expect listed(second) == ["render r2 1", "render r1 1"] and second.json_at("next") == "null"
+  })
+}
+
 fn checkpoint_count() -> Int { stored_rows("checkpoints").size }
 
 test "checkpoints are saved in the background, and again after anything late" with scenarios {
@@ -693,7 +749,7 @@ test "a customer's key shows their own credits, until it's replaced" with scenar
   with_acme(() => {
     _ = add_customer("acme2")
     acme = with_new_key("acme")
-    for page in ["balance", "usage"] {
+    for page in ["balance", "usage", "corrections"] {
       expect acme.get("/customers/acme/{page}").status() == 200
       expect acme.get("/customers/acme2/{page}").status() == 403
       expect acme.get("/customers/nobody/{page}").status() == 403
@@ -760,6 +816,7 @@ test "each route admits just the callers that README.md lists" with scenarios {
     for (method, path, body, admitted) in [
       ("GET", "/acme/balance", "", "sales owner"),
       ("GET", "/acme/usage", "", "sales owner"),
+      ("GET", "/acme/corrections", "", "sales owner"),
       ("POST", "", `{"id":"cogs"}`, "sales"),
       ("POST", "/acme/batches", json.encode(TestBatch { id: "b1" }), "sales"),
       ("POST", "/acme/batches/b1/corrections", void_body(1), "sales"),
@@ -777,17 +834,20 @@ test "each route admits just the callers that README.md lists" with scenarios {
   })
 }
 
-// Gives a customer a batch and three uses, with the same ids and times as every other customer's.
+// Gives a customer a batch and three corrected uses, with the same ids and times as every other
+// customer's.
 fn add_history(customer: Str, credits: Int) -> Reply {
   for day in 1..=3 {
     expect report("r{day}", february(day), credits, customer: customer).status() == 201
+    same = use_correction(1, february(day), credits)
+    expect correct_report("r{day}", same, customer: customer).status() == 201
   }
 
   issue(TestBatch { id: "b1" }, customer)
 }
 
-fn second_page_of(customer: Str) -> Text {
-  sales().get("/customers/{customer}/usage?limit=1").text_at("next")
+fn second_page_of(customer: Str, list: Str) -> Text {
+  sales().get("/customers/{customer}/{list}?limit=1").text_at("next")
 }
 
 // The rows of "acm" are stored just before those of "acme", and those of "acme2" just after.
@@ -799,7 +859,9 @@ test "a cursor that's made up, or is another customer's, gets the first page" wi
     _ = add_history(other, 7)
     first = usage("?limit=2")
     expect payments(first) == ["r3: unpaid 60", "r2: b1 40, unpaid 20"]
-    for cursor in [second_page_of(other), other, "0", "%00", "A".repeat(500)] {
+    stolen = [second_page_of(other, "usage"), second_page_of(other, "corrections")]
+    for cursor in [stolen[0], stolen[1], other, "0", "%00", "A".repeat(500)] {
+      expect corrections("?limit=2&from={cursor}").body == corrections("?limit=2").body
       expect usage("?limit=2&from={cursor}").body == first.body
     }
   })
@@ -811,24 +873,27 @@ fn forgeries_of(cursor: Str) -> List<Text> {
     + List.filled_by(cursor.size, at => "{cursor[..at]}1{cursor[at + 1..]}")
 }
 
-test "nothing that a customer is sent depends on another's batches or usage" with scenarios {
+test "nothing that a customer is sent depends on another's batches, usage or corrections"
+    with scenarios {
   set_time_limit(120s)
-  other = each("acm", "acme2")
+  (other, list) = (each("acm", "acme2"), each("usage", "corrections"))
   two_worlds.run(with_acme, worlds => {
     _ = add_customer(other)
     _ = add_history("acme", 60)
     _ = add_history(other, 7)
-    (own_cursor, stolen_cursor) = (second_page_of("acme"), second_page_of(other))
+    (own_cursor, stolen_cursor) = (second_page_of("acme", list), second_page_of(other, list))
     (acme, owner) = (with_new_key("acme"), with_new_key(other))
     _ = worlds.secretly(owner, [acme, anonymous()], () => {
       _ = issue(TestBatch { id: "secret-batch", expires_at: february(9) }, other)
+      _ = correct_batch("b1", void_body(7, "secret-reason"), other)
+      _ = correct_report("r1", void_body(7, "secret-reason"), customer: other)
       _ = report("secret-newest", february(8), 5, customer: other)
       report("secret-oldest", "2027-01-01T00:00:00Z", 5, customer: other)
     })
 
     for cursor in [own_cursor, stolen_cursor] {
       for sent in [copy cursor] + forgeries_of(cursor) {
-        expect acme.get("/customers/acme/usage?limit=2&from={sent}").status() == 200
+        expect acme.get("/customers/acme/{list}?limit=2&from={sent}").status() == 200
       }
     }
   })
@@ -837,7 +902,9 @@ test "nothing that a customer is sent depends on another's batches or usage" wit
 test "a customer can't tell whether another exists" with scenarios {
   two_worlds.run(with_acme, worlds => {
     _ = worlds.secretly(sales(), [with_new_key("acme"), anonymous()], () => add_customer("acme2"))
-    worlds.also_get(["/customers/acme2/balance", "/customers/acme2/usage"])
+    worlds.also_get([
+      "/customers/acme2/balance", "/customers/acme2/usage", "/customers/acme2/corrections",
+    ])
   })
 }
 

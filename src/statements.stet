@@ -70,9 +70,14 @@ pub fn balance_of(state: State, customer: Str, at: Moment) -> Balance {
   Balance.of(wallet, at, id => standing_revision(state, batch_subject(customer, id)))
 }
 
-type PageSize = Int where 1 <= it <= 500
+pub type PageSize = Int where 1 <= it <= 500
+pub const usual_page_size = 50
 
-data UsageQuery is http.Query { until: Timestamp?, from: Text = "", limit: PageSize = 50 }
+data UsageQuery is http.Query {
+  until: Timestamp?,
+  from: Text = "",
+  limit: PageSize = usual_page_size,
+}
 
 data UsagePage { usage: List<PaidUse>, next: Text? }
 UsagePage is Json { writes_null = true }
