@@ -663,9 +663,9 @@ fn corrections(query: Str = "") -> Reply { sales().get("/customers/acme/correcti
 
 data Listed is json.Json { id: Text, product: Text?, revision: Int }
 
-// Names each correction on a page, as in "render r1 2" or "batch b1 1".
-fn listed(page: Reply) -> List<Text> {
-  json.decode<List<Listed>>(page.json_at("corrections"))
+// Names each correction, use or batch on a page, as in "render r1 2" or "batch b1 1".
+fn listed(page: Reply, list: Str = "corrections") -> List<Text> {
+  json.decode<List<Listed>>(page.json_at(list))
     .map(it => "{it.product else "batch"} {it.id} {it.revision}")
 }
 
@@ -738,6 +738,214 @@ test "checkpoints are saved in the background, and again after anything late" wi
     expect becomes_true(10s, () => checkpoint_count() == 2)
     expect totals(balance()) == [3_500, 0, 0, 1]
     expect stored_rows("checkpoints_due").is_empty()
+  })
+}
+
+// Midnight on a day such as "01-31".
+fn in_2026(day: Str) -> Text { "2026-{day}T00:00:00.000Z" }
+
+fn batch_a() -> TestBatch {
+  TestBatch {
+    id: "A",
+    kind: "promotional",
+    starts_at: in_2026("01-01"),
+    expires_at: in_2026("02-01"),
+    products: ["render"],
+  }
+}
+
+fn batch_b(credits: Int) -> TestBatch {
+  TestBatch { id: "B", credits, starts_at: in_2026("01-01"), expires_at: in_2026("07-01") }
+}
+
+fn in_march() -> Reply { balance("?at={in_2026("03-01")}") }
+
+fn fix_two_typos() {
+  _ = issue(batch_a())
+  _ = issue(batch_b(500_000))
+  _ = report("r1", in_2026("01-10"), 13_000)
+  _ = report("r2", in_2026("01-20"), 60)
+
+  expect standing(correct_batch("B", batch_b(500).correction(1))) == (201, 1)
+  expect payments(usage()) == ["r2: unpaid 60", "r1: A 100, B 500, unpaid 12400"]
+  expect in_march().int_at("issued") == 600 and totals(in_march()) == [600, 0, 0, 12_460]
+  expect listed(in_march(), "batches") == ["batch A 0", "batch B 1"]
+
+  expect standing(correct_report("r1", use_correction(2, in_2026("02-10"), 130))) == (201, 2)
+  expect payments(usage()) == ["r1: B 130", "r2: A 60"]
+  expect listed(usage(), "usage") == ["render r1 2", "render r2 0"]
+  expect totals(in_march()) == [190, 40, 370, 0]
+}
+
+fn send_late_and_twice() {
+  shown = (in_march().body, usage().body)
+  expect standing(correct_report("r1", void_body(1))) == (201, 2)
+  expect report("r1", in_2026("01-10"), 13_000).status() == 200
+  expect standing(correct_report("r1", use_correction(2, in_2026("02-10"), 130))) == (200, 2)
+  other = use_correction(2, in_2026("02-10"), 131)
+  expect is_refusal(correct_report("r1", other), 409, "revision_reused")
+  expect is_refusal(report("r1", in_2026("02-10"), 130), 409, "id_reused")
+  expect (in_march().body, usage().body) == shown
+}
+
+fn correct_before_reporting() {
+  shown = (in_march().body, usage().body)
+  expect correct_report("r3", void_body(1)).status() == 201
+  expect report("r3", in_2026("01-05"), 40).status() == 201
+  expect (in_march().body, usage().body) == shown
+
+  expect correct_report("r2", use_correction(1, in_2026("01-15"), 25), "search").status() == 201
+  expect payments(usage()) == ["r1: B 130", "r2: A 60", "r2: B 25"]
+  expect listed(usage(), "usage") == ["render r1 2", "render r2 0", "search r2 1"]
+  expect totals(in_march()) == [215, 40, 345, 0]
+}
+
+fn void_and_restore() {
+  expect correct_batch("A", void_body(1)).status() == 201
+  expect listed(in_march(), "batches") == ["batch B 1"]
+  expect in_march().int_at("issued") == 500 and totals(in_march()) == [215, 0, 285, 0]
+
+  extended = TestBatch { ..batch_a(), expires_at: in_2026("04-01") }
+  expect correct_batch("A", extended.correction(2)).status() == 201
+  expect payments(usage()) == ["r1: A 40, B 90", "r2: A 60", "r2: B 25"]
+  expect in_march().int_at("issued") == 600 and totals(in_march()) == [215, 0, 385, 0]
+  expect in_march().json_at("next_lapse")
+    == `{"at":"2026-07-01T00:00:00.000Z","credits":385,"batches":["B"]}`
+}
+
+fn expect_seven_listed(acme: TestClient) {
+  all = acme.get("/customers/acme/corrections")
+  expect listed(all) == [
+    "batch A 2", "batch A 1", "search r2 1", "render r3 1", "render r1 1", "render r1 2",
+    "batch B 1",
+  ]
+  expect all.json_at("corrections.2.original") == "null"
+  expect all.json_at("corrections.3.contents") == "null"
+  expect all.json_at("corrections.3.original")
+    == `{"used_at":"2026-01-05T00:00:00.000Z","credits":40}`
+  expect all.int_at("corrections.6.contents.credits") == 500
+  expect all.int_at("corrections.6.original.credits") == 500_000
+
+  var next: Text? = ""
+  for part in listed(all).chunks(3) {
+    cursor = next else panic("the pages ended early")
+    page = acme.get("/customers/acme/corrections?limit=3&from={cursor}")
+    expect listed(page) == part
+    next = json.decode<Text?>(page.json_at("next"))
+  }
+
+  expect next is none
+}
+
+fn expect_refusals(acme: TestClient) {
+  expect correct_batch("Z", void_body(1)).status() == 404
+  for body in [
+    void_body(0),
+    void_body(3, ""),
+    `{"revision":3,"reason":"typo","void":true,"credits":5}`,
+    `{"revision":3,"reason":"typo","credits":5}`,
+  ] {
+    expect correct_report("r1", body).status() == 400
+  }
+
+  instant = TestBatch { ..batch_a(), expires_at: in_2026("01-01") }
+  expect correct_batch("A", instant.correction(3)).status() == 400
+  ahead = use_correction(3, "2027-03-01T10:00:00Z", 5)
+  expect is_refusal(correct_report("r1", ahead), 400, "in_the_future")
+
+  for (caller, path) in [
+    (sales(), "usage/r1"),
+    (client("render"), "batches/A"),
+    (acme, "usage/r1"),
+    (acme, "batches/A"),
+  ] {
+    expect caller.post("/customers/acme/{path}/corrections", void_body(3)).status() == 403
+  }
+
+  expect client("render").get("/customers/acme/corrections").status() == 403
+  _ = add_customer("bolt")
+  bolt = with_new_key("bolt")
+  refusal = bolt.get("/customers/acme/corrections")
+  expect refusal.status() == 403 and refusal.body == bolt.get("/customers/acme/balance").body
+}
+
+test "a customer's mistakes are put right, and their list shows each correction" with scenarios {
+  with_acme(() => {
+    acme = with_new_key("acme")
+    fix_two_typos()
+    send_late_and_twice()
+    correct_before_reporting()
+    void_and_restore()
+    kill()
+    start([])
+    expect_seven_listed(acme)
+    expect_refusals(acme)
+    expect_seven_listed(acme)
+  })
+}
+
+test "correcting the earliest of 5,000 uses reworks the latest, and their checkpoints"
+    with scenarios {
+  set_time_limit(120s)
+  with_acme(() => {
+    _ = issue(TestBatch { ..batch_b(5_000), products: ["render"] })
+    began = json.decode<Moment>(json.quote(in_2026("01-02")))
+    for number in 0..5_000 { _ = report("u{number}", "{began + 1m * number}", 1) }
+    expect becomes_true(10s, () => checkpoint_count() == 5)
+
+    expect correct_report("u0", use_correction(1, in_2026("01-02"), 11)).status() == 201
+    expect totals(in_march()) == [5_000, 0, 0, 10]
+    expect payments(usage("?limit=10")) == List.filled_by(10, i => "u{4_999 - i}: unpaid 1")
+    expect becomes_true(10s, () => checkpoint_count() == 5)
+
+    expect correct_report("u0", use_correction(2, in_2026("02-01"), 11)).status() == 201
+    moved: List<Text> = ["u0: B 1, unpaid 10", "u4999: B 1"]
+    expect totals(in_march()) == [5_000, 0, 0, 10] and payments(usage("?limit=2")) == moved
+    kill()
+    start([])
+    expect becomes_true(10s, () => checkpoint_count() == 5)
+    expect totals(in_march()) == [5_000, 0, 0, 10] and payments(usage("?limit=2")) == moved
+
+    expect correct_batch("B", batch_b(500).correction(1)).status() == 201
+    expect totals(in_march()) == [500, 0, 0, 4_510]
+    expect becomes_true(10s, () => checkpoint_count() == 5)
+  })
+}
+
+// A report, two corrections of it, and one of its batch.
+fn send_version(step: Int) -> Reply {
+  match step {
+    0 => report("r1", february(3), 900)
+    1 => correct_report("r1", void_body(1))
+    2 => correct_report("r1", use_correction(2, february(4), 90))
+    else => correct_batch("b1", TestBatch { id: "b1", credits: 50 }.correction(1))
+  }
+}
+
+test "whatever races or fails, an acknowledged version is kept and the highest stands"
+    with scenarios {
+  with_acme(() => {
+    _ = issue(TestBatch { id: "b1" })
+    replies = simulate(() => tasks.map_index(4, send_version))
+    for step, reply in replies {
+      status = send_version(step).status()
+      expect status == 200 or (status == 201 and reply.end is not :status(201))
+    }
+
+    expect payments(usage()) == ["r1: b1 50, unpaid 40"]
+    expect listed(corrections()).sorted() == ["batch b1 1", "render r1 1", "render r1 2"]
+    expect corrections().body.count(`"credits":900`) == 2
+  })
+}
+
+test "of two corrections that race for one revision, just one is accepted" with scenarios {
+  with_acme(() => {
+    statuses = simulate(only: [], () => {
+      tasks.map_index(2, i => correct_report("r1", use_correction(1, february(3), i + 1)).status())
+    })
+
+    expect statuses.sorted() == [201, 409] and listed(corrections()) == ["render r1 1"]
+    expect balance().int_at("unpaid") == if statuses[0] == 201 { 1 } else { 2 }
   })
 }
 
