@@ -2,6 +2,7 @@
 // products that have the longest names. Only the last batch is for the product that's used, so
 // every use has to pass over all the others. Set USES to try more usage.
 import exec
+import format { Flat }
 import json { Json }
 import settings
 import tasks
@@ -19,13 +20,17 @@ data PaidUse is Json { id: Text, unpaid: Int }
 data UsagePage is Json { usage: List<PaidUse> }
 
 data Batch is Json {
-  id: Text,
   kind: Text,
   credits: Int,
   starts_at: Moment,
   expires_at: Moment,
   products: List<Text>,
 }
+
+data NewBatch is Json { id: Text, batch: Flat<Batch> }
+data BatchCorrection is Json { revision: Int, reason: Text, batch: Flat<Batch> }
+data Listed is Json { contents: Batch, original: Batch }
+data CorrectionsPage is Json { corrections: List<Listed> }
 
 fn long_name(number: Int) -> Text { number.zero_pad(64) }
 
@@ -60,18 +65,27 @@ fn timed<E>(what: Str, work: fn() fails E) {
   Console.print("{what}: {Clock.monotonic() - began}")
 }
 
-fn issue(sales: web.Client, number: Int, starts_at: Moment) {
+fn largest_batch(number: Int, starts_at: Moment) -> Batch {
   first_product = if number == batch_count - 1 { 0 } else { 1 }
-  batch = Batch {
-    id: long_name(number),
+  Batch {
     kind: "purchased",
     credits: most_credits,
     starts_at,
     expires_at: starts_at + 24h * (400 + number),
     products: List.filled_by(50, i => long_name(first_product + i)),
   }
+}
 
-  _ = sales.post_json<Named>("/customers/acme/batches", json.encode(batch))
+fn issue(sales: web.Client, number: Int, starts_at: Moment) {
+  sent = NewBatch { id: long_name(number), batch: Flat(largest_batch(number, starts_at)) }
+  _ = sales.post_json<Named>("/customers/acme/batches", json.encode(sent))
+}
+
+fn correct(sales: web.Client, number: Int, starts_at: Moment) {
+  batch = Flat(largest_batch(number, starts_at))
+  sent = BatchCorrection { revision: 1_000_000_000, reason: "𝄞".repeat(200), batch }
+  id = long_name(number)
+  _ = sales.post_json<Named>("/customers/acme/batches/{id}/corrections", json.encode(sent))
 }
 
 fn report(product: web.Client, number: Int, used_at: Moment, credits: Int) {
@@ -118,6 +132,24 @@ fn main() {
   _ = exec.stop(server, :kill, 0s)
   timed("restarting", () => { server = start() })
   check_credits(sales, spent: most_credits, unpaid: use_count, newest_unpaid: 1)
+
+  timed("voiding that report", () => {
+    void = `{"revision":1,"reason":"typo","void":true}`
+    _ = product.post_json<Named>("/customers/acme/usage/{long_name(use_count)}/corrections", void)
+  })
+
+  check_credits(sales, spent: use_count, unpaid: 0, newest_unpaid: 0)
+
+  // The batches now start too late for the first use.
+  timed("correcting every batch", () => {
+    _ = tasks.map_index(batch_count, 32, number => correct(sales, number, starts_at + 2s))
+  })
+
+  check_credits(sales, spent: use_count - 1, unpaid: 1, newest_unpaid: 0)
+  timed("the largest page of corrections", () => {
+    page = sales.get_json<CorrectionsPage>("/customers/acme/corrections?limit=500").corrections
+    if page.size != 500 { panic("a short page") }
+  })
 
   if exec.stop(server, :term, 10s) is not :exited(0) { panic("the server didn't stop cleanly") }
 }
