@@ -1,11 +1,10 @@
 // The route that shows a customer what has been corrected, and why.
 import json { Json }
-import system
 import server/http { Request }
 import server/verbs { Verbs }
 import ./access { Viewer }
 import ./ledger
-import ./state { AcceptedCorrection, State, database }
+import ./state { State, database }
 import ./statements { PageSize, usual_page_size }
 import ./versions { Contents, CorrectionKey, Subject, is_batch }
 import ./wallet { Batch, Credits, Kind }
@@ -59,27 +58,41 @@ data CorrectionsPage { corrections: List<Entry>, next: Text? }
 CorrectionsPage is Json { writes_null = true }
 
 fn list_corrections(viewer: Viewer, request: Request, query: CorrectionsQuery) -> CorrectionsPage {
+  claim before corrections_of(_, asked, _) { asked == viewer.customer }
+  claim if succeeds { corrections_of returned result }
+
   customer = copy viewer.customer
   database.read(request, state => corrections_of(state, customer, query))
 }
 
 // Lists the last accepted first.
 fn corrections_of(state: State, customer: Str, query: CorrectionsQuery) -> CorrectionsPage {
+  claim succeeds == (state.customers.row(customer) is not none)
+
+  // Whatever `from` is, a page has only the customer's own corrections, with why, who and when.
+  claim if succeeds {
+    every entry in result.corrections {
+      state.corrections.row((customer, entry.product else "", entry.id, entry.revision))
+          is some(kept)
+        and (entry.reason, entry.by, entry.received_at) == (kept.reason, kept.by, kept.received_at)
+    }
+  }
+
   ledger.check_customer(state, customer)
   rows = state.corrections.all_by(it => it.arrival).under(customer).reversed()
-
-  // An entry's size is bounded, and large batches mustn't make a page shorter than `limit`.
-  page = rows.page(
-    query.from,
-    query.limit,
-    (key, accepted) => some(entry_of(state, key, accepted)),
-    max_bytes: system.no_limit,
-  )
-  CorrectionsPage { corrections: page.items, next: page.next }
+  page = rows.page(query.from, query.limit, (key, _) => some(copy key))
+  CorrectionsPage {
+    corrections: page.items.map(key => entry_of(state, customer, key)),
+    next: page.next,
+  }
 }
 
-fn entry_of(state: State, key: CorrectionKey, accepted: AcceptedCorrection) -> Entry {
-  (customer, product, id, revision) = key
+fn entry_of(state: State, customer: Str, key: CorrectionKey) -> Entry {
+  // This is tested on each call, since a proof doesn't know which rows are on a page of an index.
+  require key.0 == customer
+
+  accepted = state.corrections.get(key) else panic("a page has only stored keys")
+  (_, product, id, revision) = key
   subject: Subject = (customer, product, id)
   Entry {
     of: if is_batch(subject) { :batch } else { :report },

@@ -1,12 +1,16 @@
-// Proves that a balance depends only on its own customer's batches and reports, and not on the
-// order in which they arrived. Nothing calls this code.
+// Proves that a balance depends only on the standing versions of its own customer's batches and
+// reports, and not on the order in which anything arrived. Nothing calls this code.
 import error
 import ./balance { Balance }
 import ./ledger
 import ./meaning { has_same_rows, is_sound }
 import ./replay
-import ./state { State, UseKey }
+import ./standing {
+  highest_stand, original_batch, original_use, revision_of, standing_batch, standing_use,
+}
+import ./state { AcceptedCorrection, State, UseKey }
 import ./statements
+import ./versions { Correction, CorrectionKey, Subject }
 import ./wallet { Batch, Credits, Use }
 
 type Reply = shown(Balance) | refused(error.Error)
@@ -15,10 +19,16 @@ fn reply_to(state: State, customer: Str, at: Moment) -> Reply {
   :shown(statements.balance_of(state, customer, at) catch refusal { return :refused(refusal) })
 }
 
-// Two states that have the same rows for a customer give the same balance, or the same refusal,
-// whatever they hold for other customers and whichever checkpoints they have.
+// Two states that have the same rows and revisions for a customer give the same balance, or the
+// same refusal, whatever they hold for other customers and whichever checkpoints they have.
 fn replies_of(a: State, b: State, customer: Str, at: Moment) -> (Reply, Reply) fails nothing {
-  spec are_alike = is_sound(a) and is_sound(b) and has_same_rows(a, b, customer)
+  spec are_alike = is_sound(a)
+    and is_sound(b)
+    and has_same_rows(a, b, customer)
+    and every id: Text {
+      revision_of(a, (customer, "", id)) == revision_of(b, (customer, "", id))
+    }
+
   claim if are_alike { identical(result.0, result.1) }
 
   // These name, for the proof, the wallets that the two replies are made from.
@@ -30,16 +40,50 @@ fn replies_of(a: State, b: State, customer: Str, at: Moment) -> (Reply, Reply) f
   (reply_to(a, customer, at), reply_to(b, customer, at))
 }
 
+// A customer's batches have paid just what they have in `plain`, a ledger whose originals are that
+// customer's standing versions, and in which nothing was corrected.
+pub fn as_if_sent_in_the_first_place(
+  state: State,
+  plain: State,
+  customer: Str,
+  at: Moment,
+) -> ProofOnly<Bool> fails nothing {
+  claim result
+
+  (a, b) = (replay.wallet_at(state, customer, at), replay.wallet_at(plain, customer, at))
+  spec is_plain = is_sound(state)
+    and is_sound(plain)
+    and highest_stand(state)
+    and identical(state.customers, plain.customers)
+    and every subject: Subject { plain.corrected.row(subject) is none }
+    and every id: Text {
+      identical(original_batch(plain, (customer, id)), standing_batch(state, (customer, id)))
+    }
+    and every key: UseKey {
+      if key.0 == customer { original_use(plain, key) == standing_use(state, key) }
+    }
+
+  proof if is_plain {
+    meaning.same_rows_same_wallet(state, plain, customer, at, a, b)
+  }
+
+  proof_only(if is_plain { identical(a.holdings, b.holdings) and a.unpaid == b.unpaid })
+}
+
 pub type Arrival =
   | batch(customer: Text, id: Text, batch: Batch)
   | report(customer: Text, id: Text, use: Use)
+  | correction(subject: Subject, correction: Correction, by: Text, received_at: Moment)
 
-// Whether the state has a row for it.
+// Whether the state has kept it.
 spec fn Arrival.is_in(self, state: State) -> Bool {
   match self {
-    :batch(customer, id, batch) => state.batches.row((customer, id)) == some(batch)
+    :batch(customer, id, batch) => original_batch(state, (customer, id)) == some(batch)
     :report(customer, id, use) =>
-      state.usage.row((customer, use.used_at, use.product, id)) == some(use.credits)
+      original_use(state, (customer, use.used_at, use.product, id)) == some(use.credits)
+    :correction((customer, product, id), sent, _, _) => state.corrections.row(
+      (customer, product, id, sent.revision)
+    ) is some(kept) and kept.contents == sent.contents
   }
 }
 
@@ -57,44 +101,71 @@ spec fn Arrival.is_report(self, key: UseKey, row: Credits?) -> Bool {
     and row == some(use.credits)
 }
 
-// Whether `now` has the rows of `was` and of the arrivals, and no others.
+spec fn Arrival.is_correction(self, key: CorrectionKey, row: AcceptedCorrection?) -> Bool {
+  self is :correction((customer, product, id), sent, _, _)
+    and key == (customer, product, id, sent.revision)
+    and row is some(kept)
+    and kept.contents == sent.contents
+    and if kept.contents is some(:batch(batch)) { batch.has_sorted_products() }
+}
+
+// Whether `now` has the versions of `was` and of the arrivals, and no others.
 spec fn has_received(now: State, was: State, arrivals: [Arrival]) -> Bool {
   identical(now.customers, was.customers)
     and every arrival in arrivals { arrival.is_in(now) }
     and every key: (Text, Text) {
-      identical(now.batches.row(key), was.batches.row(key))
-        or (was.batches.row(key) is none
-          and any arrival in arrivals { arrival.is_batch(key, now.batches.row(key)) })
+      identical(original_batch(now, key), original_batch(was, key))
+        or (original_batch(was, key) is none
+          and any arrival in arrivals { arrival.is_batch(key, original_batch(now, key)) })
     }
     and every key: UseKey {
-      now.usage.row(key) == was.usage.row(key)
-        or (was.usage.row(key) is none
-          and any arrival in arrivals { arrival.is_report(key, now.usage.row(key)) })
+      original_use(now, key) == original_use(was, key)
+        or (original_use(was, key) is none
+          and any arrival in arrivals { arrival.is_report(key, original_use(now, key)) })
+    }
+    and every key: CorrectionKey {
+      identical(now.corrections.row(key), was.corrections.row(key))
+        or (was.corrections.row(key) is none
+          and any arrival in arrivals { arrival.is_correction(key, now.corrections.row(key)) })
     }
 }
 
 fn receive(edit state: State, arrival: Arrival) {
-  claim if succeeds { has_received(state, old state, [arrival]) }
+  claim if succeeds and highest_stand(old state) {
+    has_received(state, old state, [arrival]) and highest_stand(state)
+  }
+
   claim if is_sound(old state) { is_sound(state) }
 
   _ = match arrival {
     :batch(customer, id, batch) => ledger.issue(edit state, customer, id, batch)
     :report(customer, id, use) => ledger.record(edit state, customer, id, use)
+    :correction(subject, correction, by, now) =>
+      ledger.correct(edit state, subject, correction, by, now)
   }
 }
 
 fn after_arrivals(start: State, arrivals: [Arrival]) -> State {
-  claim if succeeds { has_received(result, start, arrivals) }
+  claim if succeeds and highest_stand(start) {
+    has_received(result, start, arrivals) and highest_stand(result)
+  }
+
   claim if succeeds and is_sound(start) { is_sound(result) }
 
   var state = copy start
-  for arrival in arrivals { receive(edit state, arrival) }
+  for done, arrival in arrivals {
+    invariant if highest_stand(start) {
+      has_received(state, start, arrivals[..done]) and highest_stand(state)
+    }
+
+    receive(edit state, arrival)
+  }
 
   state
 }
 
-// Two servers that accept the same batches and reports show the same balances, in whatever order
-// those arrive, and however often each is repeated.
+// Two servers that accept the same batches, reports and corrections show the same balances, in
+// whatever order those arrive, and however often each is repeated.
 pub fn order_does_not_matter(
   start: State,
   first: [Arrival],
@@ -107,28 +178,47 @@ pub fn order_does_not_matter(
   a = after_arrivals(start, first) catch _ { return proof_only(true) }
   b = after_arrivals(start, second) catch _ { return proof_only(true) }
   (from_a, from_b) = replies_of(a, b, customer, at)
-  spec are_alike = is_sound(start) and are_among(first, second) and are_among(second, first)
+  spec are_alike = is_sound(start)
+    and highest_stand(start)
+    and are_among(first, second)
+    and are_among(second, first)
 
-  // Every copy of a batch is stored alike, whichever came first.
-  prove every id: Text {
-    if are_alike {
-      identical(a.batches.row((customer, id)), b.batches.row((customer, id)))
-    }
-  } by {
-    if (a.batches.row((customer, id)), b.batches.row((customer, id))) is (some(in_a), some(in_b)) {
-      if in_a == in_b and in_a.has_sorted_products() and in_b.has_sorted_products() {
-        wallet.sorted_batches_are_identical(in_a, in_b)
-      }
-    }
+  // A row's key says nothing of when it arrived, so both end up with the same versions.
+  proof if are_alike {
+    keeps_the_same(a, b, start, first, second)
+    keeps_the_same(b, a, start, second, first)
+    standing.same_versions_same_rows(a, b)
   }
 
-  // A row's key says nothing of when it arrived, so both end up with the same rows.
   prove if are_alike { has_same_rows(a, b, customer) }
   proof_only(if are_alike { identical(from_a, from_b) })
 }
 
+// Every copy of a version is stored alike, whichever came first.
+proof fn keeps_the_same(a: State, b: State, start: State, first: [Arrival], second: [Arrival]) {
+  require has_received(a, start, first), has_received(b, start, second), are_among(first, second)
+  claim standing.has_versions_of(b, a)
+
+  prove every x: Batch {
+    every y: Batch {
+      if x == y and x.has_sorted_products() and y.has_sorted_products() { identical(x, y) }
+    }
+  } by {
+    wallet.sorted_batches_are_identical(x, y)
+  }
+}
+
+// It doesn't matter who sent a correction, or when it was received.
+spec fn Arrival.is_copy_of(self, other: Arrival) -> Bool {
+  match (self, other) {
+    (:correction(subject, sent, _, _), :correction(other_subject, other_sent, _, _)) =>
+      subject == other_subject and identical(sent, other_sent)
+    else => identical(self, other)
+  }
+}
+
 spec fn are_among(arrivals: [Arrival], others: [Arrival]) -> Bool {
   every arrival in arrivals {
-    any other in others { identical(arrival, other) }
+    any other in others { arrival.is_copy_of(other) }
   }
 }

@@ -2,6 +2,7 @@
 import error
 import ./checkpoints
 import ./meaning { is_sound }
+import ./standing { has_same_originals, highest_stand, original_batch, original_use, void_count }
 import ./state { AcceptedCorrection, Corrected, State }
 import ./versions { Contents, Correction, Subject, batch_subject, correction_key, no_product }
 import ./wallet { Batch, Use }
@@ -20,23 +21,29 @@ pub fn check_customer(state: State, customer: Str) {
 }
 
 pub fn issue(edit state: State, customer: Str, id: Str, batch: Batch) -> Outcome {
-  // An accepted batch is stored as it was issued, and no other batch is touched.
-  claim if succeeds { state.batches.row((customer, id)) == some(batch) }
-  claim state.batches.differs_only_at((old state).batches, (customer, id))
+  spec key = (customer, id)
+
+  // An accepted batch is kept as it was issued, and no other original is touched.
+  claim if succeeds { original_batch(state, key) == some(batch) }
+  claim state.batches.differs_only_at((old state).batches, key)
+  claim state.corrected.differs_only_at((old state).corrected, (customer, "", id))
   claim if succeeds {
-    (result is :added) == ((old state).batches.row((customer, id)) is none)
+    (result is :added) == (original_batch(old state, key) is none)
   }
 
+  claim if fails or result is :repeated { identical(state, old state) }
   claim if is_sound(old state) { is_sound(state) }
+  claim if highest_stand(old state) { highest_stand(state) }
 
   // Nothing waits in the store for whoever is later given a mistyped id.
   claim if (old state).customers.row(customer) is none { fails and identical(state, old state) }
 
   // A known customer's batch is refused only if it contradicts a stored one, or they have too many.
-  claim if (old state).customers.row(customer) is not none {
-    fails == match (old state).batches.row((customer, id)) {
+  claim if highest_stand(old state) and (old state).customers.row(customer) is not none {
+    fails == match original_batch(old state, key) {
       some(first) => first != batch
-      none => (old state).batches.count_in(:under(customer)) >= 2_000
+      none =>
+        (old state).batches.count_in(:under(customer)) + void_count(old state, customer) >= 2_000
     }
   }
 
@@ -57,7 +64,10 @@ pub fn issue(edit state: State, customer: Str, id: Str, batch: Batch) -> Outcome
 
 // Each batch counts once, void or not.
 fn batch_count(state: State, customer: Str) -> Int {
+  claim result == state.batches.count_in(:under(customer)) + void_count(state, customer)
+
   corrected = state.corrected.all().under((customer, no_product)).keys()
+  proof standing.walk_finds_corrected(state, customer, corrected)
   void = corrected.count(((_, _, id)) => not state.batches.has((customer, id)))
   state.batches.count_under(customer) + void
 }
@@ -67,27 +77,29 @@ pub fn record(edit state: State, customer: Str, id: Str, use: Use) -> Outcome {
   require use.product != no_product
   spec key = (customer, use.used_at, use.product, id)
 
-  // An accepted use is stored as it was reported, and no other use is touched.
-  claim if succeeds { state.usage.row(key) == some(use.credits) }
+  // An accepted use is kept as it was reported, and no other original is touched.
+  claim if succeeds { original_use(state, key) == some(use.credits) }
   claim state.usage.differs_only_at((old state).usage, key)
-  claim if succeeds { (result is :added) == ((old state).usage.row(key) is none) }
+  claim state.corrected.differs_only_at((old state).corrected, (customer, use.product, id))
+  claim if succeeds { (result is :added) == (original_use(old state, key) is none) }
   claim if is_sound(old state) { is_sound(state) }
+  claim if highest_stand(old state) { highest_stand(state) }
 
   // Nothing waits in the store for whoever is later given a mistyped id.
   claim if (old state).customers.row(customer) is none { fails and identical(state, old state) }
 
   // A known customer's report is refused only if it contradicts a stored one, and so never for
   // being late or a repeat, or for lack of credits.
-  claim if (old state).customers.row(customer) is not none and fails {
+  claim if highest_stand(old state) and (old state).customers.row(customer) is not none and fails {
     any at: Moment {
-      (old state).usage.row((customer, at, use.product, id)) is some(credits)
+      original_use(old state, (customer, at, use.product, id)) is some(credits)
         and (at, credits) != (use.used_at, use.credits)
     }
   }
 
   // A report's id is never charged for again, even with another time or amount.
   claim every at: Moment {
-    if (old state).usage.row((customer, at, use.product, id)) is not none {
+    if original_use(old state, (customer, at, use.product, id)) is not none {
       identical(state, old state)
     }
   }
@@ -119,6 +131,37 @@ pub fn correct(
   now: Moment,
 ) -> Outcome {
   require if correction.contents is some(sent) { sent.suits(subject) }
+  spec listed_as = (subject.0, subject.1, subject.2, Int(correction.revision))
+
+  // An accepted correction is kept as it was sent, and no original or other correction is touched.
+  claim if succeeds {
+    state.corrections.row(listed_as) is some(kept)
+      and kept.reason == correction.reason
+      and kept.contents == correction.contents
+      and if result is :added { kept.by == by and kept.received_at == now }
+  }
+
+  claim state.corrections.differs_only_at((old state).corrections, listed_as)
+  claim if succeeds {
+    (result is :added) == ((old state).corrections.row(listed_as) is none)
+  }
+
+  claim if fails or result is :repeated { identical(state, old state) }
+  claim if is_sound(old state) { is_sound(state) }
+  claim if highest_stand(old state) {
+    highest_stand(state) and has_same_originals(state, old state)
+  }
+
+  // It's refused only for an unknown customer or batch, or if it contradicts a stored one. So it's
+  // never refused for being late, or early, or for the limit on batches.
+  claim if highest_stand(old state) {
+    fails
+      == ((old state).customers.row(subject.0) is none
+        or match (old state).corrections.row(listed_as) {
+          some(first) => first.reason != correction.reason or first.contents != correction.contents
+          none => subject.1 == "" and original_batch(old state, (subject.0, subject.2)) is none
+        })
+  }
 
   (customer, _, _) = subject
   check_customer(state, customer)
@@ -157,6 +200,8 @@ pub fn correct(
 
 // Has a version count toward the payments. No other version of its subject may be counting.
 fn enter(edit state: State, subject: Subject, contents: Contents) {
+  claim if is_sound(old state) { is_sound(state) }
+
   (customer, product, id) = subject
   match contents {
     :batch(batch) => {
@@ -178,16 +223,24 @@ fn enter(edit state: State, subject: Subject, contents: Contents) {
 
 // Takes a batch or a report out of the payments, if it's in them.
 fn withdraw(edit state: State, subject: Subject) {
+  claim if is_sound(old state) { is_sound(state) }
+
   (customer, product, id) = subject
   contents = versions.standing_contents(state, subject) else return
   match contents {
     :batch(batch) => {
       state.batches.remove((customer, id))
       checkpoints.discard_from(edit state, customer, batch.starts_at)
+      proof if is_sound(old state) {
+        meaning.sound_without_batch(old state, state, customer, id, batch)
+      }
     }
     :report(used_at, _) => {
       state.usage.remove((customer, used_at, product, id))
       checkpoints.discard_from(edit state, customer, used_at)
+      proof if is_sound(old state) {
+        meaning.sound_after_use(old state, state, (customer, used_at, product, id))
+      }
     }
   }
 }

@@ -10,7 +10,7 @@ pub type Batches = store.Table<(Text, Text), Batch>
 pub type Usage = store.Table<UseKey, Credits, store.InMemory, UsageIndexes>
 pub type Checkpoints = store.Table<UseKey, Checkpoint>
 
-// A customer's stored batches, with nothing spent.
+// A customer's batches as they stand, with nothing spent.
 pub spec fn issued_to(batches: Batches, customer: Text) -> [Holding] {
   opaque
 
@@ -94,7 +94,8 @@ pub spec fn has_paid(wallet: Wallet, issued: [Holding], uses: [Use]) -> Bool {
     and wallet.unpaid == unpaid_after(issued, uses)
 }
 
-// Whether the checkpoint says what those uses took from each of those batches, and names no others.
+// Whether the checkpoint says what those uses took from each of those batches, and names only
+// batches that paid.
 pub spec fn sums_up(checkpoint: Checkpoint, issued: [Holding], uses: [Use]) -> Bool {
   opaque
 
@@ -102,8 +103,8 @@ pub spec fn sums_up(checkpoint: Checkpoint, issued: [Holding], uses: [Use]) -> B
     and every holding in after_uses(issued, uses) {
       holding.spent == (checkpoint.spent.get(holding.id) else 0)
     }
-    and every id, _ in checkpoint.spent {
-      any holding in issued { holding.id == id }
+    and every id, spent in checkpoint.spent {
+      spent > 0 and any holding in issued { holding.id == id }
     }
 }
 

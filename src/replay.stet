@@ -7,6 +7,7 @@ import ./meaning {
   after_uses, as_use, has_paid, is_sound, is_through, issued_to, sums_up, uses_before, uses_through,
   uses_until,
 }
+import ./standing
 import ./state { Checkpoint, State, UseKey }
 import ./versions { standing_revision }
 import ./wallet { Credits, Holding, Use, Wallet, is_eligible, payers }
@@ -99,8 +100,8 @@ pub fn checkpoint_through(state: State, last: UseKey) -> Checkpoint {
 
 fn checkpoint_of(wallet: Wallet) -> Checkpoint {
   claim result.unpaid == wallet.unpaid
-  claim every id, _ in result.spent {
-    any holding in wallet.holdings { holding.id == id }
+  claim every id, spent in result.spent {
+    spent > 0 and any holding in wallet.holdings { holding.id == id }
   }
 
   claim if wallet.holdings.all_distinct(holding => holding.id) {
@@ -150,7 +151,7 @@ pub spec fn PaidUse.is_right(self, state: State, customer: Text) -> Bool {
   key = @key(customer)
   holdings = after_uses(issued_to(state.batches, customer), uses_before(state.usage, key))
   state.usage.row(key) == some(@credits)
-    and @revision == standing_revision(state, (customer, @product, @id))
+    and @revision == standing.revision_of(state, (customer, @product, @id))
     and is_permutation(
       @paid_by.map(share => share.payer()),
       payers(holdings, as_use((key, @credits))),

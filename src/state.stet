@@ -5,7 +5,9 @@ import server/http { SignedIn }
 import server/rules
 import server/saved_state { Tx }
 import server/store
+import ./key_order
 import ./meaning { is_sound }
+import ./standing { highest_stand }
 import ./versions {
   Contents, CorrectionKey, Reason, Revision, Subject, batch_subject, correction_key,
   standing_revision,
@@ -165,24 +167,26 @@ pub State is saved_state.Stored {
     proved require kept_listed
 
     none_miss_a_use = usage.all_changes(before.usage, ((customer, used_at, _, _), _, _) => {
-      checkpoints.all().under(customer).from((customer, used_at)).count() == 0
+      is_past_checkpoints(checkpoints, customer, used_at)
     })
 
     kept_uses_counted = tx.keeps_rule("no checkpoint misses a late use", none_miss_a_use)
     proved require kept_uses_counted
 
     none_miss_a_batch = batches.all_changes(before.batches, ((customer, _), was, now) => {
-      follows_checkpoints(after, customer, was) and follows_checkpoints(after, customer, now)
+      (was is not some(gone) or is_past_checkpoints(checkpoints, customer, gone.starts_at))
+        and (now is not some(new) or is_past_checkpoints(checkpoints, customer, new.starts_at))
     })
 
     kept_batches_counted =
       tx.keeps_rule("no checkpoint misses a backdated batch", none_miss_a_batch)
     proved require kept_batches_counted
 
-    // Each checkpoint holds what a replay from the customer's first use would give. That's far too
-    // slow to test at each change, so it's only proved.
+    // Each checkpoint holds what a replay from the customer's first use would give, and every row
+    // is a standing version. That's far too slow to test at each change, so it's only proved.
     if not tx.skips_proof {
       proved require if is_sound(before) { is_sound(after) }
+      proved require if highest_stand(before) { highest_stand(after) }
     }
   }
 }
@@ -194,7 +198,11 @@ fn may_change(before: State, after: State, subject: Subject, is_new_row: Bool) -
   if standing == 0 { is_new_row } else { standing > standing_revision(before, subject) }
 }
 
-fn follows_checkpoints(state: State, customer: Str, row: Batch?) -> Bool {
-  batch = row else return true
-  state.checkpoints.all().under(customer).from((customer, batch.starts_at)).count() == 0
+fn is_past_checkpoints(checkpoints: meaning.Checkpoints, customer: Str, moment: Moment) -> Bool {
+  claim result == every last: UseKey {
+    if checkpoints.row(last) is not none { last.0 != customer or last.1 < moment }
+  }
+
+  proof key_order.range_ends_at_moment(customer, moment)
+  checkpoints.all().under(customer).from((customer, moment)).limit(1).keys().pop() is none
 }

@@ -8,9 +8,11 @@ import ./key_order
 import ./ledger
 import ./meaning { after_uses, has_paid, is_sound, issued_to, uses_until }
 import ./replay { PaidUse }
+import ./standing { revision_of }
 import ./state { State, UseKey, database }
 import ./timestamp { Timestamp }
 import ./versions { batch_subject, standing_revision }
+import ./wallet { Wallet }
 
 pub fn add_routes(edit router: http.Router<Text>) {
   router.read("GET /customers/:customer/balance", show_balance)
@@ -51,22 +53,29 @@ pub fn balance_of(state: State, customer: Str, at: Moment) -> Balance {
       }
   }
 
+  claim if succeeds {
+    every shown in result.batches {
+      shown.revision == revision_of(state, (customer, "", shown.id))
+    }
+  }
+
+  claim if succeeds { result.at == at }
+
   // So all that's claimed of `Balance.of` is true of the reply.
   claim if succeeds {
-    identical(
-      result,
-      Balance.of(
-        replay.wallet_at(state, customer, at),
-        at,
-        id => standing_revision(state, batch_subject(customer, id)),
-      ),
-    )
+    identical(result, show_wallet(state, customer, replay.wallet_at(state, customer, at), at))
   }
 
   ledger.check_customer(state, customer)
   wallet = replay.wallet_at(state, customer, at)
   proof unfold has_paid(wallet, issued, uses)
   proof permutation_sum(wallet.holdings, holdings, holding => holding.spent)
+  show_wallet(state, customer, wallet, at)
+}
+
+fn show_wallet(state: State, customer: Str, wallet: Wallet, at: Moment) -> Balance {
+  claim Balance.of returned result
+
   Balance.of(wallet, at, id => standing_revision(state, batch_subject(customer, id)))
 }
 

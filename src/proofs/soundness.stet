@@ -13,8 +13,8 @@ pub proof fn checkpoint_sums_up(
     holding.spent == (checkpoint.spent.get(holding.id) else 0)
   }
 
-  require every id, _ in checkpoint.spent {
-    any holding in wallet.holdings { holding.id == id }
+  require every id, spent in checkpoint.spent {
+    spent > 0 and any holding in wallet.holdings { holding.id == id }
   }
 
   claim sums_up(checkpoint, issued_to(batches, customer), uses)
@@ -35,7 +35,7 @@ pub proof fn sound_after_checkpoint(was: State, now: State, last: UseKey) {
   claim is_sound(now)
 }
 
-// A new use is in none of the checkpoints that are left.
+// A use that's added or removed is in none of the checkpoints that are left.
 pub proof fn sound_after_use(was: State, now: State, key: UseKey) {
   require is_sound(was), identical(now.batches, was.batches)
   require now.usage.differs_only_at(was.usage, key)
@@ -47,7 +47,7 @@ pub proof fn sound_after_use(was: State, now: State, key: UseKey) {
       sums_up(checkpoint, issued_to(now.batches, last.0), uses_through(now.usage, last))
     }
   } by {
-    // A checkpoint that covered the new use would have been discarded.
+    // A checkpoint that covered that use would have been discarded.
     prove not is_through(key, last)
     same_rows_same_uses(was.usage, now.usage, last)
   }
@@ -117,6 +117,38 @@ pub proof fn sound_after_batch(was: State, now: State, customer: Text, id: Text,
     } else {
       if was.checkpoints.row(last) is some(kept) {
         still_sums_up(
+          kept,
+          issued_to(was.batches, customer),
+          issued_to(now.batches, customer),
+          Holding { id, batch },
+          uses_through(was.usage, last),
+        )
+      }
+    }
+  }
+}
+
+// A batch that's removed had paid for none of those uses either.
+pub proof fn sound_without_batch(was: State, now: State, customer: Text, id: Text, batch: Batch) {
+  require is_sound(was), identical(now.usage, was.usage)
+  require now.batches.differs_only_at(was.batches, (customer, id))
+  require now.batches.row((customer, id)) is none,
+    identical(was.batches.row((customer, id)), some(batch))
+  require has_discarded(now.checkpoints, was.checkpoints, customer, batch.starts_at)
+  claim is_sound(now)
+
+  lists_issued(now.batches, customer)
+  one_more_batch(now.batches, was.batches, customer, id, batch)
+  prove every last: UseKey {
+    if now.checkpoints.row(last) is some(checkpoint) {
+      sums_up(checkpoint, issued_to(now.batches, last.0), uses_through(now.usage, last))
+    }
+  } by {
+    if last.0 != customer {
+      same_rows_same_issued(was.batches, now.batches, last.0)
+    } else {
+      if now.checkpoints.row(last) is some(kept) {
+        sums_up_without(
           kept,
           issued_to(was.batches, customer),
           issued_to(now.batches, customer),
@@ -199,6 +231,30 @@ proof fn still_sums_up(
     after_uses(was, uses) + [new],
     holding => holding.spent == (checkpoint.spent.get(holding.id) else 0),
   )
+}
+
+proof fn sums_up_without(
+  checkpoint: Checkpoint,
+  was: [Holding],
+  now: [Holding],
+  gone: Holding,
+  uses: [Use],
+) {
+  require sums_up(checkpoint, was, uses), is_permutation(was, now + [gone]), gone.spent == 0
+  require every use in uses { use.used_at < gone.batch.starts_at }
+  claim sums_up(checkpoint, now, uses)
+
+  unfold sums_up(checkpoint, was, uses)
+  unfold sums_up(checkpoint, now, uses)
+  later_batch_pays_nothing(now, gone, uses)
+  after_uses_ignores_order(was, now + [gone], uses)
+  permutation_all(
+    after_uses(was, uses),
+    after_uses(now, uses) + [gone],
+    holding => holding.spent == (checkpoint.spent.get(holding.id) else 0),
+  )
+
+  prove checkpoint.spent.get(gone.id) is none
 }
 
 proof fn after_uses_ignores_order(a: [Holding], b: [Holding], uses: [Use]) {

@@ -1,0 +1,139 @@
+// What the stored rows say of each batch's and report's versions, and which of those has to stand.
+// None of this runs. The claims in ledger.stet say that the ledger agrees.
+import ./state { AcceptedCorrection, State, UseKey }
+import ./versions { Contents, CorrectionKey, Subject }
+import ./wallet { Batch, Credits }
+
+pub spec fn batch_in(contents: Contents?) -> Batch? {
+  if contents is some(:batch(batch)) { batch } else { none }
+}
+
+pub spec fn credits_at(contents: Contents?, at: Moment) -> Credits? {
+  if contents is some(:report(used_at, credits)) and used_at == at { credits } else { none }
+}
+
+// The row that `batches` would have if nothing had been corrected.
+pub spec fn original_batch(state: State, key: (Text, Text)) -> Batch? {
+  corrected = state.corrected.row((key.0, "", key.1)) else return state.batches.row(key)
+  batch_in(corrected.original)
+}
+
+// The same for `usage`.
+pub spec fn original_use(state: State, key: UseKey) -> Credits? {
+  corrected = state.corrected.row((key.0, key.2, key.3)) else return state.usage.row(key)
+  credits_at(corrected.original, key.1)
+}
+
+pub spec fn revision_of(state: State, subject: Subject) -> Int {
+  if state.corrected.row(subject) is some(corrected) { corrected.standing } else { 0 }
+}
+
+spec fn highest_correction(state: State, subject: Subject) -> AcceptedCorrection? {
+  state.corrections.row((subject.0, subject.1, subject.2, revision_of(state, subject)))
+}
+
+// The row that `batches` would have if the standing versions had been sent in the first place.
+pub spec fn standing_batch(state: State, key: (Text, Text)) -> Batch? {
+  highest = highest_correction(state, (key.0, "", key.1)) else return original_batch(state, key)
+  batch_in(highest.contents)
+}
+
+// The same for `usage`.
+pub spec fn standing_use(state: State, key: UseKey) -> Credits? {
+  if key.2 == "" { return none }
+  highest = highest_correction(state, (key.0, key.2, key.3)) else return original_use(state, key)
+  credits_at(highest.contents, key.1)
+}
+
+// Whether `revision_of` is each subject's highest revision, and the rows that payments are worked
+// out from are just the versions that stand.
+pub spec fn highest_stand(state: State) -> Bool {
+  every key: CorrectionKey {
+    if state.corrections.row(key) is not none {
+      0 < key.3 <= revision_of(state, (key.0, key.1, key.2))
+    }
+  }
+    and every subject: Subject {
+      if state.corrected.row(subject) is some(corrected) {
+        highest_correction(state, subject) is not none
+          and (batch_in(corrected.original) is not none) == (subject.1 == "")
+      }
+    }
+    and every key: (Text, Text) {
+      identical(state.batches.row(key), standing_batch(state, key))
+    }
+    and every key: UseKey { state.usage.row(key) == standing_use(state, key) }
+}
+
+// `State.rules` has the other half: that every change keeps it so.
+pub proof fn highest_stand_at_first() { claim highest_stand(State {}) }
+
+// It's also so of any data from before there were corrections.
+pub proof fn originals_stand(state: State) {
+  require every subject: Subject { state.corrected.row(subject) is none }
+  require every key: CorrectionKey { state.corrections.row(key) is none }
+  require every key: UseKey {
+    if key.2 == "" { state.usage.row(key) is none }
+  }
+
+  claim highest_stand(state)
+}
+
+pub spec fn has_same_originals(a: State, b: State) -> Bool {
+  every key: (Text, Text) { identical(original_batch(a, key), original_batch(b, key)) }
+    and every key: UseKey { original_use(a, key) == original_use(b, key) }
+}
+
+// Whether `state` has every original and correction that `other` has.
+pub spec fn has_versions_of(state: State, other: State) -> Bool {
+  every key: (Text, Text) {
+    original_batch(other, key) is none
+      or identical(original_batch(state, key), original_batch(other, key))
+  }
+    and every key: UseKey {
+      original_use(other, key) is none or original_use(state, key) == original_use(other, key)
+    }
+    and every key: CorrectionKey {
+      if other.corrections.row(key) is some(theirs) {
+        state.corrections.row(key) is some(ours) and identical(ours.contents, theirs.contents)
+      }
+    }
+}
+
+pub proof fn same_versions_same_rows(a: State, b: State) {
+  require highest_stand(a), highest_stand(b), has_versions_of(a, b), has_versions_of(b, a)
+  claim every subject: Subject { revision_of(a, subject) == revision_of(b, subject) }
+  claim every key: (Text, Text) { identical(a.batches.row(key), b.batches.row(key)) }
+  claim every key: UseKey { a.usage.row(key) == b.usage.row(key) }
+}
+
+pub spec fn corrected_batches(state: State, customer: Text) -> [Subject] {
+  state.corrected.entries()
+    .map(row => row.0)
+    .filter(subject => subject.0 == customer and subject.1 == "")
+}
+
+// How many of a customer's batches are void.
+pub spec fn void_count(state: State, customer: Text) -> Int {
+  corrected_batches(state, customer)
+    .count(subject => state.batches.row((customer, subject.2)) is none)
+}
+
+pub proof fn walk_finds_corrected(state: State, customer: Text, found: [Subject]) {
+  require found.strictly_sorted((a, b) => a < b)
+  require every subject in found {
+    subject.0 == customer and subject.1 == "" and state.corrected.row(subject) is not none
+  }
+
+  require every subject: Subject {
+    if subject.0 == customer and subject.1 == "" and state.corrected.row(subject) is not none {
+      found.has(subject)
+    }
+  }
+
+  claim identical(found, corrected_batches(state, customer))
+
+  prove state.corrected.entries().map(row => row.0).strictly_sorted((a, b) => a < b)
+
+  same_members_sorted(found, corrected_batches(state, customer), (a, b) => a < b)
+}
