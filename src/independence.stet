@@ -153,13 +153,7 @@ fn after_arrivals(start: State, arrivals: [Arrival]) -> State {
   claim if succeeds and is_sound(start) { is_sound(result) }
 
   var state = copy start
-  for done, arrival in arrivals {
-    invariant if highest_stand(start) {
-      has_received(state, start, arrivals[..done]) and highest_stand(state)
-    }
-
-    receive(edit state, arrival)
-  }
+  for arrival in arrivals { receive(edit state, arrival) }
 
   state
 }
@@ -190,6 +184,7 @@ pub fn order_does_not_matter(
     standing.same_versions_same_rows(a, b)
   }
 
+  // So the same versions stand, and a balance depends only on those.
   prove if are_alike { has_same_rows(a, b, customer) }
   proof_only(if are_alike { identical(from_a, from_b) })
 }

@@ -137,7 +137,6 @@ pub proof fn sound_without_batch(was: State, now: State, customer: Text, id: Tex
   require has_discarded(now.checkpoints, was.checkpoints, customer, batch.starts_at)
   claim is_sound(now)
 
-  lists_issued(now.batches, customer)
   one_more_batch(now.batches, was.batches, customer, id, batch)
   prove every last: UseKey {
     if now.checkpoints.row(last) is some(checkpoint) {
@@ -245,14 +244,8 @@ proof fn sums_up_without(
   claim sums_up(checkpoint, now, uses)
 
   unfold sums_up(checkpoint, was, uses)
-  unfold sums_up(checkpoint, now, uses)
   later_batch_pays_nothing(now, gone, uses)
   after_uses_ignores_order(was, now + [gone], uses)
-  permutation_all(
-    after_uses(was, uses),
-    after_uses(now, uses) + [gone],
-    holding => holding.spent == (checkpoint.spent.get(holding.id) else 0),
-  )
 
   prove checkpoint.spent.get(gone.id) is none
 }
