@@ -28,7 +28,7 @@
 - An `idempotency-key` header is ignored on a customer, a batch, a report or a correction. A request for a customer's key that repeats one gets 409 `already_done`, and the key stays as it is.
 - A `from` that can't be read, or that comes from another customer's page, gets the first page.
 - A report or a correction for a customer who hasn't been added gets 404, and can be sent again once they have.
-- A new report, or a new correction of one even if a higher revision stands, that's dated more than 5 minutes ahead of the server's clock gets 400 `in_the_future`. One that's already stored is a repeat, whatever the clock says.
+- A new report dated more than 5 minutes ahead of the server's clock gets 400 `in_the_future`. So does a new correction of one, even if a higher revision stands. One that's already stored is a repeat, whatever the clock says.
 - A correction with `"void": false`, a null or an `id` in its body gets 400. An id in its path that no batch or report could have gets 404.
 - A reason's characters are counted as Unicode code points. It's kept and compared just as it was sent, even if it's only spaces.
 - A correction that another member of the sales staff sends again is a repeat, and keeps its first `by` and `received_at`.

@@ -1,8 +1,8 @@
 # Expiring usage credits
 
-An HTTP service that spends each customer's promotional and purchased credits, soonest expiry first, and reworks that order when a usage report arrives late. Sales staff issue batches, product servers report usage, and customers see what paid for each use and what will lapse next.
+An HTTP service that spends each customer's promotional and purchased credits, soonest expiry first, and reworks that order when a usage report arrives late. Sales staff issue batches, product servers report usage, and customers see what paid for each use and what will lapse next. A mistaken batch or report can be corrected or voided, and customers see what changed and why.
 
-It stores the batches and the reports, and works out the payments by replaying the uses in the order of their times. A checkpoint every 1,000 uses keeps that short. NOTES.md has the choices made where the spec is silent.
+It stores the batches, the reports and their corrections, and works out the payments by replaying the uses as they stand, in the order of their times. A checkpoint every 1,000 uses keeps that short. NOTES.md has the choices made where the spec is silent.
 
 ## Running it
 
@@ -39,52 +39,81 @@ job-1 arrived late but happened first, so it's paid in full. job-2 gets the othe
 | `POST /customers/:customer/key` | Sales | Returns a new `key` for the customer, and revokes the last one |
 | `POST /customers/:customer/batches` | Sales | Issues a batch: `id`, `kind` (`promotional` or `purchased`), `credits`, `starts_at`, `expires_at` and `products` |
 | `POST /customers/:customer/usage` | A product | Reports a use: `id`, `used_at` and `credits` |
+| `POST /customers/:customer/batches/:id/corrections` | Sales | Corrects or voids a batch |
+| `POST /customers/:customer/usage/:id/corrections` | A product | Corrects or voids its own report |
 | `GET /customers/:customer/balance` | That customer, or sales | Shows the `issued`, `spent`, `lapsed` and `remaining` credits of each batch and in all, and also `available`, `unpaid` and `next_lapse`. `?at=TIME` asks about another moment than now |
 | `GET /customers/:customer/usage` | That customer, or sales | Lists uses, newest first, each with `paid_by` and `unpaid`. It takes `limit` (50, up to 500), `until=TIME`, and `from`, which is the previous page's `next` |
+| `GET /customers/:customer/corrections` | That customer, or sales | Lists `corrections`, the last accepted first. It takes `limit` and `from`, and has `next`, as usage does |
 | `GET /healthz` | Anyone | Says whether the server is ready |
 
 A new customer, batch or report gets 201. A repeat gets 200 and changes nothing, so it's always safe to retry. The same id with other contents gets 409 `id_reused`. An error's body has `error`, `message` and sometimes `field`.
 
-Times are RFC 3339. An id or a product's name is 1 to 64 letters, digits or `-_.:`, and begins with a letter or a digit. A batch or a use has 1 to 1,000,000,000 whole credits, a batch lists up to 50 products, and a customer can have 2,000 batches in all.
+Times are RFC 3339. An id or a product's name is 1 to 64 letters, digits or `-_.:`, and begins with a letter or a digit. A batch or a use has 1 to 1,000,000,000 whole credits, a batch lists up to 50 products, and a customer can have 2,000 batches for life, counting expired and void ones.
 
 All the data is kept in memory as well as on disk. One customer with 2,000 batches and a million uses took about 500 MB. Their balance took 70 ms, or 2 s just after a report that came before all the others.
 
+## Corrections
+
+    curl $url/acme/usage/job-2/corrections -H "$render" --json '{"revision": 1, "reason": "80 was sent for 8",
+      "used_at": "2026-12-20T00:00:00Z", "credits": 8}'
+    curl $url/acme/usage/job-1/corrections -H "$render" --json '{"revision": 1, "reason": "a test job", "void": true}'
+    curl $url/acme/corrections -H "Authorization: Bearer $key"
+
+A correction has a `revision` (1 to 1,000,000,000), a `reason` (1 to 200 characters), and either `"void": true` or all the fields of a batch or a report except `id`. The original is revision 0, and the highest revision stands, whenever it came. Balances and usage, for past moments too, are as if only the standing versions had been sent, and show each batch's and use's `revision`. A void one is left out until a higher revision brings it back, and its id stays taken.
+
+A new correction gets 201, even if a higher one stands, and an identical one gets 200. Both replies have `id`, `revision` and `standing`, which is the highest revision so far. The same revision with other contents or another reason gets 409 `revision_reused`.
+
+A batch or a report that's sent again is compared with the original, and never undoes a correction. A report's correction may come before the report, and counts at once. A batch's gets 404 until the batch is issued.
+
+Each entry in the list has `of` (`batch` or `report`), `id`, `product` (null for a batch), `revision`, `reason`, `by`, `received_at`, `contents` (null for a void) and `original` (null until it arrives).
+
+Data from before there were corrections opens as revision 0. Once a correction is stored, a build from before then won't open the data.
+
 ## What's proved
+Under paying, balances and usage, a batch or a use means its standing version.
+
 **Paying**
 - Only batches that were valid for that product at that moment pay for a use. None is passed over for one that expires later, or to leave the use unpaid.
 - Each batch pays as much as it can of what the batches before it can't, and loses just that. Of those that expire together, a promotional one goes first, then the earlier start, then the lower id. The shares and the unpaid part add up to the use.
 
 **A balance**
-- It shows just that customer's stored batches, each as it was issued, after paying once for each of their stored uses up to that moment, in time order. So `spent` and `unpaid` add up to that usage.
+- It shows just that customer's stored batches, each as it stands and with its revision, after paying once for each of their stored uses up to that moment, in time order. So `spent` and `unpaid` add up to that usage.
 - Every batch's spent, lapsed and remaining credits add up to what was issued, and none is negative. Credits neither lapse early nor outlast their batch. The totals are those of the batches, and `available` is what's unspent in the ones that are valid at that moment.
 - The next lapse is at the soonest expiry among the batches that have credits remaining, and has just the credits and batches that would lapse then.
 - It's the same whatever is stored for other customers, and whichever checkpoints there are. So is the refusal for an unknown customer.
-- Two ledgers that accept the same batches and reports give the same balances, in whatever order those arrive and however often each is repeated.
+- Two ledgers that accept the same batches, reports and corrections give the same balances, in whatever order those arrive and however often each is repeated.
 
 **A page of usage**
-- Whatever `from` is, it has only that customer's stored uses, and none after `until`. They're newest first, with none repeated and none left out between two that are shown.
+- Whatever `from` is, it has only that customer's stored uses, each with its revision, and none after `until`. They're newest first, with none repeated and none left out between two that are shown.
 - `paid_by` names just the batches that paid, with their shares, as worked out from that customer's own batches and earlier uses.
 
+**Correcting**
+- After every route and job, the batches and uses that payments are worked out from are just the highest stored revision of each, without the void ones. So at any moment, each batch has paid what it would have in a ledger whose originals were those versions.
+- A correction is refused by the ledger only for an unknown customer, for a batch that was never issued, or if it contradicts a stored one with that revision. A repeat changes nothing.
+- Each entry in the list is a stored correction, with its `reason`, `by` and `received_at`. That it's that customer's is checked on every call.
+
 **Storing**
-- The ledger stores an accepted batch or report as it's given, and no route changes or removes one. It never stores a report's id twice for one customer and product.
-- It refuses a known customer's report only if that contradicts a stored one, and their batch only for that or for being the 2,001st. It stores nothing for an unknown customer, and says that a batch or a report was added just when it's new.
-- After every route and job, each checkpoint holds what a replay from the customer's first use would give. None is kept that's later than a newly reported use or a new batch's start.
+- The ledger keeps an accepted batch, report or correction as it's given, and no route alters or loses an original or a correction. It never stores a report's id twice for one customer and product.
+- It refuses a known customer's report only if that contradicts a stored original, and their batch only for that or for being the 2,001st, counting void ones. It stores nothing for an unknown customer, and says that a batch, a report or a correction was added just when it's new.
+- After every route and job, each checkpoint holds what a replay from the customer's first use would give. None is kept that's later than a use or a batch's start that has just begun or ceased to stand.
 
 **Callers**
 - The checks on callers admit only sales staff, only a product, or only sales staff and the customer in the path. The balance or page that a route returns is the one that was worked out for the customer that the caller was admitted to.
 
 ### Where the proofs stop
 - They take the library's store at its word, and leave out the hash tables of maps and sets, which no code can see.
-- That checkpoints are right is proved from an empty store onward. Nothing checks their contents as the server runs, so any that an earlier build saved are trusted, and a release that changes which batch pays has to discard them. The other rules in `State.rules` are also checked at every change.
+- That checkpoints are right is proved from an empty store onward. Nothing checks their contents as the server runs, so any that an earlier build saved are trusted, and a release that changes which batch pays has to discard them. That the highest revisions stand is proved from any store that has no corrections onward. The other rules in `State.rules` are also checked at every change.
 - They're about calls that return, and say nothing of panics or of how long a reply takes.
 - They begin at the ledger's arguments, and end at the record that's sent as JSON.
 
-src/meaning.stet has the plain definitions that the replay is proved against, and src/independence.stet has the proofs about arrival order and other customers.
+src/meaning.stet has the plain definitions that the replay is proved against, src/standing.stet says which versions stand, and src/independence.stet has the proofs about arrival order and other customers.
 
 ## What's only tested
 - Where a page begins and ends, and its `next`: that a page isn't empty or short while uses are left, that paging reaches each use once, and that it doesn't depend on another customer's data, even if `from` is made up or comes from their page.
-- That no route's response tells a customer about another's batches or usage, or whether they exist.
-- That batches and reports which are all accepted in one order are all accepted in any other.
+- That the list has every one of the customer's corrections once, the last accepted first, with the right `contents` and `original`, and that a reply's `standing` is right.
+- That a correction leaves as many checkpoints as an equally late report.
+- That no route's response tells a customer about another's batches, usage or corrections, or whether they exist.
+- That batches, reports and corrections which are all accepted in one order are all accepted in any other, so long as a batch comes before its corrections.
 - That nothing acknowledged is lost or counted twice, despite crashes, disk faults and requests that race, and that the job does save checkpoints.
 - That a repeat gets 200 whatever the clock or an `idempotency-key` says, and that a key can be replaced while the disk is full.
 - Signing in, that each route has the right check on its caller, reading requests and passing them to the ledger, writing replies, and the refusals at startup.
