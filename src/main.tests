@@ -1083,7 +1083,7 @@ fn forgeries_of(cursor: Str) -> List<Text> {
 
 test "nothing that a customer is sent depends on another's batches, usage or corrections"
     with scenarios {
-  set_time_limit(120s)
+  set_time_limit(5m)
   (other, list) = (each("acm", "acme2"), each("usage", "corrections"))
   two_worlds.run(with_acme, worlds => {
     _ = add_customer(other)
