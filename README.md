@@ -95,7 +95,7 @@ Under paying, balances and usage, a batch or a use means its standing version.
 **Storing**
 - The ledger keeps an accepted batch, report or correction as it's given, and no route alters or loses an original or a correction. It never stores a report's id twice for one customer and product.
 - It refuses a known customer's report only if that contradicts a stored original, and their batch only for that or for being the 2,001st, counting void ones. It stores nothing for an unknown customer, and says that a batch, a report or a correction was added just when it's new.
-- After every route and job, each checkpoint holds what a replay from the customer's first use would give. None is kept that's later than a use or a batch's start that has just begun or ceased to stand.
+- After every route and job, each checkpoint holds what a replay from the customer's first use would give. When a use or a batch is added, changed or voided, none is kept that's later than its old or new time or start.
 
 **Callers**
 - The checks on callers admit only sales staff, only a product, or only sales staff and the customer in the path. The balance or page that a route returns is the one that was worked out for the customer that the caller was admitted to.
