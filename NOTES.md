@@ -1,9 +1,7 @@
 # Notes
 
 ## Open questions about the spec
-- **Should a void get 507 on a full disk?** It may get 201, and is then saved like any other. The store lets a change that removes rows use its reserve, and has no setting against that. That covers most voids, and a report, a batch or a correction that discards checkpoints. Very many of them could use up the reserve that replacing a key relies on.
-- **How many corrections may there be?** The ticket gives no limit, so there's none, and each is kept for good. Nothing can follow revision 1,000,000,000, so a mistake that's sent with that number stands for good.
-- **What if a report that's been corrected then arrives dated in the future?** It gets 400 `in_the_future`, like any new report, although it would change no payment. Its `original` stays null until it's sent again in time.
+- **Should a short correction be able to skip a revision?** (A short one gives only some of a batch's fields.) The ticket doesn't forbid it, but it clashes with rules 2 and 6. Say that revision 1 gives `credits` and revision 2 gives `expires_at`. If 2 came first and kept the old credits, the balance would depend on the order. If 1 then reworked it, an acknowledged correction would be altered, and might no longer be a valid batch. So a short correction gets 409 `previous_revision_missing` until the revision just before it is stored, even if a higher one stands. It can then be sent again, or at once in full. Staff who number their revisions 10, 20, 30 have to use 11 after 10 for a short one.
 
 ## Rules that must always hold
 1. Every batch's spent, lapsed and remaining credits add up to what was issued.
@@ -14,6 +12,8 @@
 6. No acknowledged original or correction is ever lost or altered, and nothing of mine is corrected without appearing in my list.
 7. Only sales staff issue or correct credits, only a product's own servers report or correct its use, and no other customer sees mine.
 8. My balances, and what paid for each use, are just what they'd be if the standing versions had been sent in the first place.
+9. A correction changes only the fields of my batch that it gives.
+10. My list shows the whole batch as each correction left it.
 
 ## Other rules
 - A batch is valid from `starts_at` up to, but not including, `expires_at`. Times count to the microsecond, with anything finer dropped and a leap second read as the next day's first, and have to fall in the years 0 to 9999 in UTC.
@@ -28,13 +28,16 @@
 - An `idempotency-key` header is ignored on a customer, a batch, a report or a correction. A request for a customer's key that repeats one gets 409 `already_done`, and the key stays as it is.
 - A `from` that can't be read, or that comes from another customer's page, gets the first page.
 - A report or a correction for a customer who hasn't been added gets 404, and can be sent again once they have.
-- A new report dated more than 5 minutes ahead of the server's clock gets 400 `in_the_future`. So does a new correction of one, even if a higher revision stands. One that's already stored is a repeat, whatever the clock says.
+- A new report dated more than 5 minutes ahead of the server's clock gets 400 `in_the_future`. It gets that even if it already has a correction, and its `original` stays null until it's sent again in time. A new correction that's dated so gets it too, even if a higher revision stands. One that's already stored is a repeat, whatever the clock says.
 - A correction with `"void": false`, a null or an `id` in its body gets 400. An id in its path that no batch or report could have gets 404.
+- A short correction keeps the values of the revision just before it, and not those of a higher one that came first. So a late one gets 400 if that revision is a void, and 201 if only a higher one is. One that skips ahead of a void that stands gets 400, and not 409.
+- Two corrections with one revision and reason are the same if they come to the same batch, whichever fields each gives. A short one that comes to no valid batch gets 400 even if its revision is taken, as a full one does.
+- There's no limit on the number of corrections, and each is kept for good. Nothing can follow revision 1,000,000,000.
 - A reason's characters are counted as Unicode code points. It's kept and compared just as it was sent, even if it's only spaces.
 - A correction that another member of the sales staff sends again is a repeat, and keeps its first `by` and `received_at`.
 - A balance counts the uses up to and including its moment, and all of the batches issued so far, even if it's for a moment before they were issued.
 - A batch that hasn't started counts as `remaining` and can be the next to lapse, but isn't `available`.
 - A batch may list a product that has no token yet, and may already have expired when it's issued.
-- When the disk or memory is full, a new customer, batch, report or correction gets 507, except as the first question says. Reads and repeats still work, and so does replacing a customer's key, while a small reserve lasts.
+- When the disk or memory is full, a new customer, batch, report or correction gets 507, unless it removes rows, as most voids do, and anything that discards checkpoints. That may be saved from the store's reserve. Reads and repeats still work, and so does replacing a customer's key, while that small reserve lasts.
 - Every member of the sales staff works with every customer. A product can't read balances or usage.
 - The server won't start if a token is in both lists, or a product's name isn't one that a batch could list.
