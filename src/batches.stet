@@ -1,5 +1,4 @@
 // The routes by which sales staff issue credits, and correct them.
-import error
 import json { Json }
 import server/http { Request, Response }
 import server/verbs { Verbs }
@@ -36,10 +35,7 @@ fn batch_of(
   expires_at: Moment,
   products: Products,
 ) -> Batch {
-  if expires_at <= starts_at {
-    fail error.with_field(error.bad_request("expires_at must be after starts_at"), "expires_at")
-  }
-
+  ledger.check_dates(starts_at, expires_at)
   Batch { kind, credits, starts_at, expires_at, products: Set.of(products) }
 }
 

@@ -4,7 +4,10 @@ import ./checkpoints
 import ./meaning { is_sound }
 import ./standing { has_same_originals, highest_stand, original_batch, original_use, void_count }
 import ./state { AcceptedCorrection, Corrected, State }
-import ./versions { Contents, Correction, Subject, batch_subject, correction_key, no_product }
+import ./versions {
+  Contents, Correction, Revision, ShortCorrection, Subject, batch_subject, correction_key,
+  no_product,
+}
 import ./wallet { Batch, Use }
 
 // Working out a balance goes through all of a customer's batches, expired or not.
@@ -18,6 +21,12 @@ pub table Outcome | status: u16 {
 
 pub fn check_customer(state: State, customer: Str) {
   if not state.customers.has(customer) { fail error.not_found("there's no such customer") }
+}
+
+pub fn check_dates(starts_at: Moment, expires_at: Moment) {
+  if expires_at <= starts_at {
+    fail error.with_field(error.bad_request("expires_at must be after starts_at"), "expires_at")
+  }
 }
 
 pub fn issue(edit state: State, customer: Str, id: Str, batch: Batch) -> Outcome {
@@ -171,13 +180,11 @@ pub fn correct(
       return :repeated
     }
 
-    fail error.conflict("a different correction has that revision", code: "revision_reused")
+    fail revision_reused()
   }
 
   original = versions.original(state, subject)
-  if versions.is_batch(subject) and original is none {
-    fail error.not_found("there's no such batch")
-  }
+  if versions.is_batch(subject) and original is none { fail no_such_batch() }
 
   contents = correction.contents.map(sent => sent.to_store())
   position = state.corrections.count_under(customer)
@@ -196,6 +203,59 @@ pub fn correct(
   }
 
   :added
+}
+
+fn no_such_batch() -> error.Error { error.not_found("there's no such batch") }
+
+fn revision_reused() -> error.Error {
+  error.conflict("a different correction has that revision", code: "revision_reused")
+}
+
+// Stores a short correction as the full one that it comes to.
+pub fn correct_short(
+  edit state: State,
+  customer: Str,
+  id: Str,
+  short: ShortCorrection,
+  by: Str,
+  now: Moment,
+) -> Outcome {
+  check_customer(state, customer)
+  subject = batch_subject(customer, id)
+  :batch(was) = version_before(state, subject, short.revision)
+    else fail error.bad_request("bringing back a void batch takes all five of its fields")
+
+  (starts_at, expires_at) =
+    (short.starts_at else was.starts_at, short.expires_at else was.expires_at)
+  check_dates(starts_at, expires_at)
+  batch = Batch {
+    kind: short.kind else was.kind,
+    credits: short.credits else was.credits,
+    starts_at,
+    expires_at,
+    products: short.products else was.products,
+  }
+
+  full = Correction { revision: short.revision, reason: short.reason, contents: :batch(batch) }
+  correct(edit state, subject, full, by, now)
+}
+
+// The version whose values a short correction keeps, or none if the batch is void. Only the
+// revision just before will do, since any other would depend on what had happened to arrive.
+fn version_before(state: State, subject: Subject, revision: Revision) -> Contents? {
+  original = versions.original(state, subject) else fail no_such_batch()
+  if revision == 1 { return original }
+  if state.corrections.get(correction_key(subject, revision - 1)) is some(previous) {
+    return previous.contents
+  }
+
+  if state.corrections.has(correction_key(subject, revision)) { fail revision_reused() }
+  is_void = versions.standing_contents(state, subject) is none
+  if is_void and revision > versions.standing_revision(state, subject) { return none }
+  fail error.conflict(
+    "send the revision just before this one first, or give all five fields",
+    code: "previous_revision_missing",
+  )
 }
 
 // Has a version count toward the payments. No other version of its subject may be counting.

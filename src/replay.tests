@@ -6,12 +6,13 @@ import ./checkpoints
 import ./ledger
 import ./state { Customer }
 import ./statements
-import ./versions { Contents, Correction, Subject }
-import ./wallet { Batch }
+import ./versions { Contents, Correction, ShortCorrection, Subject }
+import ./wallet { Batch, Kind }
 
 type Who = acme | acme2
 type Product = render | search
 type Day = Int where 0 <= it <= 5
+type LastDay = Int where 1 <= it <= 11
 type Few = Int where 1 <= it <= 6
 
 data Issued {
@@ -20,9 +21,9 @@ data Issued {
   is_promotional: Bool,
   credits: Few,
   starts: Day,
-  days: Few,
+  ends: LastDay,
   only_for: Product?,
-}
+} where starts < ends
 
 data Used { customer: Who, id: Few, product: Product, day: Day, credits: Few }
 
@@ -31,7 +32,20 @@ type Sent = issued(Issued) | used(Used)
 // A void takes just the customer, product and id from `sent`.
 data Revised { sent: Sent, revision: Few, is_void: Bool, is_typo: Bool }
 
-type Event = original(Sent) | revised(Revised) | checkpoint(Who, Few)
+// A batch's correction that gives only the fields that aren't none.
+data Short {
+  customer: Who,
+  id: Few,
+  revision: Few,
+  is_typo: Bool,
+  is_promotional: Bool?,
+  credits: Few?,
+  starts: Day?,
+  ends: LastDay?,
+  only_for: Product??,
+}
+
+type Event = original(Sent) | revised(Revised) | short(Short) | checkpoint(Who, Few)
 
 fn day(number: Int) -> Moment { Moment.epoch() + 24h * number }
 
@@ -51,18 +65,26 @@ fn Sent.subject(self) -> Subject {
   }
 }
 
+fn Short.subject(self) -> Subject { (@customer.name, "", "b{@id}") }
+
+fn kind_of(is_promotional: Bool) -> Kind {
+  if is_promotional { :promotional } else { :purchased }
+}
+
+fn products_of(only_for: Product?) -> Set<Text> {
+  products = Product.all.filter(product => only_for is none or only_for == product)
+  Set.of(products.map(product => "{product.name}"))
+}
+
 fn Sent.contents(self) -> Contents {
   match self {
-    :issued(it) => {
-      products = Product.all.filter(product => it.only_for is none or it.only_for == product)
-      :batch(Batch {
-        kind: if it.is_promotional { :promotional } else { :purchased },
-        credits: it.credits,
-        starts_at: day(it.starts),
-        expires_at: day(it.starts + it.days),
-        products: Set.of(products.map(product => "{product.name}")),
-      })
-    }
+    :issued(it) => :batch(Batch {
+      kind: kind_of(it.is_promotional),
+      credits: it.credits,
+      starts_at: day(it.starts),
+      expires_at: day(it.ends),
+      products: products_of(it.only_for),
+    })
     :used(it) => :report(day(it.day), it.credits)
   }
 }
@@ -86,11 +108,26 @@ fn Revised.send(self, edit state: State) -> ledger.Outcome {
   ledger.correct(edit state, @sent.subject(), correction, "sam", day(20))
 }
 
+fn Short.send(self, edit state: State) -> ledger.Outcome {
+  short = ShortCorrection {
+    revision: @revision,
+    reason: if @is_typo { "typo" } else { "refund" },
+    kind: @is_promotional.map(kind_of),
+    credits: @credits,
+    starts_at: @starts.map(day),
+    expires_at: @ends.map(day),
+    products: @only_for.map(products_of),
+  }
+
+  ledger.correct_short(edit state, @customer.name, "b{@id}", short, "sam", day(20))
+}
+
 // Returns none if the ledger refuses the event.
 fn apply(edit state: State, event: Event) -> ledger.Outcome? {
   match event {
     :original(sent) => sent.send(edit state) catch _ { return none }
     :revised(revised) => revised.send(edit state) catch _ { return none }
+    :short(short) => short.send(edit state) catch _ { return none }
     :checkpoint(customer, interval) => {
       checkpoints.save_next(edit state, customer.name, interval)
       :added
@@ -102,6 +139,27 @@ type Model { originals: List<Sent> = [], corrections: List<Revised> = [] }
 
 fn Revised.version(self) -> Sent? {
   if @is_void { none } else { @sent }
+}
+
+// This is none for a void, and for a version that hasn't arrived.
+fn Model.version(self, subject: Subject, revision: Int) -> Sent? {
+  if revision == 0 { return @originals.first_where(it => it.subject() == subject) }
+  @corrections
+    .first_where(it => it.sent.subject() == subject and it.revision == revision)
+    ?.version()
+}
+
+// Each field that's left out keeps its value, and the batch has to expire after it starts.
+fn Model.written_out(self, short: Short) -> Revised? {
+  :issued(was) = @version(short.subject(), short.revision - 1) else return none
+  (starts, ends) = (short.starts else was.starts, short.ends else was.ends)
+  if ends <= starts { return none }
+
+  var batch = Issued { ..was, starts, ends }
+  if short.is_promotional is some(given) { batch.is_promotional = given }
+  if short.credits is some(given) { batch.credits = given }
+  if short.only_for is some(given) { batch.only_for = given }
+  Revised { sent: :issued(batch), revision: short.revision, is_void: false, is_typo: short.is_typo }
 }
 
 // The first event with an id and a revision is kept. Returns none for one that contradicts it, or
@@ -131,6 +189,7 @@ fn Model.apply(edit self, event: Event) -> ledger.Outcome? {
 
       @corrections.push(new)
     }
+    :short(short) => return @apply(:revised(try @written_out(short)))
     :checkpoint(_, _) => {}
   }
 
@@ -168,12 +227,12 @@ fn Model.coins(self, customer: Who) -> List<Coin> {
     for _ in 0..use.credits {
       able = batches.filter(it => {
         it.customer == customer
-          and it.starts <= use.day < it.starts + it.days
+          and it.starts <= use.day < it.ends
           and (it.only_for else use.product) == use.product
           and coins.count(coin => coin.batch == it) < it.credits
       })
 
-      batch = able.min_by(it => (it.starts + it.days, not it.is_promotional, it.starts, it.id))
+      batch = able.min_by(it => (it.ends, not it.is_promotional, it.starts, it.id))
       coins.push(Coin { use, batch })
     }
   }
@@ -194,7 +253,10 @@ fn expect_balance(state: State, model: Model, customer: Who, today: Int) {
   for batch in batches {
     line = shown.batches.first_where(it => it.id == "b{batch.id}") else panic("a batch is missing")
     spent = coins.count(coin => coin.batch == batch)
-    lapsed = if today >= batch.starts + batch.days { batch.credits - spent } else { 0 }
+    lapsed = if today >= batch.ends { batch.credits - spent } else { 0 }
+    expect (line.kind, line.products)
+      == (kind_of(batch.is_promotional), products_of(batch.only_for))
+    expect (line.starts_at, line.expires_at) == (day(batch.starts), day(batch.ends))
     expect line.revision == model.revision(Sent.issued(batch).subject())
     expect (line.spent, line.lapsed, line.remaining)
       == (spent, lapsed, batch.credits - spent - lapsed)
@@ -244,6 +306,28 @@ fn Sent.aimed_at(self, earlier: Sent) -> Sent? {
   }
 }
 
+// The batch or report, and the revision, that an event is a version of.
+fn Event.place(self) -> (Subject, Int)? {
+  match self {
+    :original(sent) => (sent.subject(), 0)
+    :revised(it) => (it.sent.subject(), it.revision)
+    :short(it) => (it.subject(), it.revision)
+    :checkpoint(_, _) => none
+  }
+}
+
+// Aims at the revision that follows an earlier event's.
+fn Short.aimed_at(self, earlier: Event) -> Short? {
+  (customer, id, revision) = match earlier {
+    :original(:issued(it)) => (it.customer, it.id, 1)
+    :revised(Revised { sent: :issued(it), revision, .. }) => (it.customer, it.id, revision + 1)
+    :short(it) => (it.customer, it.id, it.revision + 1)
+    else => return none
+  }
+
+  Short { ..self, customer, id, revision: try Few.of(revision) }
+}
+
 fn events_of(steps: [Step]) -> List<Event> {
   var events = List<Event>(), earlier = List<Sent>()
   for step in steps {
@@ -257,6 +341,10 @@ fn events_of(steps: [Step]) -> List<Event> {
         }
 
         earlier.push(revised.sent)
+      }
+      :short(short) => {
+        aimed = events.filter_map(it => short.aimed_at(it))
+        if step.aim is some(aim) and not aimed.is_empty() { short = aimed[aim % aimed.size] }
       }
       :checkpoint(_, _) => {}
     }
@@ -284,13 +372,13 @@ test "a correction reworks the payments, though every use has a checkpoint" {
     is_promotional: false,
     credits: 3,
     starts: was,
-    days: 6,
+    ends: was + 6,
     only_for: none,
   }
 
   use = Used { customer: :acme, id: 1, product: :search, day: was, credits: 2 }
   sent = each(
-    Sent.issued(Issued { ..batch, starts: now, credits: 1 }),
+    Sent.issued(Issued { ..batch, starts: now, ends: now + 6, credits: 1 }),
     Sent.used(Used { ..use, day: now, credits: 1 }),
   )
 
@@ -321,24 +409,73 @@ test "the same events give the same balances, shuffled and repeated" (steps: Ste
   var shuffled = empty_state(), arrivals = accepted + accepted, rng = random.new(seed)
   rng.shuffle(edit arrivals)
 
-  // Only a correction that comes before its batch is refused, and then it's sent again.
-  var retries = List<Event>()
-  for at, event in arrivals {
-    is_early = event is :revised(revised)
-      and revised.sent is :issued(_)
-      and not arrivals[..at].any(it => {
-        it is :original(sent) and sent.subject() == revised.sent.subject()
-      })
+  // Only a correction that comes before its batch is refused, or a short one that comes before the
+  // revision that it follows. Then it's sent again.
+  var retries = List<Event>(), stored = List<(Subject, Int)?>()
+  for event in arrivals {
+    is_early = match event {
+      :revised(it) => it.sent is :issued(_) and not stored.has((it.sent.subject(), 0))
+      :short(it) => not stored.has((it.subject(), it.revision - 1))
+      else => false
+    }
 
     expect (apply(edit shuffled, event) is none) == is_early
-    if is_early { retries.push(event) }
+    if is_early { retries.push(event) } else { stored.push(event.place()) }
   }
 
-  for event in retries { expect apply(edit shuffled, event) is not none }
+  for event in retries.sorted_by(it => it.place()?.1 else 0) {
+    expect apply(edit shuffled, event) is not none
+  }
 
   for customer in Who.all {
     for today in 0..=11 {
       expect balance_on(shuffled, customer, today) == balance_on(in_order, customer, today)
     }
   }
+}
+
+// Generated events seldom make a long run of corrections to one batch.
+test "in every order, short corrections that are sent until they're accepted end the same way" {
+  batch = Issued {
+    customer: :acme,
+    id: 1,
+    is_promotional: false,
+    credits: 3,
+    starts: 0,
+    ends: 2,
+    only_for: none,
+  }
+
+  short = Short {
+    customer: :acme,
+    id: 1,
+    revision: 1,
+    is_typo: true,
+    is_promotional: none,
+    credits: none,
+    starts: none,
+    ends: none,
+    only_for: none,
+  }
+
+  // Revision 3 starts after revision 1 ends, so it makes sense only once revision 2 is there.
+  full = Issued { ..batch, credits: 6, ends: 9 }
+  var unsent: List<Event> = [
+    :short(Short { ..short, credits: 6 }),
+    each(
+      Event.short(Short { ..short, revision: 2, ends: 9 }),
+      Event.revised(Revised { sent: :issued(full), revision: 2, is_void: false, is_typo: true }),
+    ),
+    :short(Short { ..short, revision: 3, starts: 4 }),
+    :short(Short { ..short, revision: 4, is_promotional: true, only_for: some(Product.search) }),
+  ]
+
+  var state = empty_state(), model = Model {}, arrivals: List<Event> = [:original(:issued(batch))]
+  while not unsent.is_empty() { arrivals.push(unsent.remove(each(0..unsent.size))) }
+
+  for event in arrivals.repeat(4) { expect apply(edit state, event) == model.apply(event) }
+
+  expected = Issued { ..full, is_promotional: true, starts: 4, only_for: :search }
+  expect model.corrections.size == 4 and model.batches() == [expected]
+  expect versions.standing_contents(state, short.subject()) == Sent.issued(expected).contents()
 }

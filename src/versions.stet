@@ -1,6 +1,6 @@
 // The versions of a batch or a report: its original, which is revision 0, and its corrections.
 import ./state { State }
-import ./wallet { Batch, Credits }
+import ./wallet { Batch, Credits, Kind }
 
 // A batch or a report, by its customer, product and id. A batch has `no_product`.
 pub type Subject = (Text, Text, Text)
@@ -26,6 +26,17 @@ pub type Revision = Int where 1 <= it <= 1_000_000_000
 pub type Reason = Text where 1 <= it.char_count() <= 200
 
 pub data Correction { revision: Revision, reason: Reason, contents: Contents? }
+
+// A batch's correction that leaves some fields as the revision before it has them.
+pub data ShortCorrection {
+  revision: Revision,
+  reason: Reason,
+  kind: Kind? = none,
+  credits: Credits? = none,
+  starts_at: Moment? = none,
+  expires_at: Moment? = none,
+  products: Set<Text>? = none,
+}
 
 // A correction's subject, and then its revision.
 pub type CorrectionKey = (Text, Text, Text, Int)
