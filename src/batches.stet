@@ -1,15 +1,16 @@
 // The routes by which sales staff issue credits, and correct them.
+import error
 import json { Json }
 import server/http { Request, Response }
 import server/verbs { Verbs }
 import ./access { Sales }
 import ./checkpoints
-import ./corrections { Void, needed }
+import ./corrections { Void }
 import ./ledger
 import ./name { Name }
 import ./state { database, without_idempotency_key }
 import ./timestamp { Timestamp }
-import ./versions { Contents, Correction, Reason, Revision }
+import ./versions { Correction, Reason, Revision, ShortCorrection }
 import ./wallet { Batch, Credits, Kind }
 
 pub fn add_routes(edit router: http.Router<Text>) {
@@ -66,24 +67,41 @@ data BatchCorrection {
 
 BatchCorrection is Json { null_is_none = false }
 
-fn BatchCorrection.contents(self) -> Contents? {
-  if @void is not none {
-    if (@kind, @credits, @starts_at, @expires_at, @products) is (none, none, none, none, none) {
-      return none
+// A void is whole too, since it keeps nothing of an earlier revision.
+type Form = whole(Correction) | short(ShortCorrection)
+
+fn BatchCorrection.form(self) -> Form {
+  BatchCorrection { revision, reason, .. } = self
+  match (@kind, @credits, @starts_at, @expires_at, @products) {
+    (none, none, none, none, none) => {
+      if @void is none {
+        fail error.bad_request("give at least one of the batch's fields, or void")
+      }
+
+      :whole(Correction { revision, reason, contents: none })
     }
+    _ if @void is not none => fail corrections.void_with_fields()
+    (some(kind), some(credits), some(starts_at), some(expires_at), some(products)) => {
+      batch = batch_of(kind, credits, starts_at, expires_at, products)
+      :whole(Correction { revision, reason, contents: :batch(batch) })
+    }
+    (kind, credits, starts_at, expires_at, products) => {
+      // These dates are wrong whatever is stored, as a full correction's would be.
+      if (starts_at, expires_at) is (some(start), some(expiry)) {
+        ledger.check_dates(start, expiry)
+      }
 
-    fail corrections.void_with_fields()
+      :short(ShortCorrection {
+        revision,
+        reason,
+        kind,
+        credits,
+        starts_at,
+        expires_at,
+        products: products.map(names => Set.of<Text>(names)),
+      })
+    }
   }
-
-  :batch(
-    batch_of(
-      needed("kind", @kind),
-      needed("credits", @credits),
-      needed("starts_at", @starts_at),
-      needed("expires_at", @expires_at),
-      needed("products", @products),
-    )
-  )
 }
 
 fn correct(
@@ -94,14 +112,13 @@ fn correct(
   sent: BatchCorrection,
 ) -> Response {
   subject = versions.batch_subject(customer, id)
-  correction = Correction {
-    revision: sent.revision,
-    reason: sent.reason,
-    contents: sent.contents(),
-  }
-
+  form = sent.form()
   database.write(request, without_idempotency_key(sales.caller), (state, tx) => {
-    outcome = ledger.correct(edit state, subject, correction, sales.name(), tx.now)
+    outcome = match form {
+      :whole(correction) => ledger.correct(edit state, subject, correction, sales.name(), tx.now)
+      :short(short) => ledger.correct_short(edit state, customer, id, short, sales.name(), tx.now)
+    }
+
     checkpoints.schedule(edit state, customer, tx.now)
     if outcome is :added {
       tx.log_after_commit(

@@ -8,11 +8,6 @@ import ./versions { Revision, Subject }
 
 pub type Void = Bool where it, "must be true, or left out"
 
-// A field that a correction has to have, unless it's a void.
-pub fn needed<T: Owned>(field: Literal, take value: T?) -> T {
-  error.check_field(field, value, "is needed unless void is true")
-}
-
 pub fn void_with_fields() -> error.Error {
   error.with_field(error.bad_request("a void has only a revision and a reason"), "void")
 }

@@ -510,6 +510,12 @@ test "a batch's highest revision stands, and its original never undoes that" wit
   })
 }
 
+// A correction that gives these fields, as names and JSON.
+fn short(revision: Int, fields: [(Str, Str)], reason: Str = "typo") -> Text {
+  given = fields.map(((name, value)) => ",\"{name}\":{value}").join("")
+  "\{\"revision\":{revision},\"reason\":{json.quote(reason)}{given}}"
+}
+
 // `fields` are a correction's valid fields, as names and JSON.
 fn expect_strict_bodies(fields: [(Str, Str)], send: fn(Str) -> Reply) {
   head = `{"revision":1,"reason":"typo"`
@@ -527,8 +533,9 @@ fn expect_strict_bodies(fields: [(Str, Str)], send: fn(Str) -> Reply) {
 
   for at, (name, _) in fields {
     others = all.filter(field => field != all[at]).join("")
-    expect send(head + others + "}").text_at("field") == name
-    bad.append([others, `,"void":true` + all[at], ",\"void\":true,\"{name}\":null"])
+    null = ",\"{name}\":null"
+    bad.append([null, others + null, `,"void":true` + all[at], `,"void":true` + null])
+    bad.append([`,"void":false` + all[at], `,"id":"a"` + all[at]])
   }
 
   for rest in bad { expect send(head + rest + "}").status() == 400 }
@@ -553,7 +560,7 @@ fn expect_strict_bodies(fields: [(Str, Str)], send: fn(Str) -> Reply) {
   expect send(void_body(1_000_000_000, "𝄞".repeat(200))).status() == 201
 }
 
-test "a batch's correction is a void, or has all of its fields" with scenarios {
+test "a batch's correction is a void, or has some of its fields and no null" with scenarios {
   with_acme(() => {
     _ = issue(TestBatch { id: "b1" })
     fields = [
@@ -565,6 +572,124 @@ test "a batch's correction is a void, or has all of its fields" with scenarios {
     ]
 
     expect_strict_bodies(fields, body => correct_batch("b1", body))
+  })
+}
+
+test "a correction changes just the fields that it gives, and is listed with all five"
+    with scenarios {
+  before = [
+    ("kind", `"purchased"`),
+    ("credits", "100"),
+    ("starts_at", `"2027-02-01T00:00:00.000Z"`),
+    ("expires_at", `"2027-04-01T00:00:00.000Z"`),
+    ("products", `["render","search"]`),
+  ]
+
+  given = [
+    ("kind", `"promotional"`),
+    ("credits", "5"),
+    ("starts_at", `"2027-01-01T00:00:00.000Z"`),
+    ("expires_at", `"2027-05-01T00:00:00.000Z"`),
+    ("products", `["print"]`),
+  ]
+
+  with_acme(() => {
+    // Each bit of `choice` says whether one field is given.
+    for choice in 1..32 {
+      id = "b{choice.zero_pad(2)}"
+      chosen = List.filled_by(5, at => at).filter(at => ((choice >> at) & 1) == 1)
+      after = List.filled_by(5, at => if chosen.has(at) { given[at] } else { before[at] })
+      body = short(1, chosen.map(at => given[at]))
+      _ = issue(TestBatch { id })
+      expect standing(correct_batch(id, body)) == (201, 1)
+      expect standing(correct_batch(id, body)) == (200, 1)
+      expect standing(correct_batch(id, short(1, after))) == (200, 1)
+
+      (page, shown) = (corrections("?limit=1"), balance())
+      for at, (name, value) in after {
+        expect page.json_at("corrections.0.contents.{name}") == value
+        expect page.json_at("corrections.0.original.{name}") == before[at].1
+        expect shown.json_at("batches.0.{if name == "credits" { "issued" } else { name }}") == value
+      }
+
+      _ = correct_batch(id, void_body(2))
+      expect standing(correct_batch(id, body)) == (200, 2)
+    }
+  })
+}
+
+test "the batch that a short correction comes to is checked as a new one is" with scenarios {
+  with_acme(() => {
+    _ = issue(TestBatch { id: "b1" })
+    too_many = json.encode(List.filled_by(51, i => "p{i}"))
+    for (name, value) in [
+      ("kind", `"gift"`),
+      ("credits", "0"),
+      ("credits", "1000000001"),
+      ("starts_at", `"0000-01-01T00:00:00+01:00"`),
+      ("expires_at", `"9999-12-31T23:59:59-05:00"`),
+      ("expires_at", `"2027-02-01T00:00:00Z"`),
+      ("products", "[]"),
+      ("products", too_many[..]),
+    ] {
+      refusal = correct_batch("b1", short(1, [(name, value)]))
+      expect refusal.status() == 400 and refusal.text_at("field") == name
+    }
+
+    april = `"2027-04-01T00:00:00Z"`
+    expect correct_batch("b1", short(1, [("starts_at", april)])).status() == 400
+    expect correct_batch("b1", short(9, [("starts_at", april), ("expires_at", april)])).status()
+      == 400
+    expect correct_batch("b1", short(1, [("starts_at", april)]), "nobody").status() == 404
+    expect correct_batch("b2", short(9, [("starts_at", april)])).status() == 404
+    expect listed(corrections()).is_empty()
+  })
+}
+
+fn new_credits(revision: Int, credits: Int, reason: Str = "typo") -> Text {
+  short(revision, [("credits", "{credits}")], reason)
+}
+
+test "a short correction waits for the revision before it, and keeps that one's values"
+    with scenarios {
+  with_acme(() => {
+    _ = issue(TestBatch { id: "b1" })
+    promote = short(2, [("kind", `"promotional"`)])
+    expect is_refusal(correct_batch("b1", promote), 409, "previous_revision_missing")
+
+    // A full one may still skip revisions. Short ones that come late don't take its values.
+    _ = correct_batch("b1", TestBatch { id: "b1", credits: 9, products: ["print"] }.correction(9))
+    shown = in_march().body
+    expect is_refusal(correct_batch("b1", promote), 409, "previous_revision_missing")
+    expect is_refusal(correct_batch("b1", new_credits(9, 9)), 409, "revision_reused")
+    expect standing(correct_batch("b1", new_credits(1, 7))) == (201, 9)
+    expect standing(correct_batch("b1", promote)) == (201, 9)
+    expect corrections().int_at("corrections.0.contents.credits") == 7
+    expect corrections().json_at("corrections.0.contents.products") == `["render","search"]`
+    expect in_march().body == shown
+
+    // Revision 1 left the batch purchased, but this would have left it 100 credits too.
+    for other in [short(1, [("kind", `"purchased"`)]), new_credits(1, 7, "refund")] {
+      expect is_refusal(correct_batch("b1", other), 409, "revision_reused")
+    }
+  })
+}
+
+test "a short correction can't follow a void, but can come late before one" with scenarios {
+  with_acme(() => {
+    _ = issue(TestBatch { id: "b1" })
+    _ = correct_batch("b1", void_body(3))
+    for revision in [4, 9] {
+      expect correct_batch("b1", new_credits(revision, 7)).status() == 400
+    }
+
+    expect is_refusal(correct_batch("b1", new_credits(2, 7)), 409, "previous_revision_missing")
+    expect standing(correct_batch("b1", new_credits(1, 7))) == (201, 3)
+    expect balance().json_at("batches") == "[]"
+
+    _ = correct_batch("b1", TestBatch { id: "b1" }.correction(5))
+    expect correct_batch("b1", new_credits(4, 7)).status() == 400
+    expect standing(correct_batch("b1", new_credits(6, 7))) == (201, 6)
   })
 }
 
@@ -595,6 +720,11 @@ test "a report's correction is a void, or has all of its fields, checked as a ne
     expect correct_report("-r1", void_body(1)).status() == 404
 
     fields = [("used_at", `"2027-02-01T00:00:00Z"`), ("credits", "5")]
+    for at, (missing, _) in fields {
+      refusal = correct_report("r1", short(1, [fields[1 - at]]))
+      expect refusal.status() == 400 and refusal.text_at("field") == missing
+    }
+
     expect_strict_bodies(fields, body => correct_report("r1", body))
   })
 }

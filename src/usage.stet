@@ -5,7 +5,7 @@ import server/http { Request, Response }
 import server/verbs { Verbs }
 import ./access { ProductServer }
 import ./checkpoints
-import ./corrections { Void, needed }
+import ./corrections { Void }
 import ./ledger
 import ./name { Name }
 import ./state { database, without_idempotency_key }
@@ -53,6 +53,11 @@ data ReportCorrection {
 }
 
 ReportCorrection is Json { null_is_none = false }
+
+// A field that a report's correction has to have, unless it's a void.
+fn needed<T: Owned>(field: Literal, take value: T?) -> T {
+  error.check_field(field, value, "is needed unless void is true")
+}
 
 fn ReportCorrection.contents(self) -> Contents? {
   if @void is not none {
