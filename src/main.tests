@@ -1014,6 +1014,87 @@ test "a customer's mistakes are put right, and their list shows each correction"
   })
 }
 
+fn correct_one_field_at_a_time() {
+  _ = issue(batch_a())
+  _ = issue(batch_b(5_000))
+  _ = report("r1", in_2026("01-10"), 60)
+  _ = report("r2", in_2026("02-10"), 70)
+  _ = report("s1", in_2026("02-15"), 20, product: "search")
+
+  others = ["kind", "starts_at", "expires_at", "products"]
+  before = others.map(field => in_march().json_at("batches.1.{field}"))
+  expect standing(correct_batch("B", new_credits(1, 500))) == (201, 1)
+  expect listed(in_march(), "batches") == ["batch A 0", "batch B 1"]
+  expect others.map(field => in_march().json_at("batches.1.{field}")) == before
+  expect in_march().int_at("issued") == 600 and totals(in_march()) == [150, 40, 410, 0]
+
+  extension = `{"revision": 1, "reason": "two more months", "expires_at": "2026-04-01T00:00:00Z"}`
+  expect standing(correct_batch("A", extension)) == (201, 1)
+  expect payments(usage()) == ["s1: B 20", "r2: A 40, B 30", "r1: A 60"]
+  expect totals(in_march()) == [150, 0, 450, 0]
+  expect in_march().json_at("next_lapse")
+    == `{"at":"2026-07-01T00:00:00.000Z","credits":450,"batches":["B"]}`
+
+  expect standing(correct_batch("B", short(2, [("products", `["render"]`)]))) == (201, 2)
+  expect in_march().int_at("batches.1.issued") == 500
+  expect payments(usage()) == ["s1: unpaid 20", "r2: A 40, B 30", "r1: A 60"]
+  expect in_march().int_at("issued") == 600 and totals(in_march()) == [130, 0, 470, 20]
+}
+
+fn expect_no_more_changes() {
+  shown = (in_march().body, corrections().body)
+  in_full = TestBatch { ..batch_b(500), products: ["search", "render"] }
+  expect standing(correct_batch("B", new_credits(1, 500))) == (200, 2)
+  expect standing(correct_batch("B", in_full.correction(1))) == (200, 2)
+  expect is_refusal(correct_batch("B", new_credits(1, 501)), 409, "revision_reused")
+
+  for body in [
+    short(2, [("starts_at", json.quote(in_2026("04-01")))]),
+    short(2, []),
+    short(2, [("credits", "80"), ("kind", "null")]),
+    short(2, [("void", "true"), ("credits", "80")]),
+  ] {
+    expect correct_batch("A", body).status() == 400
+  }
+
+  expect correct_report("r1", new_credits(1, 80)).status() == 400
+  expect correct_batch("Z", new_credits(1, 80)).status() == 404
+  expect (in_march().body, corrections().body) == shown and listed(corrections()).size == 3
+}
+
+fn void_and_restore_in_full() {
+  expect correct_batch("A", void_body(2)).status() == 201
+  expect correct_batch("A", new_credits(3, 80)).status() == 400
+  restored = TestBatch { ..batch_a(), credits: 80, expires_at: in_2026("04-01") }
+  expect correct_batch("A", restored.correction(3)).status() == 201
+  expect payments(usage()) == ["s1: unpaid 20", "r2: A 20, B 50", "r1: A 60"]
+  expect in_march().int_at("issued") == 580 and totals(in_march()) == [130, 0, 450, 20]
+}
+
+test "batches are corrected without retyping them, and the list shows each whole" with scenarios {
+  with_acme(() => {
+    acme = with_new_key("acme")
+    correct_one_field_at_a_time()
+    expect_no_more_changes()
+    void_and_restore_in_full()
+    shown = in_march().body
+    kill()
+    start([])
+    expect in_march().body == shown
+
+    all = acme.get("/customers/acme/corrections")
+    expect listed(all) == ["batch A 3", "batch A 2", "batch B 2", "batch A 1", "batch B 1"]
+    expect all.json_at("corrections.2.contents")
+      == `{"kind":"purchased","credits":500,"starts_at":"2026-01-01T00:00:00.000Z",`
+        + `"expires_at":"2026-07-01T00:00:00.000Z","products":["render"]}`
+    expect all.int_at("corrections.2.original.credits") == 5_000
+    expect all.json_at("corrections.2.original.products") == `["render","search"]`
+    expect all.json_at("corrections.3.contents")
+      == `{"kind":"promotional","credits":100,"starts_at":"2026-01-01T00:00:00.000Z",`
+        + `"expires_at":"2026-04-01T00:00:00.000Z","products":["render"]}`
+  })
+}
+
 test "correcting the earliest of 5,000 uses reworks the latest, and their checkpoints"
     with scenarios {
   set_time_limit(120s)
@@ -1076,6 +1157,28 @@ test "of two corrections that race for one revision, just one is accepted" with 
 
     expect statuses.sorted() == [201, 409] and listed(corrections()) == ["render r1 1"]
     expect balance().int_at("unpaid") == if statuses[0] == 201 { 1 } else { 2 }
+  })
+}
+
+// Three revisions of one batch, each of which gives another field.
+fn send_short(step: Int) -> Reply {
+  fields = [("credits", "50"), ("kind", `"promotional"`), ("products", `["print"]`)]
+  correct_batch("b1", short(step + 1, [fields[step]]))
+}
+
+test "whatever races or fails, no short correction undoes another" with scenarios {
+  with_acme(() => {
+    _ = issue(TestBatch { id: "b1" })
+    replies = simulate(() => tasks.map_index(3, send_short))
+    for step, reply in replies {
+      status = send_short(step).status()
+      expect status == 200 or (status == 201 and reply.end is not :status(201))
+    }
+
+    shown = balance()
+    expect shown.int_at("issued") == 50 and shown.text_at("batches.0.kind") == "promotional"
+    expect shown.json_at("batches.0.products") == `["print"]`
+    expect listed(corrections()) == ["batch b1 3", "batch b1 2", "batch b1 1"]
   })
 }
 
@@ -1256,6 +1359,7 @@ fn set_up_customer(name: Str) -> access_test.Customer {
     TestBatch { id: "", credits: 4 }.correction(1, "{name}'s typo"),
     name,
   )
+  _ = correct_batch("{name}-batch", new_credits(2, 5, "{name}'s change"), name)
   _ = correct_report(
     "{name}-report",
     use_correction(1, february(4), 1, "{name}'s slip"),
