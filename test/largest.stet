@@ -29,6 +29,7 @@ data Batch is Json {
 
 data NewBatch is Json { id: Text, batch: Flat<Batch> }
 data BatchCorrection is Json { revision: Int, reason: Text, batch: Flat<Batch> }
+data ShortCorrection is Json { revision: Int, reason: Text, starts_at: Moment }
 data Listed is Json { contents: Batch, original: Batch }
 data CorrectionsPage is Json { corrections: List<Listed> }
 
@@ -83,7 +84,13 @@ fn issue(sales: web.Client, number: Int, starts_at: Moment) {
 
 fn correct(sales: web.Client, number: Int, starts_at: Moment) {
   batch = Flat(largest_batch(number, starts_at))
-  sent = BatchCorrection { revision: 1_000_000_000, reason: "𝄞".repeat(200), batch }
+  sent = BatchCorrection { revision: 999_999_999, reason: "𝄞".repeat(200), batch }
+  id = long_name(number)
+  _ = sales.post_json<Named>("/customers/acme/batches/{id}/corrections", json.encode(sent))
+}
+
+fn correct_start(sales: web.Client, number: Int, starts_at: Moment) {
+  sent = ShortCorrection { revision: 1_000_000_000, reason: "𝄞".repeat(200), starts_at }
   id = long_name(number)
   _ = sales.post_json<Named>("/customers/acme/batches/{id}/corrections", json.encode(sent))
 }
@@ -146,9 +153,17 @@ fn main() {
   })
 
   check_credits(sales, spent: use_count - 1, unpaid: 1, newest_unpaid: 0)
+
+  // And now too late for the first two.
+  timed("correcting just the start of every batch", () => {
+    _ = tasks.map_index(batch_count, 32, number => correct_start(sales, number, starts_at + 3s))
+  })
+
+  check_credits(sales, spent: use_count - 2, unpaid: 2, newest_unpaid: 0)
   timed("the largest page of corrections", () => {
     page = sales.get_json<CorrectionsPage>("/customers/acme/corrections?limit=500").corrections
     if page.size != 500 { panic("a short page") }
+    if page.any(it => it.contents.products != it.original.products) { panic("a lost product") }
   })
 
   if exec.stop(server, :term, 10s) is not :exited(0) { panic("the server didn't stop cleanly") }
