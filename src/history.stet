@@ -38,6 +38,17 @@ fn fields_of(contents: Contents) -> Fields {
   }
 }
 
+spec fn Fields.is_all_of(self, batch: Batch) -> Bool {
+  (@kind, @credits, @starts_at, @expires_at, @products)
+    == (
+      some(batch.kind),
+      batch.credits,
+      some(batch.starts_at),
+      some(batch.expires_at),
+      some(batch.products),
+    )
+}
+
 data Entry {
   of: SubjectKind,
   id: Text,
@@ -75,6 +86,17 @@ fn corrections_of(state: State, customer: Str, query: CorrectionsQuery) -> Corre
       state.corrections.row((customer, entry.product else "", entry.id, entry.revision))
           is some(kept)
         and (entry.reason, entry.by, entry.received_at) == (kept.reason, kept.by, kept.received_at)
+    }
+  }
+
+  // A batch's entry shows all five fields as they're stored for that revision.
+  claim if succeeds {
+    every entry in result.corrections {
+      if state.corrections.row((customer, entry.product else "", entry.id, entry.revision))
+            is some(kept)
+          and kept.contents is some(:batch(batch)) {
+        entry.contents is some(shown) and shown.is_all_of(batch)
+      }
     }
   }
 

@@ -2,7 +2,10 @@
 import error
 import ./checkpoints
 import ./meaning { is_sound }
-import ./standing { has_same_originals, highest_stand, original_batch, original_use, void_count }
+import ./standing {
+  batch_at, comes_to, has_same_originals, has_short, highest_stand, original_batch, original_use,
+  void_count,
+}
 import ./state { AcceptedCorrection, Corrected, State }
 import ./versions {
   Contents, Correction, Revision, ShortCorrection, Subject, batch_subject, correction_key,
@@ -220,6 +223,53 @@ pub fn correct_short(
   by: Str,
   now: Moment,
 ) -> Outcome {
+  spec key = (customer, id)
+  spec listed_as = (customer, "", id, Int(short.revision))
+
+  // An accepted one is kept as the whole batch, and no original or other correction is touched.
+  claim if succeeds and highest_stand(old state) { has_short(state, key, short) }
+  claim if succeeds {
+    state.corrections.row(listed_as) is some(kept)
+      and kept.reason == short.reason
+      and if result is :added { kept.by == by and kept.received_at == now }
+  }
+
+  claim state.corrections.differs_only_at((old state).corrections, listed_as)
+  claim if succeeds {
+    (result is :added) == ((old state).corrections.row(listed_as) is none)
+  }
+
+  claim if fails or result is :repeated { identical(state, old state) }
+  claim if is_sound(old state) { is_sound(state) }
+  claim if highest_stand(old state) {
+    highest_stand(state) and has_same_originals(state, old state)
+  }
+
+  // Whichever revision it has, the batch that pays is neither voided nor brought back, and no field
+  // of it changes unless it's given. No other batch or use changes at all.
+  claim if highest_stand(old state) {
+    match ((old state).batches.row(key), state.batches.row(key)) {
+      (some(before), some(after)) => after == before or comes_to(short, before, after)
+      (none, none) => true
+      else => false
+    }
+  }
+
+  claim state.batches.differs_only_at((old state).batches, key)
+  claim identical(state.usage, (old state).usage)
+
+  // It's accepted if it follows a batch, leaves its dates in order and contradicts nothing stored.
+  // So one that's sent again is a repeat, whatever has been accepted since.
+  claim if highest_stand(old state) {
+    succeeds
+      == ((old state).customers.row(customer) is not none
+        and batch_at(old state, key, short.revision - 1) is some(previous)
+        and (short.starts_at else previous.starts_at) < (short.expires_at else previous.expires_at)
+        and if (old state).corrections.row(listed_as) is some(first) {
+          first.reason == short.reason and has_short(old state, key, short)
+        })
+  }
+
   check_customer(state, customer)
   subject = batch_subject(customer, id)
   :batch(was) = version_before(state, subject, short.revision)

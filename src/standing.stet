@@ -1,7 +1,7 @@
 // What the stored rows say of each batch's and report's versions, and which of those has to stand.
 // None of this runs. The claims in ledger.stet say that the ledger agrees.
 import ./state { AcceptedCorrection, State, UseKey }
-import ./versions { Contents, CorrectionKey, Subject }
+import ./versions { Contents, CorrectionKey, ShortCorrection, Subject }
 import ./wallet { Batch, Credits }
 
 pub spec fn batch_in(contents: Contents?) -> Batch? {
@@ -22,6 +22,29 @@ pub spec fn original_batch(state: State, key: (Text, Text)) -> Batch? {
 pub spec fn original_use(state: State, key: UseKey) -> Credits? {
   corrected = state.corrected.row((key.0, key.2, key.3)) else return state.usage.row(key)
   credits_at(corrected.original, key.1)
+}
+
+// A batch as one revision has it. This is none for a void, and for one that hasn't arrived.
+pub spec fn batch_at(state: State, key: (Text, Text), revision: Int) -> Batch? {
+  if revision == 0 { return original_batch(state, key) }
+  kept = state.corrections.row((key.0, "", key.1, revision)) else return none
+  batch_in(kept.contents)
+}
+
+// Whether `now` has the fields that a short correction gives, and the others of `was`.
+pub spec fn comes_to(short: ShortCorrection, was: Batch, now: Batch) -> Bool {
+  now.kind == (short.kind else was.kind)
+    and now.credits == (short.credits else was.credits)
+    and now.starts_at == (short.starts_at else was.starts_at)
+    and now.expires_at == (short.expires_at else was.expires_at)
+    and now.products == (short.products else was.products)
+}
+
+// Whether a short correction's revision is stored as what it makes of the one before.
+pub spec fn has_short(state: State, key: (Text, Text), short: ShortCorrection) -> Bool {
+  batch_at(state, key, short.revision - 1) is some(was)
+    and batch_at(state, key, short.revision) is some(now)
+    and comes_to(short, was, now)
 }
 
 pub spec fn revision_of(state: State, subject: Subject) -> Int {
