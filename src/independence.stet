@@ -10,7 +10,7 @@ import ./standing {
 }
 import ./state { AcceptedCorrection, State, UseKey }
 import ./statements
-import ./versions { Correction, CorrectionKey, Subject }
+import ./versions { Correction, CorrectionKey, ShortCorrection, Subject }
 import ./wallet { Batch, Credits, Use }
 
 type Reply = shown(Balance) | refused(error.Error)
@@ -74,6 +74,7 @@ pub type Arrival =
   | batch(customer: Text, id: Text, batch: Batch)
   | report(customer: Text, id: Text, use: Use)
   | correction(subject: Subject, correction: Correction, by: Text, received_at: Moment)
+  | short(customer: Text, id: Text, short: ShortCorrection, by: Text, received_at: Moment)
 
 // Whether the state has kept it.
 spec fn Arrival.is_in(self, state: State) -> Bool {
@@ -84,6 +85,7 @@ spec fn Arrival.is_in(self, state: State) -> Bool {
     :correction((customer, product, id), sent, _, _) => state.corrections.row(
       (customer, product, id, sent.revision)
     ) is some(kept) and kept.contents == sent.contents
+    :short(customer, id, sent, _, _) => standing.has_short(state, (customer, id), sent)
   }
 }
 
@@ -102,11 +104,15 @@ spec fn Arrival.is_report(self, key: UseKey, row: Credits?) -> Bool {
 }
 
 spec fn Arrival.is_correction(self, key: CorrectionKey, row: AcceptedCorrection?) -> Bool {
-  self is :correction((customer, product, id), sent, _, _)
-    and key == (customer, product, id, sent.revision)
-    and row is some(kept)
-    and kept.contents == sent.contents
-    and if kept.contents is some(:batch(batch)) { batch.has_sorted_products() }
+  kept = row else return false
+  is_sent = match self {
+    :correction((customer, product, id), sent, _, _) =>
+      key == (customer, product, id, sent.revision) and kept.contents == sent.contents
+    :short(customer, id, sent, _, _) => key == (customer, "", id, sent.revision)
+    else => false
+  }
+
+  is_sent and if kept.contents is some(:batch(batch)) { batch.has_sorted_products() }
 }
 
 // Whether `now` has the versions of `was` and of the arrivals, and no others.
@@ -142,6 +148,8 @@ fn receive(edit state: State, arrival: Arrival) {
     :report(customer, id, use) => ledger.record(edit state, customer, id, use)
     :correction(subject, correction, by, now) =>
       ledger.correct(edit state, subject, correction, by, now)
+    :short(customer, id, short, by, now) =>
+      ledger.correct_short(edit state, customer, id, short, by, now)
   }
 }
 
@@ -201,6 +209,49 @@ proof fn keeps_the_same(a: State, b: State, start: State, first: [Arrival], seco
   } by {
     wallet.sorted_batches_are_identical(x, y)
   }
+
+  prove every key: CorrectionKey { is_kept_by(b, a, key) } by {
+    keeps_correction(a, b, start, first, second, key)
+  }
+}
+
+// Whether `state` has an equal correction, if `other` has one with that key.
+spec fn is_kept_by(state: State, other: State, key: CorrectionKey) -> Bool {
+  if other.corrections.row(key) is some(theirs) {
+    state.corrections.row(key) is some(ours) and ours.contents == theirs.contents
+  }
+}
+
+// A short correction comes to the same batch in both, because the revision before it does.
+proof fn keeps_correction(
+  a: State,
+  b: State,
+  start: State,
+  first: [Arrival],
+  second: [Arrival],
+  key: CorrectionKey,
+) {
+  require has_received(a, start, first), has_received(b, start, second), are_among(first, second)
+  claim is_kept_by(b, a, key)
+  decreases key.3
+
+  if key.3 > 1 {
+    keeps_correction(a, b, start, first, second, (key.0, key.1, key.2, key.3 - 1))
+  }
+
+  spec batch = (key.0, key.2)
+  prove if key.1 == "" and key.3 >= 1 and standing.batch_at(a, batch, key.3 - 1) is not none {
+    standing.batch_at(a, batch, key.3 - 1) == standing.batch_at(b, batch, key.3 - 1)
+  }
+
+  prove every short: ShortCorrection {
+    if key.1 == ""
+        and short.revision == key.3
+        and standing.has_short(a, batch, short)
+        and standing.has_short(b, batch, short) {
+      is_kept_by(b, a, key)
+    }
+  }
 }
 
 // It doesn't matter who sent a correction, or when it was received.
@@ -208,6 +259,8 @@ spec fn Arrival.is_copy_of(self, other: Arrival) -> Bool {
   match (self, other) {
     (:correction(subject, sent, _, _), :correction(other_subject, other_sent, _, _)) =>
       subject == other_subject and identical(sent, other_sent)
+    (:short(customer, id, sent, _, _), :short(other_customer, other_id, other_sent, _, _)) =>
+      (customer, id) == (other_customer, other_id) and identical(sent, other_sent)
     else => identical(self, other)
   }
 }
