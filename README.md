@@ -57,15 +57,19 @@ All the data is kept in memory as well as on disk. One customer with 2,000 batch
     curl $url/acme/usage/job-2/corrections -H "$render" --json '{"revision": 1, "reason": "80 was sent for 8",
       "used_at": "2026-12-20T00:00:00Z", "credits": 8}'
     curl $url/acme/usage/job-1/corrections -H "$render" --json '{"revision": 1, "reason": "a test job", "void": true}'
+    curl $url/acme/batches/welcome/corrections -H "$sales" --json '{"revision": 1, "reason": "two more months",
+      "expires_at": "2030-03-01T00:00:00Z"}'
     curl $url/acme/corrections -H "Authorization: Bearer $key"
 
-A correction has a `revision` (1 to 1,000,000,000), a `reason` (1 to 200 characters), and either `"void": true` or all the fields of a batch or a report except `id`. The original is revision 0, and the highest revision stands, whenever it came. Balances and usage, for past moments too, are as if only the standing versions had been sent, and show each batch's and use's `revision`. A void one is left out until a higher revision brings it back, and its id stays taken.
+A correction has a `revision` (1 to 1,000,000,000), a `reason` (1 to 200 characters), and either `"void": true` or fields: both `used_at` and `credits` for a report, and any one or more of `kind`, `credits`, `starts_at`, `expires_at` and `products` for a batch. The original is revision 0, and the highest revision stands, whenever it came. Balances and usage, for past moments too, are as if only the standing versions had been sent, and show each batch's and use's `revision`. A void one is left out until a higher revision brings it back, and its id stays taken.
 
 A new correction gets 201, even if a higher one stands, and an identical one gets 200. Both replies have `id`, `revision` and `standing`, which is the highest revision so far. The same revision with other contents or another reason gets 409 `revision_reused`.
 
+A short correction is one that leaves out some of a batch's five fields. Those keep the values that they have in the revision just before it, and `products` replaces the whole list. It then counts as the full correction that it comes to, so that batch has to expire after it starts, and sending either form again gets 200. Bringing back a void batch takes all five fields, and fewer get 400. A short correction can't skip a revision: it gets 409 `previous_revision_missing` until the one just before it is stored, so that balances don't depend on which came first. A full one can.
+
 A batch or a report that's sent again is compared with the original, and never undoes a correction. A report's correction may come before the report, and counts at once. A batch's gets 404 until the batch is issued.
 
-Each entry in the list has `of` (`batch` or `report`), `id`, `product` (null for a batch), `revision`, `reason`, `by`, `received_at`, `contents` (null for a void) and `original` (null until it arrives).
+Each entry in the list has `of` (`batch` or `report`), `id`, `product` (null for a batch), `revision`, `reason`, `by`, `received_at`, `contents` (all the fields, even for a short correction, or null for a void) and `original` (null until it arrives).
 
 Data from before there were corrections opens as revision 0. Once a correction is stored, a build from before then won't open the data.
 
@@ -81,7 +85,7 @@ Under paying, balances and usage, a batch or a use means its standing version.
 - Every batch's spent, lapsed and remaining credits add up to what was issued, and none is negative. Credits neither lapse early nor outlast their batch. The totals are those of the batches, and `available` is what's unspent in the ones that are valid at that moment.
 - The next lapse is at the soonest expiry among the batches that have credits remaining, and has just the credits and batches that would lapse then.
 - It's the same whatever is stored for other customers, and whichever checkpoints there are. So is the refusal for an unknown customer.
-- Two ledgers that accept the same batches, reports and corrections give the same balances, in whatever order those arrive and however often each is repeated.
+- Two ledgers that accept the same batches, reports and corrections, short ones included, give the same balances, in whatever order those arrive and however often each is repeated.
 
 **A page of usage**
 - Whatever `from` is, it has only that customer's stored uses, each with its revision, and none after `until`. They're newest first, with none repeated and none left out between two that are shown.
@@ -89,11 +93,13 @@ Under paying, balances and usage, a batch or a use means its standing version.
 
 **Correcting**
 - After every route and job, the batches and uses that payments are worked out from are just the highest stored revision of each, without the void ones. So at any moment, each batch has paid what it would have in a ledger whose originals were those versions.
-- A correction is refused by the ledger only for an unknown customer, for a batch that was never issued, or if it contradicts a stored one with that revision. A repeat changes nothing.
-- Each entry in the list is a stored correction, with its `reason`, `by` and `received_at`. That it's that customer's is checked on every call.
+- A full correction or a void is refused by the ledger only for an unknown customer, for a batch that was never issued, or if it contradicts a stored one with that revision. A repeat changes nothing.
+- A short correction is stored as the whole batch, with the fields that it gives and the others of the revision just before. Whichever revision it has, it changes no other field of the batch that stands, doesn't void it or bring it back, and changes no other batch or use.
+- The ledger accepts a known customer's short correction just when the revision before it is stored and isn't a void, the batch would expire after it starts, and it contradicts no stored one with that revision. So one that's sent again is a repeat, even after later corrections.
+- Each entry in the list is a stored correction, with its `reason`, `by` and `received_at`, and for a batch all five fields as they're stored for that revision. That it's that customer's is checked on every call.
 
 **Storing**
-- The ledger keeps an accepted batch, report or correction as it's given, and no route alters or loses an original or a correction. It never stores a report's id twice for one customer and product.
+- The ledger keeps an accepted batch, report, full correction or void as it's given, and no route alters or loses an original or a correction. It never stores a report's id twice for one customer and product.
 - It refuses a known customer's report only if that contradicts a stored original, and their batch only for that or for being the 2,001st, counting void ones. It stores nothing for an unknown customer, and says that a batch, a report or a correction was added just when it's new.
 - After every route and job, each checkpoint holds what a replay from the customer's first use would give. When a use or a batch is added, changed or voided, none is kept that's later than its old or new time or start.
 
@@ -110,10 +116,11 @@ src/meaning.stet has the plain definitions that the replay is proved against, sr
 
 ## What's only tested
 - Where a page begins and ends, and its `next`: that a page isn't empty or short while uses are left, that paging reaches each use once, and that it doesn't depend on another customer's data, even if `from` is made up or comes from their page.
-- That the list has every one of the customer's corrections once, the last accepted first, with the right `contents` and `original`, and that a reply's `standing` is right.
+- That the list has every one of the customer's corrections once, the last accepted first, with the right `original`, and the right `contents` for a report or a void, and that a reply's `standing` is right.
+- Which status a refused short correction gets, and that the route tells a short one from a full one.
 - That a correction leaves as many checkpoints as an equally late report.
 - That no route's response tells a customer about another's batches, usage or corrections, or whether they exist.
-- That batches, reports and corrections which are all accepted in one order are all accepted in any other, so long as a batch comes before its corrections.
+- That batches, reports and corrections which are all accepted in one order are all accepted in any other, so long as a batch comes before its corrections, and a short one after the revision just before it.
 - That nothing acknowledged is lost or counted twice, despite crashes, disk faults and requests that race, and that the job does save checkpoints.
 - That a repeat gets 200 whatever the clock or an `idempotency-key` says, and that a key can be replaced while the disk is full.
 - Signing in, that each route has the right check on its caller, reading requests and passing them to the ledger, writing replies, and the refusals at startup.
