@@ -74,51 +74,54 @@ Each entry in the list has `of` (`batch` or `report`), `id`, `product` (null for
 Data from before there were corrections opens as revision 0. Once a correction is stored, a build from before then won't open the data.
 
 ## What's proved
-Under paying, balances and usage, a batch or a use means its standing version.
+The *ledger* is the code that accepts and stores batches, reports and corrections, once a request has been read. Under paying, balances and usage, a batch or a use means its highest revision.
 
 **Paying**
 - Only batches that were valid for that product at that moment pay for a use. None is passed over for one that expires later, or to leave the use unpaid.
-- Each batch pays as much as it can of what the batches before it can't, and loses just that. Of those that expire together, a promotional one goes first, then the earlier start, then the lower id. The shares and the unpaid part add up to the use.
+- The batches pay in turn, each as much as it can of what's still owed, and each loses just what it pays. Of those that expire together, a promotional one goes first, then the earlier start, then the lower id. The shares and the unpaid part add up to the use.
 
 **A balance**
 - It shows just that customer's stored batches, each as it stands and with its revision, after paying once for each of their stored uses up to that moment, in time order. So `spent` and `unpaid` add up to that usage.
 - Every batch's spent, lapsed and remaining credits add up to what was issued, and none is negative. Credits neither lapse early nor outlast their batch. The totals are those of the batches, and `available` is what's unspent in the ones that are valid at that moment.
 - The next lapse is at the soonest expiry among the batches that have credits remaining, and has just the credits and batches that would lapse then.
 - It's the same whatever is stored for other customers, and whichever checkpoints there are. So is the refusal for an unknown customer.
-- Two ledgers that accept the same batches, reports and corrections, short ones included, give the same balances, in whatever order those arrive and however often each is repeated.
+- Two ledgers that accept the same batches, reports and corrections, short ones included, give the same balances, in whatever order those arrive and however often each is repeated. Of two that contradict each other, only the first is accepted, so there the order does matter.
 
 **A page of usage**
 - Whatever `from` is, it has only that customer's stored uses, each with its revision, and none after `until`. They're newest first, with none repeated and none left out between two that are shown.
 - `paid_by` names just the batches that paid, with their shares, as worked out from that customer's own batches and earlier uses.
 
 **Correcting**
-- After every route and job, the batches and uses that payments are worked out from are just the highest stored revision of each, without the void ones. So at any moment, each batch has paid what it would have in a ledger whose originals were those versions.
+- Payments always go by the highest stored revision of each batch and use, and leave out void ones. So at any moment, each batch has paid what it would have if those versions had been sent in the first place.
 - A full correction or a void is refused by the ledger only for an unknown customer, for a batch that was never issued, or if it contradicts a stored one with that revision. A repeat changes nothing.
 - A short correction is stored as the whole batch, with the fields that it gives and the others of the revision just before. Whichever revision it has, it changes no other field of the batch that stands, doesn't void it or bring it back, and changes no other batch or use.
 - The ledger accepts a known customer's short correction just when the revision before it is stored and isn't a void, the batch would expire after it starts, and it contradicts no stored one with that revision. So one that's sent again is a repeat, even after later corrections.
-- Each entry in the list is a stored correction, with its `reason`, `by` and `received_at`, and for a batch all five fields as they're stored for that revision. That it's that customer's is checked on every call.
+- Each entry in the list is a stored correction, with its `reason`, `by` and `received_at`. A batch's entry, unless it's a void, shows all five fields as that revision left them. That each entry is the customer's own is checked on every call.
 
 **Storing**
 - The ledger keeps an accepted batch, report, full correction or void as it's given, and no route alters or loses an original or a correction. It never stores a report's id twice for one customer and product.
 - It refuses a known customer's report only if that contradicts a stored original, and their batch only for that or for being the 2,001st, counting void ones. It stores nothing for an unknown customer, and says that a batch, a report or a correction was added just when it's new.
-- After every route and job, each checkpoint holds what a replay from the customer's first use would give. When a use or a batch is added, changed or voided, none is kept that's later than its old or new time or start.
+- Each checkpoint always holds what a replay from the customer's first use would give. Adding, changing or voiding a use or a batch discards those that it could affect.
 
 **Callers**
-- The checks on callers admit only sales staff, only a product, or only sales staff and the customer in the path. The balance or page that a route returns is the one that was worked out for the customer that the caller was admitted to.
+- There are three checks on a signed-in caller. One admits only sales staff, one only a product, and one only sales staff and the customer in the path.
+- A balance or a page is worked out for the customer in the path, and no other.
 
 ### Where the proofs stop
 - They take the library's store at its word, and leave out the hash tables of maps and sets, which no code can see.
 - That checkpoints are right is proved from an empty store onward. Nothing checks their contents as the server runs, so any that an earlier build saved are trusted, and a release that changes which batch pays has to discard them. That the highest revisions stand is proved from any store that has no corrections onward. The other rules in `State.rules` are also checked at every change.
 - They're about calls that return, and say nothing of panics or of how long a reply takes.
-- They begin at the ledger's arguments, and end at the record that's sent as JSON.
+- They begin once a request has been read, and end before the reply is written as JSON.
+- The server can refuse what the ledger would accept. A new report or report's correction that's dated more than 5 minutes ahead gets 400 `in_the_future`, and a write may get 507 when the disk or memory is full.
 
 src/meaning.stet has the plain definitions that the replay is proved against, src/standing.stet says which versions stand, and src/independence.stet has the proofs about arrival order and other customers.
 
 ## What's only tested
-- Where a page begins and ends, and its `next`: that a page isn't empty or short while uses are left, that paging reaches each use once, and that it doesn't depend on another customer's data, even if `from` is made up or comes from their page.
+- Where a page begins and ends, and its `next`: that a page isn't empty or short while uses are left, that paging reaches each use once, and that it doesn't depend on another customer's data, even if `from` is made up or comes from their page. But a use whose time is corrected between two pages can be shown twice, or missed.
 - That the list has every one of the customer's corrections once, the last accepted first, with the right `original`, and the right `contents` for a report or a void, and that a reply's `standing` is right.
 - Which status a refused short correction gets, and that the route tells a short one from a full one.
 - That a correction leaves as many checkpoints as an equally late report.
+- That a product reports and corrects only its own use, and that a correction's `by` names who sent it.
 - That no route's response tells a customer about another's batches, usage or corrections, or whether they exist.
 - That batches, reports and corrections which are all accepted in one order are all accepted in any other, so long as a batch comes before its corrections, and a short one after the revision just before it.
 - That nothing acknowledged is lost or counted twice, despite crashes, disk faults and requests that race, and that the job does save checkpoints.
