@@ -4,67 +4,22 @@
 import exec
 import format { Flat }
 import json { Json }
-import settings
 import tasks
 import web
+import ./built_server {
+  Batch, Named, NewBatch, Report, UsagePage, client, product_token, sales_token, start, timed,
+}
 
 const batch_count = 2_000
 const most_credits = 1_000_000_000
-const sales_token = "sales-0123456789abcdef"
-const product_token = "product-0123456789abcdef"
 
-data Named is Json { id: Text }
-data Report is Json { id: Text, used_at: Moment, credits: Int }
 data Balance is Json { issued: Int, spent: Int, remaining: Int, unpaid: Int }
-data PaidUse is Json { id: Text, unpaid: Int }
-data UsagePage is Json { usage: List<PaidUse> }
-
-data Batch is Json {
-  kind: Text,
-  credits: Int,
-  starts_at: Moment,
-  expires_at: Moment,
-  products: List<Text>,
-}
-
-data NewBatch is Json { id: Text, batch: Flat<Batch> }
 data BatchCorrection is Json { revision: Int, reason: Text, batch: Flat<Batch> }
 data ShortCorrection is Json { revision: Int, reason: Text, starts_at: Moment }
 data Listed is Json { contents: Batch, original: Batch }
 data CorrectionsPage is Json { corrections: List<Listed> }
 
 fn long_name(number: Int) -> Text { number.zero_pad(64) }
-
-// Starts the server, and waits until it says that it's ready.
-fn start() -> exec.Child {
-  program = settings.program("PROGRAM") else panic("PROGRAM isn't set")
-  options = exec.Start {
-    output: :pipe,
-    error: :discard,
-    overrides: exec.any_environment(),
-    env: [
-      exec.Variable { name: "SALES_TOKENS", value: "sam:{sales_token}" },
-      exec.Variable { name: "PRODUCT_TOKENS", value: "{long_name(0)}:{product_token}" },
-    ],
-  }
-
-  :started(server) = exec.start(program, options) else panic("the server didn't start")
-  if Exec.stream(server, :output)?.next() is none { panic("the server didn't start") }
-  server
-}
-
-fn client(token: Str) -> web.Client {
-  url = settings.url("URL") else panic("URL isn't set")
-
-  // This waits as long as the server lets a request run.
-  web.Client { site: web.site(url), auth: web.bearer_from_secret(copy token, url), timeout: 30s }
-}
-
-fn timed<E>(what: Str, work: fn() fails E) {
-  began = Clock.monotonic()
-  work()
-  Console.print("{what}: {Clock.monotonic() - began}")
-}
 
 fn largest_batch(number: Int, starts_at: Moment) -> Batch {
   first_product = if number == batch_count - 1 { 0 } else { 1 }
@@ -116,7 +71,7 @@ fn check_credits(sales: web.Client, spent: Int, unpaid: Int, newest_unpaid: Int)
 fn main() {
   use_count = (Env.get("USES") else "20000").to_int() else panic("USES isn't a number")
   starts_at = Clock.now() - 24h * 365
-  var server = start()
+  var server = start(product: long_name(0))
   (sales, product) = (client(sales_token), client(product_token))
   _ = sales.post_json<Named>("/customers", `{"id":"acme"}`)
 
@@ -137,7 +92,7 @@ fn main() {
   // This comes before every other use, and takes all that they were paid with.
   timed("the latest possible report", () => report(product, use_count, starts_at, most_credits))
   _ = exec.stop(server, :kill, 0s)
-  timed("restarting", () => { server = start() })
+  timed("restarting", () => { server = start(product: long_name(0)) })
   check_credits(sales, spent: most_credits, unpaid: use_count, newest_unpaid: 1)
 
   timed("voiding that report", () => {
