@@ -22,6 +22,7 @@ pub data Batch is Json {
 }
 
 pub data NewBatch is Json { id: Text, batch: Flat<Batch> }
+pub data BatchCorrection is Json { revision: Int, reason: Text, batch: Flat<Batch> }
 
 // Starts the server with a token for one product, and waits until it says that it's ready.
 pub fn start(product: Str, more_settings: List<exec.Variable> = []) -> exec.Child {

@@ -6,12 +6,12 @@ import json { Json }
 import tasks
 import web
 import ./built_server {
-  Batch, Named, NewBatch, PaidUse, Report, UsagePage, client, product_token, sales_token, start,
-  timed,
+  Batch, BatchCorrection, Named, NewBatch, PaidUse, Report, UsagePage, client, product_token,
+  sales_token, start, timed,
 }
 
-const batch_count = 2_000
-const use_count = 500_000
+const batch_count = 1_999  // so that one more can be issued
+const use_count = 320_000
 const january = Moment.from_seconds(1_767_225_600)  // the start of 2026
 const july = january + 24h * 181
 
@@ -29,16 +29,12 @@ fn is_accepted(sender: web.Client, path: Url, body: Str) -> Bool {
   }
 }
 
-fn new_batch(id: Str, credits: Int) -> Text {
-  batch = Batch {
-    kind: "purchased",
-    credits,
-    starts_at: january,
-    expires_at: july,
-    products: ["render"],
-  }
+fn batch_of(credits: Int) -> Batch {
+  Batch { kind: "purchased", credits, starts_at: january, expires_at: july, products: ["render"] }
+}
 
-  json.encode(NewBatch { id, batch: Flat(batch) })
+fn new_batch(id: Str, credits: Int) -> Text {
+  json.encode(NewBatch { id, batch: Flat(batch_of(credits)) })
 }
 
 fn new_report(id: Str, used_at: Moment, credits: Int) -> Text {
@@ -75,39 +71,79 @@ fn Callers.fill_memory(edit self) {
   }
 }
 
-fn Callers.check_reads(self, spent: Int, unpaid: Int, b0_revision: Int) {
-  timed("the balance", () => {
-    balance = @sales.get_json<Balance>("/customers/a/balance")
-    if (balance.spent, balance.unpaid) != (spent, unpaid) { panic("a wrong balance") }
-    if not balance.batches.has(ShownBatch { id: "b0", revision: b0_revision }) {
-      panic("a wrong revision")
-    }
-  })
+// What a's reads have to show. The last use is unpaid throughout.
+data Expected { spent: Int, unpaid: Int, b0_revision: Int }
 
-  timed("the last use", () => {
-    page = @sales.get_json<UsagePage>("/customers/a/usage?limit=1").usage
-    if page != [PaidUse { id: "u{use_count - 1}", unpaid: 1 }] { panic("a wrong page") }
-  })
+fn Callers.check_reads(self, expected: Expected) {
+  Balance { spent, unpaid, batches } = @sales.get_json<Balance>("/customers/a/balance")
+  b0 = batches.first_where(batch => batch.id == "b0") else panic("a missing batch")
+  shown = Expected { spent, unpaid, b0_revision: b0.revision }
+  if shown != expected { panic("a wrong balance") }
+
+  page = @sales.get_json<UsagePage>("/customers/a/usage?limit=1").usage
+  if page != [PaidUse { id: "u{use_count - 1}", unpaid: 1 }] { panic("a wrong page") }
+}
+
+// A write for customer a, and what it adds to each of the expected numbers if it's accepted.
+data Change {
+  list: Text,
+  corrects: Text? = none,
+  body: Text,
+  spent: Int = 0,
+  unpaid: Int = 0,
+  b0_revision: Int = 0,
+}
+
+// Every kind of write that discards checkpoints. Each goes back to a's first use, and none depends
+// on another's having been accepted.
+fn changes() -> List<Change> {
+  extension = `{"revision":1,"reason":"typo","expires_at":"2026-08-01T00:00:00Z"}`
+  void = `{"revision":1,"reason":"typo","void":true}`
+  larger_use = `{"revision":1,"reason":"typo","used_at":"2026-01-01T00:00:00Z","credits":4}`
+  larger_batch =
+    json.encode(BatchCorrection { revision: 1, reason: "typo", batch: Flat(batch_of(120)) })
+  [
+    Change { list: "batches", corrects: "b0", body: extension, b0_revision: 1 },
+    Change { list: "batches", corrects: "b1", body: void, spent: -100, unpaid: 100 },
+    Change { list: "batches", corrects: "b2", body: larger_batch, spent: 20, unpaid: -20 },
+    Change { list: "batches", body: new_batch("backdated", 50), spent: 50, unpaid: -50 },
+    Change { list: "usage", body: new_report("late", january, 7), unpaid: 7 },
+    Change { list: "usage", corrects: "u0", body: void, unpaid: -1 },
+    Change { list: "usage", corrects: "u1", body: larger_use, unpaid: 3 },
+  ]
+}
+
+fn Callers.send(self, change: Change) -> Bool {
+  sender = if change.list == "batches" { @sales } else { @render }
+  path: Url = match change.corrects {
+    some(id) => "/customers/a/{change.list}/{id}/corrections"
+    none => "/customers/a/{change.list}"
+  }
+
+  is_accepted(sender, path, change.body)
 }
 
 fn main() {
-  server = start("render", [exec.Variable { name: "STET_MEMORY", value: "160M" }])
+  server = start("render", [exec.Variable { name: "STET_MEMORY", value: "128M" }])
   var callers = Callers { sales: client(sales_token), render: client(product_token) }
+  var expected = Expected { spent: 199_900, unpaid: use_count - 199_900, b0_revision: 0 }
   timed("setting up", () => callers.set_up())
-  timed("filling the memory", () => callers.fill_memory())
-  callers.check_reads(spent: 200_000, unpaid: 300_000, b0_revision: 0)
-
-  extension = `{"revision":1,"reason":"typo","expires_at":"2026-08-01T00:00:00Z"}`
-  is_extended = is_accepted(callers.sales, "/customers/a/batches/b0/corrections", extension)
-  b0_revision = if is_extended { 1 } else { 0 }
   callers.fill_memory()
-  callers.check_reads(spent: 200_000, unpaid: 300_000, b0_revision)
+  timed("reading with checkpoints", () => callers.check_reads(expected))
 
-  void = `{"revision":1,"reason":"typo","void":true}`
-  is_voided = is_accepted(callers.sales, "/customers/a/batches/b1/corrections", void)
-  lost = if is_voided { 100 } else { 0 }
-  callers.fill_memory()
-  callers.check_reads(spent: 200_000 - lost, unpaid: 300_000 + lost, b0_revision)
+  // Each is either refused and changes nothing, or is accepted and shows in the reads.
+  for change in changes() {
+    was_accepted = callers.send(change)
+    if was_accepted {
+      expected.spent += change.spent
+      expected.unpaid += change.unpaid
+      expected.b0_revision += change.b0_revision
+    }
+
+    callers.fill_memory()
+    status = if was_accepted { 201 } else { 507 }
+    timed("reading after a {status}", () => callers.check_reads(expected))
+  }
 
   if exec.stop(server, :term, 10s) is not :exited(0) { panic("the server didn't stop cleanly") }
 }

@@ -7,14 +7,14 @@ import json { Json }
 import tasks
 import web
 import ./built_server {
-  Batch, Named, NewBatch, Report, UsagePage, client, product_token, sales_token, start, timed,
+  Batch, BatchCorrection, Named, NewBatch, Report, UsagePage, client, product_token, sales_token,
+  start, timed,
 }
 
 const batch_count = 2_000
 const most_credits = 1_000_000_000
 
 data Balance is Json { issued: Int, spent: Int, remaining: Int, unpaid: Int }
-data BatchCorrection is Json { revision: Int, reason: Text, batch: Flat<Batch> }
 data ShortCorrection is Json { revision: Int, reason: Text, starts_at: Moment }
 data Listed is Json { contents: Batch, original: Batch }
 data CorrectionsPage is Json { corrections: List<Listed> }
