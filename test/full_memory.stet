@@ -11,7 +11,7 @@ import ./built_server {
 }
 
 const batch_count = 1_999  // so that one more can be issued
-const use_count = 320_000
+const use_count = 80_000
 const january = Moment.from_seconds(1_767_225_600)  // the start of 2026
 const july = january + 24h * 181
 
@@ -41,13 +41,14 @@ fn new_report(id: Str, used_at: Moment, credits: Int) -> Text {
   json.encode(Report { id, used_at, credits })
 }
 
-type Callers { sales: web.Client, render: web.Client, fillers_sent: Int = 0 }
+type Callers { sales: web.Client, render: web.Client, next_filler: Int = 1 }
 
 fn Callers.set_up(self) {
   _ = @sales.post_json<Named>("/customers", `{"id":"a"}`)
   _ = @sales.post_json<Named>("/customers", `{"id":"b"}`)
+  _ = is_accepted(@sales, "/customers/b/batches", new_batch("filler", 1))
   issued = tasks.map_index(batch_count, 32, number => {
-    is_accepted(@sales, "/customers/a/batches", new_batch("b{number}", 100))
+    is_accepted(@sales, "/customers/a/batches", new_batch("b{number}", 10))
   })
 
   reported = tasks.map_index(use_count, 64, number => {
@@ -57,17 +58,28 @@ fn Callers.set_up(self) {
   if issued.has(false) or reported.has(false) { panic("the customer doesn't fit in memory") }
 }
 
-// Sends another customer's reports until one is refused, as a product that retries would.
+// Sends writes for customer b until they're refused: the largest corrections, which fill the memory
+// quickly, and then reports.
 fn Callers.fill_memory(edit self) {
-  loop {
-    accepted = tasks.map_index(1_000, 64, at => {
-      number = @fillers_sent + at
-      filler = new_report(number.zero_pad(64), january + 1s * number, 1)
-      is_accepted(@render, "/customers/b/usage", filler)
-    })
+  largest = Batch { ..batch_of(1), products: List.filled_by(50, i => i.zero_pad(64)) }
+  @next_filler = send_until_refused(@next_filler, revision => {
+    filler = BatchCorrection { revision, reason: "𝄞".repeat(200), batch: Flat(largest) }
+    is_accepted(@sales, "/customers/b/batches/filler/corrections", json.encode(filler))
+  })
 
-    @fillers_sent += accepted.size
-    if accepted.has(false) { return }
+  @next_filler = send_until_refused(@next_filler, number => {
+    filler = new_report(number.zero_pad(64), january + 1s * number, 1)
+    is_accepted(@render, "/customers/b/usage", filler)
+  })
+}
+
+// Gives `send` the numbers from `first` on, and returns the next one that it wasn't given.
+fn send_until_refused(first: Int, send: concurrent fn(Int) -> Bool) -> Int {
+  var next = first
+  loop {
+    accepted = tasks.map_index(200, 16, at => send(next + at))
+    next += accepted.size
+    if accepted.has(false) { return next }
   }
 }
 
@@ -101,10 +113,10 @@ fn changes() -> List<Change> {
   void = `{"revision":1,"reason":"typo","void":true}`
   larger_use = `{"revision":1,"reason":"typo","used_at":"2026-01-01T00:00:00Z","credits":4}`
   larger_batch =
-    json.encode(BatchCorrection { revision: 1, reason: "typo", batch: Flat(batch_of(120)) })
+    json.encode(BatchCorrection { revision: 1, reason: "typo", batch: Flat(batch_of(30)) })
   [
     Change { list: "batches", corrects: "b0", body: extension, b0_revision: 1 },
-    Change { list: "batches", corrects: "b1", body: void, spent: -100, unpaid: 100 },
+    Change { list: "batches", corrects: "b1", body: void, spent: -10, unpaid: 10 },
     Change { list: "batches", corrects: "b2", body: larger_batch, spent: 20, unpaid: -20 },
     Change { list: "batches", body: new_batch("backdated", 50), spent: 50, unpaid: -50 },
     Change { list: "usage", body: new_report("late", january, 7), unpaid: 7 },
@@ -124,9 +136,9 @@ fn Callers.send(self, change: Change) -> Bool {
 }
 
 fn main() {
-  server = start("render", [exec.Variable { name: "STET_MEMORY", value: "128M" }])
+  server = start("render", [exec.Variable { name: "STET_MEMORY", value: "256M" }])
   var callers = Callers { sales: client(sales_token), render: client(product_token) }
-  var expected = Expected { spent: 199_900, unpaid: use_count - 199_900, b0_revision: 0 }
+  var expected = Expected { spent: 19_990, unpaid: use_count - 19_990, b0_revision: 0 }
   timed("setting up", () => callers.set_up())
   callers.fill_memory()
   timed("reading with checkpoints", () => callers.check_reads(expected))
