@@ -14,6 +14,7 @@
 8. My balances, and what paid for each use, are just what they'd be if the standing versions had been sent in the first place.
 9. A correction changes only the fields of my batch that it gives.
 10. My list shows the whole batch as each correction left it.
+11. Accepting a change to my credits doesn't stop me reading my balance or usage, within the limits that README.md gives.
 
 ## Other rules
 - A batch is valid from `starts_at` up to, but not including, `expires_at`. Times count to the microsecond, with anything finer dropped and a leap second read as the next day's first, and have to fall in the years 0 to 9999 in UTC.
@@ -38,6 +39,6 @@
 - A balance counts the uses up to and including its moment, and all of the batches issued so far, even if it's for a moment before they were issued.
 - A batch that hasn't started counts as `remaining` and can be the next to lapse, but isn't `available`.
 - A batch may list a product that has no token yet, and may already have expired when it's issued.
-- When the disk or memory is full, a new customer, batch, report or correction gets 507, unless it removes rows, as most voids do, and anything that discards checkpoints. That may be saved from the store's reserve. Reads and repeats still work, and so does replacing a customer's key, while that small reserve lasts.
+- When the disk or memory is full, a new customer, batch, report or correction gets 507, unless it removes rows, as most voids do, and anything that discards checkpoints. That may be saved from the store's reserve. Repeats still work, and so do reads within the limits of size and time that README.md gives. So does replacing a customer's key, while that small reserve lasts.
 - Every member of the sales staff works with every customer. A product can't read balances or usage.
 - The server won't start if a token is in both lists, or a product's name isn't one that a batch could list.

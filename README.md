@@ -52,6 +52,11 @@ Times are RFC 3339. An id or a product's name is 1 to 64 letters, digits or `-_.
 
 All the data is kept in memory as well as on disk. One customer with 2,000 batches and a million uses took about 500 MB. Their balance took 70 ms, or 2 s just after a report that came before all the others.
 
+### When memory is full
+Once three quarters of `STET_MEMORY` (or else of the machine's memory) is in use, most writes get 507. A late report, a backdated batch or a correction may still be accepted, and leave no room to save the checkpoints again. That customer's balance and usage are then right but slower, since each read replays their uses. Two limits remain, and more memory lifts both:
+- **Size.** A read gets 503 if it needs more than about 1% of the memory limit. The log's `memory:` line gives the figure at startup, and a burst of other requests lowers it. With 256M, a customer's balance and usage fit if they have 2,000 batches of one product each, or 100 batches of 50, but not 2,000 batches of 50.
+- **Time.** A read gets 504 after 30 s. With 2,000 batches, a replay took about 3 s for each million uses. Many such reads at once slow each other and other callers, and some may get 429.
+
 ## Corrections
 
     curl $url/acme/usage/job-2/corrections -H "$render" --json '{"revision": 1, "reason": "80 was sent for 8",
@@ -128,5 +133,6 @@ src/meaning.stet has the plain definitions that the replay is proved against, sr
 - That a repeat gets 200 whatever the clock or an `idempotency-key` says, and that a key can be replaced while the disk is full.
 - Signing in, that each route has the right check on its caller, reading requests and passing them to the ledger, writing replies, and the refusals at startup.
 - The largest customer that the limits allow, on the built server (test/largest.stet).
+- That with memory full, each kind of change either gets 507 or leaves a large customer's balance and usage readable and right (test/full_memory.stet).
 
 The ledger is also compared with a slow model that shares nothing with the proofs (src/replay.tests).

@@ -15,8 +15,12 @@ import ./versions { batch_subject, standing_revision }
 import ./wallet { Wallet }
 
 pub fn add_routes(edit router: http.Router<Text>) {
-  router.read("GET /customers/:customer/balance", show_balance)
-  router.read("GET /customers/:customer/usage", list_usage)
+  // A replay can take seconds until its checkpoints are saved again, and with memory full they
+  // aren't. This lets it run to the request's time limit, where it could be stopped after 250 ms.
+  router.with(http.Options { slow: :finish }, replays => {
+    replays.read("GET /customers/:customer/balance", show_balance)
+    replays.read("GET /customers/:customer/usage", list_usage)
+  })
 }
 
 data BalanceQuery is http.Query { at: Timestamp? }
