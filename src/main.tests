@@ -1095,6 +1095,58 @@ test "batches are corrected without retyping them, and the list shows each whole
   })
 }
 
+fn batch_to_april(credits: Int) -> TestBatch {
+  TestBatch { ..batch_a(), kind: "purchased", credits, expires_at: in_2026("04-01") }
+}
+
+fn with_one_job(scene: fn()) {
+  with_acme(() => {
+    _ = issue(batch_to_april(100))
+    _ = report("job-1", in_2026("01-10"), 80)
+    scene()
+  })
+}
+
+fn is_unknown_name(reply: Reply, name: Str) -> Bool {
+  is_refusal(reply, 400, "unknown_name") and reply.text_at("field") == name
+}
+
+test "a query with a name that its route doesn't take is refused" with scenarios {
+  with_one_job(() => {
+    _ = report("job-2", in_2026("01-20"), 5)
+    time = in_2026("01-15")
+    expect is_unknown_name(balance("?until={time}"), "until")
+    expect is_unknown_name(usage("?at={time}"), "at")
+    expect is_unknown_name(usage("?limit=1&product=search"), "product")
+    expect is_unknown_name(corrections("?until={time}"), "until")
+    expect payments(usage("?until={time}&from=")) == ["job-1: A 80"]
+    expect usage("?until=").body == usage().body and balance("?at=").int_at("spent") == 85
+  })
+}
+
+fn is_bad_from(reply: Reply) -> Bool { reply.status() == 400 and reply.text_at("field") == "from" }
+
+test "a from that isn't a next of that customer's same list is refused" with scenarios {
+  with_one_job(() => {
+    _ = add_customer("bolt")
+    _ = report("job-2", in_2026("01-20"), 5)
+    first = usage("?limit=1")
+    next = first.text_at("next")
+    expect payments(first) == ["job-2: A 5"]
+    expect payments(usage("?limit=1&from={next}")) == ["job-1: A 80"]
+
+    expect is_bad_from(usage("?from={in_2026("01-15")}")) and is_bad_from(usage("?from=zz"))
+    expect is_bad_from(corrections("?from=zz")) and is_bad_from(corrections("?from={next}"))
+    expect is_bad_from(sales().get("/customers/bolt/usage?from={next}"))
+
+    // A next outlasts the use that its page ended with, and a restart.
+    _ = correct_report("job-2", void_body(1))
+    kill()
+    start([])
+    expect payments(usage("?from={next}")) == ["job-1: A 80"]
+  })
+}
+
 test "correcting the earliest of 5,000 uses reworks the latest, and their checkpoints"
     with scenarios {
   set_time_limit(120s)
