@@ -1344,18 +1344,71 @@ fn second_page_of(customer: Str, list: Str) -> Text {
 }
 
 // The rows of "acm" are stored just before those of "acme", and those of "acme2" just after.
-test "a cursor that's made up, or is another customer's, gets the first page" with scenarios {
-  other = each("acm", "acme2")
+test "a list takes its own next as a from, and refuses any other" with scenarios {
+  (other, list) = (each("acm", "acme2"), each("usage", "corrections"))
   with_acme(() => {
     _ = add_customer(other)
     _ = add_history("acme", 60)
     _ = add_history(other, 7)
-    first = usage("?limit=2")
-    expect payments(first) == ["r3: unpaid 60", "r2: b1 40, unpaid 20"]
-    stolen = [second_page_of(other, "usage"), second_page_of(other, "corrections")]
-    for cursor in [stolen[0], stolen[1], other, "0", "%00", "A".repeat(500)] {
-      expect corrections("?limit=2&from={cursor}").body == corrections("?limit=2").body
-      expect usage("?limit=2&from={cursor}").body == first.body
+    expect payments(usage("?limit=2")) == ["r3: unpaid 60", "r2: b1 40, unpaid 20"]
+
+    own = second_page_of("acme", list)
+    var cursors: List<Text> = [other, "0", "%00", "+", "A".repeat(500), "{own}A", "{own}%3D"]
+    for customer in ["acme", other] {
+      cursors.append([second_page_of(customer, "usage"), second_page_of(customer, "corrections")])
+    }
+
+    for cursor in cursors + forgeries_of(own) {
+      page = sales().get("/customers/acme/{list}?limit=2&from={cursor}")
+      if cursor == "" {
+        expect listed(page, list) == ["render r3 1", "render r2 1"]
+      } else if cursor == own {
+        expect listed(page, list) == ["render r2 1", "render r1 1"]
+      } else {
+        expect is_bad_from(page)
+      }
+    }
+  })
+}
+
+table Statement | takes: Str {
+  balance       | "at"
+  usage         | "until from limit"
+  corrections   | "from limit"
+}
+
+// A part of a query, and the name that it has once it's decoded.
+table Param     | sent: Str                    | field: Str {
+  at            | "at=2027-02-02T00:00:00Z"    | "at"
+  until         | "until=2027-02-02T00:00:00Z" | "until"
+  empty_from    | "from="                      | "from"
+  escaped_limit | "%6Cimit=1"                  | "limit"
+  product       | "product=render"             | "product"
+  path_name     | "customer=acme"              | "customer"
+  capital       | "At=2027-02-02T00:00:00Z"    | "At"
+  indexed       | "limit%5B0%5D=1"             | "limit[0]"
+  empty         | "since="                     | "since"
+  bare          | "all"                        | "all"
+  second_mark   | "?limit=1"                   | "?limit"
+}
+
+type Params = List<Param> where it.size <= 4
+
+test "a query is answered only if its route takes every name in it" (drawn: Params) with scenarios {
+  var params = List<Param>()
+  for param in drawn { params.push_unique(param) }
+
+  query = params.map(param => param.sent).join("&")
+  with_acme(() => {
+    for statement in Statement.all {
+      path = "/customers/acme/{statement.name}?{query}"
+      expect anonymous().get(path).status() == 401 and client("render").get(path).status() == 403
+      if params.first_where(it => not statement.takes.words().has(it.field)) is some(unknown) {
+        expect is_unknown_name(sales().get(path), unknown.field)
+        expect is_unknown_name(sales().get("{path}&at=zz&limit=0&from=zz"), unknown.field)
+      } else {
+        expect sales().get(path).status() == 200
+      }
     }
   })
 }
@@ -1386,7 +1439,12 @@ test "nothing that a customer is sent depends on another's batches, usage or cor
 
     for cursor in [own_cursor, stolen_cursor] {
       for sent in [copy cursor] + forgeries_of(cursor) {
-        expect acme.get("/customers/acme/{list}?limit=2&from={sent}").status() == 200
+        page = acme.get("/customers/acme/{list}?limit=2&from={sent}")
+        expect if sent == "" or sent == own_cursor {
+          page.status() == 200
+        } else {
+          is_bad_from(page)
+        }
       }
     }
   })
