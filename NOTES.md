@@ -15,6 +15,7 @@
 9. A correction changes only the fields of my batch that it gives.
 10. My list shows the whole batch as each correction left it.
 11. Accepting a change to my credits doesn't stop me reading my balance or usage, within the limits that README.md gives.
+12. A query for my balance, usage or corrections is answered as I asked it, or refused.
 
 ## Other rules
 - A batch is valid from `starts_at` up to, but not including, `expires_at`. Times count to the microsecond, with anything finer dropped and a leap second read as the next day's first, and have to fall in the years 0 to 9999 in UTC.
@@ -27,7 +28,8 @@
 - A batch's id is unique for its customer, and a report's id for its customer and product. Case matters in every id and name.
 - A batch that's sent again with its products in another order is a repeat. A balance lists them once each, sorted byte by byte, except in a batch that an earlier build stored as they came.
 - An `idempotency-key` header is ignored on a customer, a batch, a report or a correction. A request for a customer's key that repeats one gets 409 `already_done`, and the key stays as it is.
-- A `from` that can't be read, or that comes from another customer's page, gets the first page.
+- Of a query's mistakes, its first unknown name is the one that's reported, even if that has no value. An unknown customer gets 404 before `from` is compared with their list.
+- A `next` never expires, and still works if the use that its page ended with is moved or voided.
 - A report or a correction for a customer who hasn't been added gets 404, and can be sent again once they have.
 - A new report dated more than 5 minutes ahead of the server's clock gets 400 `in_the_future`. It gets that even if it already has a correction, and its `original` stays null until it's sent again in time. A new correction that's dated so gets it too, even if a higher revision stands. One that's already stored is a repeat, whatever the clock says.
 - A correction with `"void": false`, a null or an `id` in its body gets 400. An id in its path that no batch or report could have gets 404.

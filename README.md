@@ -48,6 +48,8 @@ job-1 arrived late but happened first, so it's paid in full. job-2 gets the othe
 
 A new customer, batch or report gets 201. A repeat gets 200 and changes nothing, so it's always safe to retry. The same id with other contents gets 409 `id_reused`. An error's body has `error`, `message` and sometimes `field`.
 
+On the balance, the usage and the list of corrections, a query name that the route doesn't take gets 400 `unknown_name`, with that name as `field`. A `from` that isn't a `next` of that customer's same list gets 400, with `field` `from`. An empty `from`, `at` or `until` counts as left out.
+
 Times are RFC 3339. An id or a product's name is 1 to 64 letters, digits or `-_.:`, and begins with a letter or a digit. A batch or a use has 1 to 1,000,000,000 whole credits, a batch lists up to 50 products, and a customer can have 2,000 batches for life, counting expired and void ones.
 
 All the data is kept in memory as well as on disk. One customer with 2,000 batches and a million uses took about 500 MB. Their balance took 70 ms, or 2 s just after a report that came before all the others.
@@ -123,6 +125,7 @@ src/meaning.stet has the plain definitions that the replay is proved against, sr
 
 ## What's only tested
 - Where a page begins and ends, and its `next`: that a page isn't empty or short while uses are left, that paging reaches each use once, and that it doesn't depend on another customer's data, even if `from` is made up or comes from their page. But a use whose time is corrected between two pages can be shown twice, or missed.
+- That a query with an unknown name, or with a `from` that's damaged or from another list, is refused.
 - That the list has every one of the customer's corrections once, the last accepted first, with the right `original`, and the right `contents` for a report or a void, and that a reply's `standing` is right.
 - Which status a refused short correction gets, and that the route tells a short one from a full one.
 - That a correction leaves as many checkpoints as an equally late report.

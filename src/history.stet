@@ -4,6 +4,8 @@ import server/http { Request }
 import server/verbs { Verbs }
 import ./access { Viewer }
 import ./ledger
+import ./paging { Listing }
+import ./queries
 import ./state { State, database }
 import ./statements { PageSize, usual_page_size }
 import ./versions { Contents, CorrectionKey, Subject, is_batch }
@@ -68,17 +70,22 @@ data CorrectionsQuery is http.Query { from: Text = "", limit: PageSize = usual_p
 data CorrectionsPage { corrections: List<Entry>, next: Text? }
 CorrectionsPage is Json { writes_null = true }
 
-fn list_corrections(viewer: Viewer, request: Request, query: CorrectionsQuery) -> CorrectionsPage {
+fn list_corrections(
+  viewer: Viewer,
+  request: Request,
+  sent: http.Later<CorrectionsQuery>,
+) -> CorrectionsPage {
   claim before corrections_of(_, asked, _) { asked == viewer.customer }
   claim if succeeds { corrections_of returned result }
 
   customer = copy viewer.customer
+  query = queries.read_strictly(request, sent)
   database.read(request, state => corrections_of(state, customer, query))
 }
 
 // Lists the last accepted first.
 fn corrections_of(state: State, customer: Str, query: CorrectionsQuery) -> CorrectionsPage {
-  claim succeeds == (state.customers.row(customer) is not none)
+  claim fails == (state.customers.row(customer) is none or Listing.place_of failed _)
 
   // Whatever `from` is, a page has only the customer's own corrections, with why, who and when.
   claim if succeeds {
@@ -101,12 +108,20 @@ fn corrections_of(state: State, customer: Str, query: CorrectionsQuery) -> Corre
   }
 
   ledger.check_customer(state, customer)
-  rows = state.corrections.all_by(it => it.arrival).under(customer).reversed()
-  page = rows.page(query.from, query.limit, (key, _) => some(copy key))
-  CorrectionsPage {
-    corrections: page.items.map(key => entry_of(state, customer, key)),
-    next: page.next,
+  var rows = state.corrections.all_by(it => it.arrival).under(customer)
+  listing = Listing { name: "corrections", customer }
+  if listing.place_of<Int>(query.from) is some(position) {
+    rows = rows.before((customer, position))
   }
+
+  var keys = rows.reversed().limit(query.limit + 1).keys(), next: Text? = none
+  if keys.size > query.limit {
+    keys.truncate(query.limit)
+    last = state.corrections.get(keys[query.limit - 1]) else panic("a page has only stored keys")
+    next = listing.cursor_after(last.position)
+  }
+
+  CorrectionsPage { corrections: keys.map(key => entry_of(state, customer, key)), next }
 }
 
 fn entry_of(state: State, customer: Str, key: CorrectionKey) -> Entry {

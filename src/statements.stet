@@ -7,6 +7,8 @@ import ./balance { Balance }
 import ./key_order
 import ./ledger
 import ./meaning { after_uses, has_paid, is_sound, issued_to, uses_until }
+import ./paging { Listing }
+import ./queries
 import ./replay { PaidUse }
 import ./standing { revision_of }
 import ./state { State, UseKey, database }
@@ -25,12 +27,12 @@ pub fn add_routes(edit router: http.Router<Text>) {
 
 data BalanceQuery is http.Query { at: Timestamp? }
 
-fn show_balance(viewer: Viewer, request: Request, query: BalanceQuery) -> Balance {
+fn show_balance(viewer: Viewer, request: Request, sent: http.Later<BalanceQuery>) -> Balance {
   claim before balance_of(_, asked, _) { asked == viewer.customer }
   claim if succeeds { balance_of returned result }
 
   customer = copy viewer.customer
-  at: Moment = query.at else Clock.now()
+  at: Moment = queries.read_strictly(request, sent).at else Clock.now()
   database.read(request, state => balance_of(state, customer, at))
 }
 
@@ -95,17 +97,21 @@ data UsageQuery is http.Query {
 data UsagePage { usage: List<PaidUse>, next: Text? }
 UsagePage is Json { writes_null = true }
 
-fn list_usage(viewer: Viewer, request: Request, query: UsageQuery) -> UsagePage {
+fn list_usage(viewer: Viewer, request: Request, sent: http.Later<UsageQuery>) -> UsagePage {
   claim before usage_of(_, asked, _) { asked == viewer.customer }
   claim if succeeds { usage_of returned result }
 
   customer = copy viewer.customer
+  query = queries.read_strictly(request, sent)
   database.read(request, state => usage_of(state, customer, query))
 }
 
+// A use's key, without its customer.
+type UsePlace = (Moment, Text, Text)
+
 // Lists the newest uses first.
 fn usage_of(state: State, customer: Str, query: UsageQuery) -> UsagePage {
-  claim succeeds == (state.customers.row(customer) is not none)
+  claim fails == (state.customers.row(customer) is none or Listing.place_of failed _)
 
   // Whatever `from` is, a page has only the customer's own uses, each with what really paid for it.
   claim if succeeds and is_sound(state) {
@@ -141,11 +147,22 @@ fn usage_of(state: State, customer: Str, query: UsageQuery) -> UsagePage {
     proof key_order.range_ends_at_moment(customer, until)
   }
 
-  page = rows.reversed().page(query.from, query.limit, (key, _) => some(copy key))
-  usage = match (page.items.last(), page.items.first()) {
+  listing = Listing { name: "usage", customer }
+  if listing.place_of<UsePlace>(query.from) is some((used_at, product, id)) {
+    rows = rows.before((customer, used_at, product, id))
+  }
+
+  var keys = rows.reversed().limit(query.limit + 1).keys(), next: Text? = none
+  if keys.size > query.limit {
+    keys.truncate(query.limit)
+    (_, used_at, product, id) = keys[query.limit - 1]
+    next = listing.cursor_after<UsePlace>((used_at, product, id))
+  }
+
+  usage = match (keys.last(), keys.first()) {
     (some(oldest), some(newest)) => replay.paid_uses(state, oldest, newest).reversed()
     else => []
   }
 
-  UsagePage { usage, next: page.next }
+  UsagePage { usage, next }
 }
