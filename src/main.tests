@@ -1107,6 +1107,26 @@ fn with_one_job(scene: fn()) {
   })
 }
 
+// A correction's status and `reported`, and what's spent after it.
+fn outcome(reply: Reply) -> (Int, Bool, Int) {
+  (reply.status(), json.decode<Bool>(reply.json_at("reported")), in_march().int_at("spent"))
+}
+
+test "a correction to a mistyped report id counts, but its sender is told" with scenarios {
+  with_one_job(() => {
+    eight = use_correction(1, in_2026("01-10"), 8)
+    expect outcome(correct_report("job1", eight)) == (201, false, 88)
+    expect outcome(correct_report("job1", void_body(2))) == (201, false, 80)
+    expect outcome(correct_report("job-1", eight)) == (201, true, 8)
+
+    five = use_correction(1, in_2026("01-20"), 5)
+    expect outcome(correct_report("job-2", five)) == (201, false, 13)
+    expect report("job-2", in_2026("01-20"), 50).status() == 201
+    expect in_march().int_at("spent") == 13
+    expect outcome(correct_report("job-2", five)) == (200, true, 13)
+  })
+}
+
 fn is_unknown_name(reply: Reply, name: Str) -> Bool {
   is_refusal(reply, 400, "unknown_name") and reply.text_at("field") == name
 }
