@@ -1127,6 +1127,39 @@ test "a correction to a mistyped report id counts, but its sender is told" with 
   })
 }
 
+// A report, or one of its corrections if it has a revision.
+data ReportVersion { customer: Few, is_search: Bool, id: Few, revision: Few?, is_void: Bool }
+type ReportVersions = List<ReportVersion> where it.size <= 12
+
+test "a correction's reply says whether that product's report is stored for that customer" (
+  drawn: ReportVersions,
+) with scenarios {
+  with_server(() => {
+    for customer in ["c1", "c2"] { _ = add_customer(customer) }
+
+    var reported = Set<Text>()
+    for sent in drawn + drawn {
+      (customer, id) = ("c{sent.customer}", "r{sent.id}")
+      product = if sent.is_search { "search" } else { "render" }
+      subject = "{customer} {product} {id}"
+      if sent.revision is some(revision) {
+        body = if sent.is_void {
+          void_body(revision)
+        } else {
+          use_correction(revision, february(4), 2)
+        }
+
+        reply = correct_report(id, body, product, customer)
+        if is_refusal(reply, 409, "revision_reused") { continue }
+        expect reply.json_at("reported") == "{reported.has(subject)}"
+      } else {
+        expect report(id, february(3), 5, product, customer).status() is 200 | 201
+        reported.add(subject)
+      }
+    }
+  })
+}
+
 fn is_unknown_name(reply: Reply, name: Str) -> Bool {
   is_refusal(reply, 400, "unknown_name") and reply.text_at("field") == name
 }
