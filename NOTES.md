@@ -38,6 +38,7 @@
 - There's no limit on the number of corrections, and each is kept for good. Nothing can follow revision 1,000,000,000.
 - A reason's characters are counted as Unicode code points. It's kept and compared just as it was sent, even if it's only spaces.
 - A correction that another member of the sales staff sends again is a repeat, and keeps its first `by` and `received_at`.
+- A report that has been voided still counts as `reported`.
 - A balance counts the uses up to and including its moment, and all of the batches issued so far, even if it's for a moment before they were issued.
 - A batch that hasn't started counts as `remaining` and can be the next to lapse, but isn't `available`.
 - A batch may list a product that has no token yet, and may already have expired when it's issued.

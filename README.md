@@ -76,6 +76,10 @@ A short correction is one that leaves out some of a batch's five fields. Those k
 
 A batch or a report that's sent again is compared with the original, and never undoes a correction. A report's correction may come before the report, and counts at once. A batch's gets 404 until the batch is issued.
 
+**A correction to a mistyped report id adds a charge,** since it can't be told from one that overtook its report. So every 200 or 201 to a report's correction also has `reported`, which says whether that product's report with that id is stored for that customer by then. If it's false and no such report is on its way, void the stray one with a higher revision, and send the correction again to the right id:
+
+    curl $url/acme/usage/job1/corrections -H "$render" --json '{"revision": 2, "reason": "meant for job-1", "void": true}'
+
 Each entry in the list has `of` (`batch` or `report`), `id`, `product` (null for a batch), `revision`, `reason`, `by`, `received_at`, `contents` (all the fields, even for a short correction, or null for a void) and `original` (null until it arrives).
 
 Data from before there were corrections opens as revision 0. Once a correction is stored, a build from before then won't open the data.
@@ -126,7 +130,7 @@ src/meaning.stet has the plain definitions that the replay is proved against, sr
 ## What's only tested
 - Where a page begins and ends, and its `next`: that a page isn't empty or short while uses are left, that paging reaches each use once, and that it doesn't depend on another customer's data, even if `from` is made up or comes from their page. But a use whose time is corrected between two pages can be shown twice, or missed.
 - That a query with an unknown name, or with a `from` that's damaged or from another list, is refused.
-- That the list has every one of the customer's corrections once, the last accepted first, with the right `original`, and the right `contents` for a report or a void, and that a reply's `standing` is right.
+- That the list has every one of the customer's corrections once, the last accepted first, with the right `original`, and the right `contents` for a report or a void, and that a reply's `standing` and `reported` are right.
 - Which status a refused short correction gets, and that the route tells a short one from a full one.
 - That a correction leaves as many checkpoints as an equally late report.
 - That a product reports and corrects only its own use, and that a correction's `by` names who sent it.
