@@ -1200,6 +1200,34 @@ test "a from that isn't a next of that customer's same list is refused" with sce
   })
 }
 
+fn lacks_previous(reply: Reply) -> Bool { is_refusal(reply, 409, "previous_revision_missing") }
+
+test "a short correction is told what's missing, though its revision is taken or a void stands"
+    with scenarios {
+  with_one_job(() => {
+    _ = correct_report("job-1", use_correction(1, in_2026("01-10"), 8))
+    _ = correct_report("job-2", use_correction(1, in_2026("01-20"), 5))
+
+    expect lacks_previous(correct_batch("A", new_credits(2, 80)))
+    expect correct_batch("A", batch_to_april(80).correction(2)).status() == 201
+    for credits in [80, 81] {
+      expect lacks_previous(correct_batch("A", new_credits(2, credits)))
+    }
+
+    expect correct_batch("A", new_credits(1, 90)).status() == 201
+    expect correct_batch("A", new_credits(2, 80)).status() == 200
+    expect is_refusal(correct_batch("A", new_credits(2, 81)), 409, "revision_reused")
+    expect in_march().int_at("issued") == 80 and totals(in_march()) == [13, 0, 67, 0]
+
+    expect correct_batch("A", void_body(4)).status() == 201
+    expect lacks_previous(correct_batch("A", new_credits(6, 50)))
+    expect correct_batch("A", new_credits(5, 50)).status() == 400
+    expect correct_batch("A", batch_to_april(80).correction(5)).status() == 201
+    expect correct_batch("A", new_credits(6, 50)).status() == 201
+    expect in_march().int_at("issued") == 50 and totals(in_march()) == [13, 0, 37, 0]
+  })
+}
+
 test "correcting the earliest of 5,000 uses reworks the latest, and their checkpoints"
     with scenarios {
   set_time_limit(120s)
