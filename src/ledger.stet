@@ -270,6 +270,15 @@ pub fn correct_short(
         })
   }
 
+  // The sender is told that the revision before is missing just when it is, whatever else is stored.
+  claim if highest_stand(old state) {
+    (fails error.Error { status: 409, code: "previous_revision_missing", .. })
+      == ((old state).customers.row(customer) is not none
+        and original_batch(old state, key) is not none
+        and short.revision > 1
+        and (old state).corrections.row((customer, "", id, short.revision - 1)) is none)
+  }
+
   check_customer(state, customer)
   subject = batch_subject(customer, id)
   :batch(was) = version_before(state, subject, short.revision)
