@@ -1,7 +1,7 @@
 # Notes
 
 ## Open questions about the spec
-- **Should a short correction be able to skip a revision?** (A short one gives only some of a batch's fields.) The ticket doesn't forbid it, but it clashes with rules 2 and 6. Say that revision 1 gives `credits` and revision 2 gives `expires_at`. If 2 came first and kept the old credits, the balance would depend on the order. If 1 then reworked it, an acknowledged correction would be altered, and might no longer be a valid batch. So a short correction gets 409 `previous_revision_missing` until the revision just before it is stored, even if a higher one stands. It can then be sent again, or at once in full. Staff who number their revisions 10, 20, 30 have to use 11 after 10 for a short one.
+None.
 
 ## Rules that must always hold
 1. Every batch's spent, lapsed and remaining credits add up to what was issued.
@@ -16,6 +16,7 @@
 10. My list shows the whole batch as each correction left it.
 11. Accepting a change to my credits doesn't stop me reading my balance or usage, within the limits that README.md gives.
 12. A query for my balance, usage or corrections is answered as I asked it, or refused.
+13. A short correction whose previous revision is missing changes nothing, and I'm told that that's why.
 
 ## Other rules
 - A batch is valid from `starts_at` up to, but not including, `expires_at`. Times count to the microsecond, with anything finer dropped and a leap second read as the next day's first, and have to fall in the years 0 to 9999 in UTC.
@@ -33,7 +34,7 @@
 - A report or a correction for a customer who hasn't been added gets 404, and can be sent again once they have.
 - A new report dated more than 5 minutes ahead of the server's clock gets 400 `in_the_future`. It gets that even if it already has a correction, and its `original` stays null until it's sent again in time. A new correction that's dated so gets it too, even if a higher revision stands. One that's already stored is a repeat, whatever the clock says.
 - A correction with `"void": false`, a null or an `id` in its body gets 400. An id in its path that no batch or report could have gets 404.
-- A short correction keeps the values of the revision just before it, and not those of a higher one that came first. So a late one gets 400 if that revision is a void, and 201 if only a higher one is. One that skips ahead of a void that stands gets 400, and not 409.
+- A short correction (one that gives only some of a batch's fields) keeps the values of the revision just before it, and not those of a higher one that came first. So a late one gets 400 if that revision is a void, and 201 if only a higher one is.
 - Two corrections with one revision and reason are the same if they come to the same batch, whichever fields each gives. A short one that comes to no valid batch gets 400 even if its revision is taken, as a full one does.
 - There's no limit on the number of corrections, and each is kept for good. Nothing can follow revision 1,000,000,000.
 - A reason's characters are counted as Unicode code points. It's kept and compared just as it was sent, even if it's only spaces.

@@ -72,7 +72,7 @@ A correction has a `revision` (1 to 1,000,000,000), a `reason` (1 to 200 charact
 
 A new correction gets 201, even if a higher one stands, and an identical one gets 200. Both replies have `id`, `revision` and `standing`, which is the highest revision so far. The same revision with other contents or another reason gets 409 `revision_reused`.
 
-A short correction is one that leaves out some of a batch's five fields. Those keep the values that they have in the revision just before it, and `products` replaces the whole list. It then counts as the full correction that it comes to, so that batch has to expire after it starts, and sending either form again gets 200. Bringing back a void batch takes all five fields, and fewer get 400. A short correction can't skip a revision: it gets 409 `previous_revision_missing` until the one just before it is stored, so that balances don't depend on which came first. A full one can.
+A short correction is one that leaves out some of a batch's five fields. Those keep the values that they have in the revision just before it, and `products` replaces the whole list. It then counts as the full correction that it comes to, so that batch has to expire after it starts, and sending either form again gets 200. Bringing back a void batch takes all five fields, so a short correction just after a void gets 400. A short correction can't skip a revision: it gets 409 `previous_revision_missing` until the one just before it is stored, so that balances don't depend on which came first. It gets that even if its own revision is taken or a void stands, but a body that's wrong in itself gets 400, and an unknown customer or batch 404. A full correction can skip revisions.
 
 A batch or a report that's sent again is compared with the original, and never undoes a correction. A report's correction may come before the report, and counts at once. A batch's gets 404 until the batch is issued.
 
@@ -107,6 +107,7 @@ The *ledger* is the code that accepts and stores batches, reports and correction
 - A full correction or a void is refused by the ledger only for an unknown customer, for a batch that was never issued, or if it contradicts a stored one with that revision. A repeat changes nothing.
 - A short correction is stored as the whole batch, with the fields that it gives and the others of the revision just before. Whichever revision it has, it changes no other field of the batch that stands, doesn't void it or bring it back, and changes no other batch or use.
 - The ledger accepts a known customer's short correction just when the revision before it is stored and isn't a void, the batch would expire after it starts, and it contradicts no stored one with that revision. So one that's sent again is a repeat, even after later corrections.
+- A short correction of an issued batch is refused by the ledger with 409 `previous_revision_missing` just when the revision before it isn't stored. A refusal changes nothing.
 - Each entry in the list is a stored correction, with its `reason`, `by` and `received_at`. A batch's entry, unless it's a void, shows all five fields as that revision left them. That each entry is the customer's own is checked on every call.
 
 **Storing**
@@ -131,7 +132,7 @@ src/meaning.stet has the plain definitions that the replay is proved against, sr
 - Where a page begins and ends, and its `next`: that a page isn't empty or short while uses are left, that paging reaches each use once, and that it doesn't depend on another customer's data, even if `from` is made up or comes from their page. But a use whose time is corrected between two pages can be shown twice, or missed.
 - That a query with an unknown name, or with a `from` that's damaged or from another list, is refused.
 - That the list has every one of the customer's corrections once, the last accepted first, with the right `original`, and the right `contents` for a report or a void, and that a reply's `standing` and `reported` are right.
-- Which status a refused short correction gets, and that the route tells a short one from a full one.
+- Which status a short correction gets if it's refused for anything but a missing revision, and that the route tells a short one from a full one.
 - That a correction leaves as many checkpoints as an equally late report.
 - That a product reports and corrects only its own use, and that a correction's `by` names who sent it.
 - That no route's response tells a customer about another's batches, usage or corrections, or whether they exist.

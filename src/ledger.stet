@@ -183,7 +183,7 @@ pub fn correct(
       return :repeated
     }
 
-    fail revision_reused()
+    fail error.conflict("a different correction has that revision", code: "revision_reused")
   }
 
   original = versions.original(state, subject)
@@ -209,10 +209,6 @@ pub fn correct(
 }
 
 fn no_such_batch() -> error.Error { error.not_found("there's no such batch") }
-
-fn revision_reused() -> error.Error {
-  error.conflict("a different correction has that revision", code: "revision_reused")
-}
 
 // Stores a short correction as the full one that it comes to.
 pub fn correct_short(
@@ -270,7 +266,8 @@ pub fn correct_short(
         })
   }
 
-  // The sender is told that the revision before is missing just when it is, whatever else is stored.
+  // The sender is told that the revision before is missing just when it is, whatever else is
+  // stored.
   claim if highest_stand(old state) {
     (fails error.Error { status: 409, code: "previous_revision_missing", .. })
       == ((old state).customers.row(customer) is not none
@@ -308,9 +305,6 @@ fn version_before(state: State, subject: Subject, revision: Revision) -> Content
     return previous.contents
   }
 
-  if state.corrections.has(correction_key(subject, revision)) { fail revision_reused() }
-  is_void = versions.standing_contents(state, subject) is none
-  if is_void and revision > versions.standing_revision(state, subject) { return none }
   fail error.conflict(
     "send the revision just before this one first, or give all five fields",
     code: "previous_revision_missing",

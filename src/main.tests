@@ -650,18 +650,20 @@ fn new_credits(revision: Int, credits: Int, reason: Str = "typo") -> Text {
   short(revision, [("credits", "{credits}")], reason)
 }
 
+fn lacks_previous(reply: Reply) -> Bool { is_refusal(reply, 409, "previous_revision_missing") }
+
 test "a short correction waits for the revision before it, and keeps that one's values"
     with scenarios {
   with_acme(() => {
     _ = issue(TestBatch { id: "b1" })
     promote = short(2, [("kind", `"promotional"`)])
-    expect is_refusal(correct_batch("b1", promote), 409, "previous_revision_missing")
+    expect lacks_previous(correct_batch("b1", promote))
 
     // A full one may still skip revisions. Short ones that come late don't take its values.
     _ = correct_batch("b1", TestBatch { id: "b1", credits: 9, products: ["print"] }.correction(9))
     shown = in_march().body
-    expect is_refusal(correct_batch("b1", promote), 409, "previous_revision_missing")
-    expect is_refusal(correct_batch("b1", new_credits(9, 9)), 409, "revision_reused")
+    expect lacks_previous(correct_batch("b1", promote))
+    expect lacks_previous(correct_batch("b1", new_credits(9, 9)))
     expect standing(correct_batch("b1", new_credits(1, 7))) == (201, 9)
     expect standing(correct_batch("b1", promote)) == (201, 9)
     expect corrections().int_at("corrections.0.contents.credits") == 7
@@ -679,11 +681,11 @@ test "a short correction can't follow a void, but can come late before one" with
   with_acme(() => {
     _ = issue(TestBatch { id: "b1" })
     _ = correct_batch("b1", void_body(3))
-    for revision in [4, 9] {
-      expect correct_batch("b1", new_credits(revision, 7)).status() == 400
+    expect correct_batch("b1", new_credits(4, 7)).status() == 400
+    for revision in [2, 3, 9] {
+      expect lacks_previous(correct_batch("b1", new_credits(revision, 7)))
     }
 
-    expect is_refusal(correct_batch("b1", new_credits(2, 7)), 409, "previous_revision_missing")
     expect standing(correct_batch("b1", new_credits(1, 7))) == (201, 3)
     expect balance().json_at("batches") == "[]"
 
@@ -1199,8 +1201,6 @@ test "a from that isn't a next of that customer's same list is refused" with sce
     expect payments(usage("?from={next}")) == ["job-1: A 80"]
   })
 }
-
-fn lacks_previous(reply: Reply) -> Bool { is_refusal(reply, 409, "previous_revision_missing") }
 
 test "a short correction is told what's missing, though its revision is taken or a void stands"
     with scenarios {
