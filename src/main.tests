@@ -1228,6 +1228,21 @@ test "a short correction is told what's missing, though its revision is taken or
   })
 }
 
+test "a batch that expires when it starts is refused in plain words" with scenarios {
+  with_one_job(() => {
+    _ = correct_batch("A", batch_to_april(50).correction(6))
+    instant = TestBatch { ..batch_to_april(50), id: "B", expires_at: in_2026("01-01") }
+    for refusal in [
+      correct_batch("A", short(7, [("expires_at", json.quote(in_2026("01-01")))])),
+      correct_batch("A", instant.correction(7)),
+      issue(instant),
+    ] {
+      expect refusal.status() == 400
+      expect refusal.text_at("message") == "expires_at: must be after starts_at"
+    }
+  })
+}
+
 test "correcting the earliest of 5,000 uses reworks the latest, and their checkpoints"
     with scenarios {
   set_time_limit(120s)
