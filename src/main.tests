@@ -100,6 +100,14 @@ test "a batch is issued once, and its id can't be used for another" with scenari
   })
 }
 
+// Whether it's a 400 about that field, whose message begins with the field's name just once.
+fn is_bad_field(reply: Reply, field: Str) -> Bool {
+  reply.status() == 400
+    and reply.text_at("field") == field
+    and reply.text_at("message").starts_with("{field}: ")
+    and not reply.text_at("message").starts_with("{field}: {field}")
+}
+
 test "a batch that makes no sense is refused, and the reply names the field" with scenarios {
   with_acme(() => {
     good = TestBatch { id: "b1" }
@@ -114,10 +122,10 @@ test "a batch that makes no sense is refused, and the reply names the field" wit
       ("products", TestBatch { ..good, products: List.filled_by(51, i => "p{i}") }),
     ] {
       refusal = issue(bad)
-      expect refusal.status() == 400 and refusal.text_at("field") == field
+      expect is_bad_field(refusal, field)
       if field == "id" { continue }
       as_correction = correct_batch("b1", bad.correction(1))
-      expect as_correction.status() == 400 and as_correction.text_at("field") == field
+      expect is_bad_field(as_correction, field)
     }
   })
 }
@@ -155,7 +163,7 @@ test "a report needs a customer, some credits and a time that has come" with sce
   with_acme(() => {
     expect report("r1", february(3), 5, customer: "nobody").status() == 404
     for credits in [-1, 0, 1_000_000_001] {
-      expect report("r1", february(3), credits).text_at("field") == "credits"
+      expect is_bad_field(report("r1", february(3), credits), "credits")
     }
 
     expect report("r1", "2027-03-01T09:06:00Z", 5).text_at("error") == "in_the_future"
@@ -326,9 +334,9 @@ test "a time is refused unless a reply could show it" with scenarios {
     expect balance().text_at("next_lapse.at") == last
 
     too_late = "9999-12-31T23:59:59-05:00"
-    expect issue(TestBatch { id: "b2", expires_at: too_late }).text_at("field") == "expires_at"
+    expect is_bad_field(issue(TestBatch { id: "b2", expires_at: too_late }), "expires_at")
     expect balance("?at={too_late}").status() == 400
-    expect report("r1", "0000-01-01T00:00:00+01:00", 1).text_at("field") == "used_at"
+    expect is_bad_field(report("r1", "0000-01-01T00:00:00+01:00", 1), "used_at")
   })
 }
 
@@ -541,12 +549,10 @@ fn expect_strict_bodies(fields: [(Str, Str)], send: fn(Str) -> Reply) {
   for rest in bad { expect send(head + rest + "}").status() == 400 }
 
   for revision in [-1, 0, 1_000_000_001] {
-    expect send(void_body(revision)).text_at("field") == "revision"
+    expect is_bad_field(send(void_body(revision)), "revision")
   }
 
-  for reason in ["", "a".repeat(201)] {
-    expect send(void_body(1, reason)).text_at("field") == "reason"
-  }
+  for reason in ["", "a".repeat(201)] { expect is_bad_field(send(void_body(1, reason)), "reason") }
 
   for body in [
     `{"revision":1.5,"reason":"typo","void":true}`,
@@ -633,7 +639,7 @@ test "the batch that a short correction comes to is checked as a new one is" wit
       ("products", too_many[..]),
     ] {
       refusal = correct_batch("b1", short(1, [(name, value)]))
-      expect refusal.status() == 400 and refusal.text_at("field") == name
+      expect is_bad_field(refusal, name)
     }
 
     april = `"2027-04-01T00:00:00Z"`
@@ -712,19 +718,18 @@ test "a report's correction is a void, or has all of its fields, checked as a ne
     with scenarios {
   with_acme(() => {
     for credits in [0, 1_000_000_001] {
-      expect correct_report("r1", use_correction(1, february(3), credits)).text_at("field")
-        == "credits"
+      expect is_bad_field(correct_report("r1", use_correction(1, february(3), credits)), "credits")
     }
 
     too_early = use_correction(1, "0000-01-01T00:00:00+01:00", 1)
-    expect correct_report("r1", too_early).text_at("field") == "used_at"
+    expect is_bad_field(correct_report("r1", too_early), "used_at")
     expect correct_report("r1", void_body(1), customer: "nobody").status() == 404
     expect correct_report("-r1", void_body(1)).status() == 404
 
     fields = [("used_at", `"2027-02-01T00:00:00Z"`), ("credits", "5")]
     for at, (missing, _) in fields {
       refusal = correct_report("r1", short(1, [fields[1 - at]]))
-      expect refusal.status() == 400 and refusal.text_at("field") == missing
+      expect is_bad_field(refusal, missing)
     }
 
     expect_strict_bodies(fields, body => correct_report("r1", body))
@@ -1163,7 +1168,7 @@ test "a correction's reply says whether that product's report is stored for that
 }
 
 fn is_unknown_name(reply: Reply, name: Str) -> Bool {
-  is_refusal(reply, 400, "unknown_name") and reply.text_at("field") == name
+  is_refusal(reply, 400, "unknown_name") and is_bad_field(reply, name)
 }
 
 test "a query with a name that its route doesn't take is refused" with scenarios {
@@ -1179,7 +1184,7 @@ test "a query with a name that its route doesn't take is refused" with scenarios
   })
 }
 
-fn is_bad_from(reply: Reply) -> Bool { reply.status() == 400 and reply.text_at("field") == "from" }
+fn is_bad_from(reply: Reply) -> Bool { is_bad_field(reply, "from") }
 
 test "a from that isn't a next of that customer's same list is refused" with scenarios {
   with_one_job(() => {
