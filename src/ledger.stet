@@ -28,7 +28,7 @@ pub fn check_customer(state: State, customer: Str) {
 
 pub fn check_dates(starts_at: Moment, expires_at: Moment) {
   if expires_at <= starts_at {
-    fail error.with_field(error.bad_request("expires_at must be after starts_at"), "expires_at")
+    fail error.with_field(error.bad_request("must be after starts_at"), "expires_at")
   }
 }
 
