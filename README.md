@@ -84,6 +84,11 @@ Each entry in the list has `of` (`batch` or `report`), `id`, `product` (null for
 
 Data from before there were corrections opens as revision 0. Once a correction is stored, a build from before then won't open the data.
 
+## Things to watch for
+- **A batch for a misspelt product pays for nothing until it's corrected,** though it counts as `available`. Product names aren't checked against the tokens, and case matters.
+- **`/healthz` gets 200 while writes get 507,** so monitor the disk, the memory or the 507s as well.
+- **A journal that's cut short after a kill still opens,** without the changes that were cut off, even acknowledged ones. After a clean stop, the same damage is refused.
+
 ## What's proved
 The *ledger* is the code that accepts and stores batches, reports and corrections, once a request has been read. Under paying, balances and usage, a batch or a use means its highest revision.
 
