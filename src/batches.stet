@@ -2,15 +2,16 @@
 import error
 import json { Json }
 import server/http { Request, Response }
+import server/saved_state { Tx }
 import server/verbs { Verbs }
 import ./access { Sales }
 import ./checkpoints
 import ./corrections { Void }
 import ./ledger
 import ./name { Name }
-import ./state { database, without_idempotency_key }
+import ./state { State, database, without_idempotency_key }
 import ./timestamp { Timestamp }
-import ./versions { Correction, Reason, Revision, ShortCorrection }
+import ./versions { Correction, Reason, Revision, ShortCorrection, Subject }
 import ./wallet { Batch, Credits, Kind }
 
 pub fn add_routes(edit router: http.Router<Text>) {
@@ -112,20 +113,33 @@ fn correct(
   sent: BatchCorrection,
 ) -> Response {
   subject = versions.batch_subject(customer, id)
-  form = sent.form()
-  database.write(request, without_idempotency_key(sales.caller), (state, tx) => {
-    outcome = match form {
-      :whole(correction) => ledger.correct(edit state, subject, correction, sales.name(), tx.now)
-      :short(short) => ledger.correct_short(edit state, customer, id, short, sales.name(), tx.now)
-    }
+  author = without_idempotency_key(sales.caller)
 
-    checkpoints.schedule(edit state, customer, tx.now)
-    if outcome is :added {
-      tx.log_after_commit(
-        "{tx.user_id} corrected batch {id} of {customer} as revision {sent.revision}"
-      )
-    }
+  // Each form has its own write, since the rules' proofs get lost in one that may take either.
+  match sent.form() {
+    :whole(correction) => database.write(request, author, (state, tx) => {
+      outcome = ledger.correct(edit state, subject, correction, sales.name(), tx.now)
+      finish_correction(edit state, edit tx, subject, sent.revision, outcome)
+    })
+    :short(short) => database.write(request, author, (state, tx) => {
+      outcome = ledger.correct_short(edit state, customer, id, short, sales.name(), tx.now)
+      finish_correction(edit state, edit tx, subject, sent.revision, outcome)
+    })
+  }
+}
 
-    corrections.receipt(state, subject, sent.revision, outcome)
-  })
+fn finish_correction(
+  edit state: State,
+  edit tx: Tx,
+  subject: Subject,
+  revision: Revision,
+  outcome: ledger.Outcome,
+) -> Response {
+  (customer, _, id) = subject
+  checkpoints.schedule(edit state, customer, tx.now)
+  if outcome is :added {
+    tx.log_after_commit("{tx.user_id} corrected batch {id} of {customer} as revision {revision}")
+  }
+
+  corrections.receipt(state, subject, revision, outcome)
 }

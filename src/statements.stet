@@ -159,6 +159,10 @@ fn usage_of(state: State, customer: Str, query: UsageQuery) -> UsagePage {
     next = listing.cursor_after<UsePlace>((used_at, product, id))
   }
 
+  prove if query.until is some(until) {
+    every key in keys { key.0 == customer and key.1 <= until }
+  }
+
   usage = match (keys.last(), keys.first()) {
     (some(oldest), some(newest)) => replay.paid_uses(state, oldest, newest).reversed()
     else => []
