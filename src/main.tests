@@ -1579,7 +1579,14 @@ fn set_up_customer(name: Str) -> access_test.Customer {
   _ = issue(TestBatch { id: "{name}-void" }, name)
   _ = correct_batch("{name}-void", void_body(2), name)
   _ = correct_report("{name}-void", void_body(2), customer: name)
+  _ = report("{name}-later", february(5), 1, customer: name)
   person = with_new_key(name)
+
+  // These tests can't make up a `from` that a list will take.
+  for list in ["usage", "corrections"] {
+    expect person.get("/customers/{name}/{list}?from={second_page_of(name, list)}").status() == 200
+  }
+
   access_test.Customer {
     people: [person],
     staff: [sales(), client("render")],
