@@ -2,7 +2,7 @@
 
 An HTTP service that spends each customer's promotional and purchased credits, soonest expiry first, and reworks that order when a usage report arrives late. Sales staff issue batches, product servers report usage, and customers see what paid for each use and what will lapse next. A mistaken batch or report can be corrected or voided, and customers see what changed and why.
 
-It stores the batches, the reports and their corrections, and works out the payments by replaying the uses as they stand, in the order of their times. A checkpoint every 1,000 uses keeps that short. NOTES.md has the choices made where the spec is silent.
+It stores the batches, the reports and their corrections, and works out the payments by replaying the uses as they stand, in the order of their times. A checkpoint every 1,000 uses keeps that short. One use can be split across several batches, and what they can't cover shows as `unpaid`. Nobody is billed or cut off here. NOTES.md has the choices made where the spec is silent.
 
 ## Running it
 
@@ -57,7 +57,7 @@ All the data is kept in memory as well as on disk. One customer with 2,000 batch
 ### When memory is full
 Once three quarters of `STET_MEMORY` (or else of the machine's memory) is in use, most writes get 507. A late report, a backdated batch or a correction may still be accepted, and leave no room to save the checkpoints again. That customer's balance and usage are then right but slower, since each read replays their uses. Two limits remain, and more memory lifts both:
 - **Size.** A read gets 503 if it needs more than about 1% of the memory limit. The log's `memory:` line gives the figure at startup, and a burst of other requests lowers it. With 256M, a customer's balance and usage fit if they have 2,000 batches of one product each, or 100 batches of 50, but not 2,000 batches of 50.
-- **Time.** A read gets 504 after 30 s. With 2,000 batches, a replay took about 3 s for each million uses. Many such reads at once slow each other and other callers, and some may get 429.
+- **Time.** A read gets 504 after 30 s. With 2,000 batches, a replay took about 3 s for each million uses. Reads have no rate limit, so many such reads at once slow each other and other callers, and some may get 429.
 
 ## Corrections
 
