@@ -8,26 +8,18 @@ import server/scenarios {
   stored_rows,
 }
 import server/two_worlds
-import ./replay { PaidUse }
-
-fn token_of(name: Str) -> Text { "{name}-0123456789abcdef" }
-
-fn with_server(scene: fn()) {
-  tokens = [
-    "SALES_TOKENS=sam:{token_of("sam")}",
-    "PRODUCT_TOKENS=render:{token_of("render")},search:{token_of("search")}",
-  ]
-
-  scenarios.run(main, settings: tokens, scene)
+import ./scenes/support/calls {
+  TestBatch, add_customer, balance, client, correct_batch, correct_report, corrections,
+  forgeries_of, issue, new_credits, report, report_body, sales, second_page_of, short, token_of,
+  usage, use_correction, void_body, with_new_key,
 }
-
-fn client(name: Str) -> TestClient {
-  as_user(name).with_header("authorization", "Bearer {token_of(name)}")
+import ./scenes/support/replies {
+  is_bad_field, is_bad_from, is_refusal, listed, payments, standing, totals,
 }
-
-fn sales() -> TestClient { client("sam") }
-
-fn add_customer(id: Str) -> Reply { sales().post("/customers", "\{\"id\":\"{id}\"}") }
+import ./scenes/support/setup {
+  add_history, batch_a, batch_b, batch_to_april, february, in_2026, in_march, with_acme,
+  with_one_job, with_server,
+}
 
 test "a customer is added once, and survives a crash" with scenarios {
   with_server(() => {
@@ -69,26 +61,6 @@ test "the server won't start with a product that no batch could list" with scena
   expect_no_start("render:{token_of("render")},{product}:{token_of("odd")}", "no batch could list")
 }
 
-data TestBatch is json.Json {
-  id: Text,
-  kind: Text = "purchased",
-  credits: Int = 100,
-  starts_at: Text = "2027-02-01T00:00:00.000Z",
-  expires_at: Text = "2027-04-01T00:00:00.000Z",
-  products: List<Text> = ["render", "search"],
-}
-
-fn issue(batch: TestBatch, customer: Str = "acme") -> Reply {
-  sales().post("/customers/{customer}/batches", json.encode(batch))
-}
-
-fn with_acme(scene: fn()) {
-  with_server(() => {
-    expect add_customer("acme").status() == 201
-    scene()
-  })
-}
-
 test "a batch is issued once, and its id can't be used for another" with scenarios {
   with_acme(() => {
     since = checkpoint()
@@ -98,14 +70,6 @@ test "a batch is issued once, and its id can't be used for another" with scenari
     expect issue(TestBatch { id: "b1", credits: 101 }).text_at("error") == "id_reused"
     expect issue(TestBatch { id: "b1" }, "nobody").status() == 404
   })
-}
-
-// Whether it's a 400 about that field, whose message begins with the field's name just once.
-fn is_bad_field(reply: Reply, field: Str) -> Bool {
-  reply.status() == 400
-    and reply.text_at("field") == field
-    and reply.text_at("message").starts_with("{field}: ")
-    and not reply.text_at("message").starts_with("{field}: {field}")
 }
 
 test "a batch that makes no sense is refused, and the reply names the field" with scenarios {
@@ -128,23 +92,6 @@ test "a batch that makes no sense is refused, and the reply names the field" wit
       expect is_bad_field(as_correction, field)
     }
   })
-}
-
-// A scene begins on 1 March 2027, just after 09:00, so all of February is in the past.
-fn february(day: Int) -> Text { "2027-02-{day.zero_pad(2)}T00:00:00.000Z" }
-
-fn report_body(id: Str, used_at: Str, credits: Int) -> Text {
-  json.object().put("id", id).put("used_at", used_at).put("credits", credits).finish()
-}
-
-fn report(
-  id: Str,
-  used_at: Str,
-  credits: Int,
-  product: Str = "render",
-  customer: Str = "acme",
-) -> Reply {
-  client(product).post("/customers/{customer}/usage", report_body(id, used_at, credits))
 }
 
 test "a report is recorded once, and its id can't be used for another" with scenarios {
@@ -273,13 +220,6 @@ test "a product can't issue credits, and sales staff can't report usage" with sc
   })
 }
 
-fn balance(query: Str = "") -> Reply { sales().get("/customers/acme/balance{query}") }
-
-// The spent, lapsed, remaining and unpaid credits.
-fn totals(shown: Reply) -> List<Int> {
-  ["spent", "lapsed", "remaining", "unpaid"].map(field => shown.int_at(field))
-}
-
 test "a balance shows each batch, and what will lapse next" with scenarios {
   with_acme(() => {
     _ = issue(TestBatch { id: "b1", kind: "promotional", products: ["render"] })
@@ -348,17 +288,6 @@ test "a new batch pays for unpaid usage only if it was valid at the time" with s
 
     _ = issue(TestBatch { id: "backdated", starts_at: february(3) })
     expect totals(balance()) == [30, 0, 170, 0]
-  })
-}
-
-fn usage(query: Str = "") -> Reply { sales().get("/customers/acme/usage{query}") }
-
-// Says what paid for each use on a page, as in "r1: promo 10, unpaid 2".
-fn payments(page: Reply) -> List<Text> {
-  json.decode<List<PaidUse>>(page.json_at("usage")).map(use => {
-    var parts = use.paid_by.map(share => "{share.batch} {share.credits}")
-    if use.unpaid > 0 { parts.push("unpaid {use.unpaid}") }
-    "{use.id}: {parts.join(", ")}"
   })
 }
 
@@ -461,33 +390,6 @@ test "whatever fails, what was acknowledged is kept and a retry isn't counted tw
   })
 }
 
-fn void_body(revision: Int, reason: Str = "typo") -> Text {
-  json.object().put("revision", revision).put("reason", reason).put("void", true).finish()
-}
-
-fn TestBatch.correction(self, revision: Int, reason: Str = "typo") -> Text {
-  json.object()
-    .put("revision", revision)
-    .put("reason", reason)
-    .put("kind", @kind)
-    .put("credits", @credits)
-    .put("starts_at", @starts_at)
-    .put("expires_at", @expires_at)
-    .put("products", @products)
-    .finish()
-}
-
-fn correct_batch(id: Str, body: Str, customer: Str = "acme") -> Reply {
-  sales().post("/customers/{customer}/batches/{id}/corrections", body)
-}
-
-// A correction's status, and the revision that stands after it.
-fn standing(reply: Reply) -> (Int, Int) { (reply.status(), reply.int_at("standing")) }
-
-fn is_refusal(reply: Reply, status: Int, code: Str) -> Bool {
-  reply.status() == status and reply.text_at("error") == code
-}
-
 test "a batch's highest revision stands, and its original never undoes that" with scenarios {
   with_acme(() => {
     (original, fixed) =
@@ -516,12 +418,6 @@ test "a batch's highest revision stands, and its original never undoes that" wit
     expect correct_batch("b2", void_body(1)).status() == 404
     expect correct_batch("b1", void_body(1), "nobody").status() == 404
   })
-}
-
-// A correction that gives these fields, as names and JSON.
-fn short(revision: Int, fields: [(Str, Str)], reason: Str = "typo") -> Text {
-  given = fields.map(((name, value)) => ",\"{name}\":{value}").join("")
-  "\{\"revision\":{revision},\"reason\":{json.quote(reason)}{given}}"
 }
 
 // `fields` are a correction's valid fields, as names and JSON.
@@ -652,10 +548,6 @@ test "the batch that a short correction comes to is checked as a new one is" wit
   })
 }
 
-fn new_credits(revision: Int, credits: Int, reason: Str = "typo") -> Text {
-  short(revision, [("credits", "{credits}")], reason)
-}
-
 fn lacks_previous(reply: Reply) -> Bool { is_refusal(reply, 409, "previous_revision_missing") }
 
 test "a short correction waits for the revision before it, and keeps that one's values"
@@ -699,19 +591,6 @@ test "a short correction can't follow a void, but can come late before one" with
     expect correct_batch("b1", new_credits(4, 7)).status() == 400
     expect standing(correct_batch("b1", new_credits(6, 7))) == (201, 6)
   })
-}
-
-fn use_correction(revision: Int, used_at: Str, credits: Int, reason: Str = "typo") -> Text {
-  json.object()
-    .put("revision", revision)
-    .put("reason", reason)
-    .put("used_at", used_at)
-    .put("credits", credits)
-    .finish()
-}
-
-fn correct_report(id: Str, body: Str, product: Str = "render", customer: Str = "acme") -> Reply {
-  client(product).post("/customers/{customer}/usage/{id}/corrections", body)
 }
 
 test "a report's correction is a void, or has all of its fields, checked as a new report's"
@@ -796,16 +675,6 @@ test "while the disk is full, a correction is refused unless it's a repeat or re
   })
 }
 
-fn corrections(query: Str = "") -> Reply { sales().get("/customers/acme/corrections{query}") }
-
-data Listed is json.Json { id: Text, product: Text?, revision: Int }
-
-// Names each correction, use or batch on a page, as in "render r1 2" or "batch b1 1".
-fn listed(page: Reply, list: Str = "corrections") -> List<Text> {
-  json.decode<List<Listed>>(page.json_at(list))
-    .map(it => "{it.product else "batch"} {it.id} {it.revision}")
-}
-
 test "the list says what was corrected, why, by whom and when" with scenarios {
   with_acme(() => {
     expect corrections().body == `{"corrections":[],"next":null}`
@@ -877,25 +746,6 @@ test "checkpoints are saved in the background, and again after anything late" wi
     expect stored_rows("checkpoints_due").is_empty()
   })
 }
-
-// Midnight on a day such as "01-31".
-fn in_2026(day: Str) -> Text { "2026-{day}T00:00:00.000Z" }
-
-fn batch_a() -> TestBatch {
-  TestBatch {
-    id: "A",
-    kind: "promotional",
-    starts_at: in_2026("01-01"),
-    expires_at: in_2026("02-01"),
-    products: ["render"],
-  }
-}
-
-fn batch_b(credits: Int) -> TestBatch {
-  TestBatch { id: "B", credits, starts_at: in_2026("01-01"), expires_at: in_2026("07-01") }
-}
-
-fn in_march() -> Reply { balance("?at={in_2026("03-01")}") }
 
 fn fix_two_typos() {
   _ = issue(batch_a())
@@ -1102,18 +952,6 @@ test "batches are corrected without retyping them, and the list shows each whole
   })
 }
 
-fn batch_to_april(credits: Int) -> TestBatch {
-  TestBatch { ..batch_a(), kind: "purchased", credits, expires_at: in_2026("04-01") }
-}
-
-fn with_one_job(scene: fn()) {
-  with_acme(() => {
-    _ = issue(batch_to_april(100))
-    _ = report("job-1", in_2026("01-10"), 80)
-    scene()
-  })
-}
-
 // A correction's status and `reported`, and what's spent after it.
 fn outcome(reply: Reply) -> (Int, Bool, Int) {
   (reply.status(), json.decode<Bool>(reply.json_at("reported")), in_march().int_at("spent"))
@@ -1183,8 +1021,6 @@ test "a query with a name that its route doesn't take is refused" with scenarios
     expect usage("?until=").body == usage().body and balance("?at=").int_at("spent") == 85
   })
 }
-
-fn is_bad_from(reply: Reply) -> Bool { is_bad_field(reply, "from") }
 
 test "a from that isn't a next of that customer's same list is refused" with scenarios {
   with_one_job(() => {
@@ -1335,10 +1171,6 @@ test "whatever races or fails, no short correction undoes another" with scenario
   })
 }
 
-fn with_new_key(customer: Str) -> TestClient {
-  as_user(customer).with_login(sales().post("/customers/{customer}/key", ""), token_at: "key")
-}
-
 test "a customer's key shows their own credits, until it's replaced" with scenarios {
   with_acme(() => {
     _ = add_customer("acme2")
@@ -1428,22 +1260,6 @@ test "each route admits just the callers that README.md lists" with scenarios {
   })
 }
 
-// Gives a customer a batch and three corrected uses, with the same ids and times as every other
-// customer's.
-fn add_history(customer: Str, credits: Int) -> Reply {
-  for day in 1..=3 {
-    expect report("r{day}", february(day), credits, customer: customer).status() == 201
-    same = use_correction(1, february(day), credits)
-    expect correct_report("r{day}", same, customer: customer).status() == 201
-  }
-
-  issue(TestBatch { id: "b1" }, customer)
-}
-
-fn second_page_of(customer: Str, list: Str) -> Text {
-  sales().get("/customers/{customer}/{list}?limit=1").text_at("next")
-}
-
 // The rows of "acm" are stored just before those of "acme", and those of "acme2" just after.
 test "a list takes its own next as a from, and refuses any other" with scenarios {
   (other, list) = (each("acm", "acme2"), each("usage", "corrections"))
@@ -1512,12 +1328,6 @@ test "a query is answered only if its route takes every name in it" (drawn: Para
       }
     }
   })
-}
-
-// Cursors that are nearly right: cut short, or with one character changed.
-fn forgeries_of(cursor: Str) -> List<Text> {
-  List.filled_by(cursor.size, at => "{cursor[..at]}")
-    + List.filled_by(cursor.size, at => "{cursor[..at]}1{cursor[at + 1..]}")
 }
 
 test "nothing that a customer is sent depends on another's batches, usage or corrections"
