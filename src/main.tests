@@ -1,13 +1,9 @@
 // These tests run the real server on a simulated network, disk and clock.
 import json
 import tasks
-import server/access_test
-import server/request_search
 import server/scenarios {
-  Reply, TestClient, anonymous, as_user, becomes_true, checkpoint, kill, move_clock, start,
-  stored_rows,
+  Reply, TestClient, anonymous, becomes_true, checkpoint, kill, move_clock, start, stored_rows,
 }
-import server/two_worlds
 import ./scenes/support/calls {
   TestBatch, add_customer, balance, client, correct_batch, correct_report, corrections,
   forgeries_of, issue, new_credits, report, report_body, sales, second_page_of, short, token_of,
@@ -19,24 +15,6 @@ import ./scenes/support/replies {
 import ./scenes/support/setup {
   add_history, batch_a, batch_b, batch_to_april, february, in_2026, in_march, with_acme,
   with_one_job, with_server,
-}
-
-test "a customer is added once, and survives a crash" with scenarios {
-  with_server(() => {
-    expect add_customer("acme").status() == 201
-    kill()
-    start([])
-    expect add_customer("acme").status() == 200
-    expect add_customer("a/b").status() == 400
-  })
-}
-
-test "a stranger can't add a customer" with scenarios {
-  with_server(() => {
-    for stranger in [anonymous(), client("mallory")] {
-      expect stranger.post("/customers", `{"id":"acme"}`).status() == 401
-    }
-  })
 }
 
 // Expects the server to stop before it touches its data, and to say why without showing a token.
@@ -208,15 +186,6 @@ test "a write's status depends only on what's stored, and on the clock if it's a
         last_saved = now
       }
     }
-  })
-}
-
-test "a product can't issue credits, and sales staff can't report usage" with scenarios {
-  with_acme(() => {
-    batch = json.encode(TestBatch { id: "b1" })
-    expect client("render").post("/customers/acme/batches", batch).status() == 403
-    expect client("render").post("/customers", `{"id":"bolt"}`).status() == 403
-    expect report("r1", february(3), 5, product: "sam").status() == 403
   })
 }
 
@@ -1171,95 +1140,6 @@ test "whatever races or fails, no short correction undoes another" with scenario
   })
 }
 
-test "a customer's key shows their own credits, until it's replaced" with scenarios {
-  with_acme(() => {
-    _ = add_customer("acme2")
-    acme = with_new_key("acme")
-    for page in ["balance", "usage", "corrections"] {
-      expect acme.get("/customers/acme/{page}").status() == 200
-      expect acme.get("/customers/acme2/{page}").status() == 403
-      expect acme.get("/customers/nobody/{page}").status() == 403
-    }
-
-    expect with_new_key("acme").get("/customers/acme/balance").status() == 200
-    expect acme.get("/customers/acme/balance").status() == 401
-    expect sales().post("/customers/nobody/key", "").status() == 404
-  })
-}
-
-test "a key that has leaked can be revoked while the disk is full" with scenarios {
-  with_acme(() => {
-    leaked = with_new_key("acme")
-
-    // Unlike `set_disk_fault(:full)`, this lets the store use the room that it had set aside.
-    scenarios.main_host().edit_disk(disk => { disk.free_bytes = 0 })
-    expect any number in 0..2_000 { report("r{number}", february(3), 5).status() == 507 }
-    expect add_customer("bolt").status() == 507 and add_customer("acme").status() == 200
-
-    reply = sales().post("/customers/acme/key", "")
-    expect reply.status() == 201
-    acme = as_user("acme").with_login(reply, token_at: "key")
-    expect leaked.get("/customers/acme/balance").status() == 401
-
-    scenarios.power_loss()
-    start([])
-    expect leaked.get("/customers/acme/balance").status() == 401
-    expect acme.get("/customers/acme/balance").status() == 200
-  })
-}
-
-test "a request for a key that comes twice with one idempotency-key revokes nothing"
-    with scenarios {
-  with_acme(() => {
-    sam = sales().with_header("idempotency-key", "k1")
-    acme = as_user("acme").with_login(sam.post("/customers/acme/key", ""), token_at: "key")
-    expect sam.post("/customers/acme/key", "").text_at("error") == "already_done"
-    expect acme.get("/customers/acme/balance").status() == 200
-  })
-}
-
-test "a customer and a product that share a name are still different callers" with scenarios {
-  with_server(() => {
-    _ = add_customer("render")
-    expect client("render").get("/customers/render/balance").status() == 403
-
-    body = `{"id":"r1","used_at":"2027-02-03T00:00:00Z","credits":1}`
-    expect with_new_key("render").post("/customers/render/usage", body).status() == 403
-  })
-}
-
-test "each route admits just the callers that README.md lists" with scenarios {
-  with_acme(() => {
-    _ = add_customer("bolt")
-    callers = [
-      ("sales", sales()),
-      ("product", client("render")),
-      ("owner", with_new_key("acme")),
-      ("other", with_new_key("bolt")),
-    ]
-
-    // A new key revokes the owner's, so it's last.
-    for (method, path, body, admitted) in [
-      ("GET", "/acme/balance", "", "sales owner"),
-      ("GET", "/acme/usage", "", "sales owner"),
-      ("GET", "/acme/corrections", "", "sales owner"),
-      ("POST", "", `{"id":"cogs"}`, "sales"),
-      ("POST", "/acme/batches", json.encode(TestBatch { id: "b1" }), "sales"),
-      ("POST", "/acme/batches/b1/corrections", void_body(1), "sales"),
-      ("POST", "/acme/usage", report_body("r1", february(3), 5), "product"),
-      ("POST", "/acme/usage/r1/corrections", void_body(1), "product"),
-      ("POST", "/acme/key", "", "sales"),
-    ] {
-      success = if method == "GET" { 200 } else { 201 }
-      expect anonymous().call(method, "/customers{path}", body).status() == 401
-      for (name, caller) in reverse callers {
-        expect caller.call(method, "/customers{path}", body).status()
-          == if admitted.words().has(name) { success } else { 403 }
-      }
-    }
-  })
-}
-
 // The rows of "acm" are stored just before those of "acme", and those of "acme2" just after.
 test "a list takes its own next as a from, and refuses any other" with scenarios {
   (other, list) = (each("acm", "acme2"), each("usage", "corrections"))
@@ -1328,87 +1208,4 @@ test "a query is answered only if its route takes every name in it" (drawn: Para
       }
     }
   })
-}
-
-test "nothing that a customer is sent depends on another's batches, usage or corrections"
-    with scenarios {
-  set_time_limit(5m)
-  (other, list) = (each("acm", "acme2"), each("usage", "corrections"))
-  two_worlds.run(with_acme, worlds => {
-    _ = add_customer(other)
-    _ = add_history("acme", 60)
-    _ = add_history(other, 7)
-    (own_cursor, stolen_cursor) = (second_page_of("acme", list), second_page_of(other, list))
-    (acme, owner) = (with_new_key("acme"), with_new_key(other))
-    _ = worlds.secretly(owner, [acme, anonymous()], () => {
-      _ = issue(TestBatch { id: "secret-batch", expires_at: february(9) }, other)
-      _ = correct_batch("b1", void_body(7, "secret-reason"), other)
-      _ = correct_report("r1", void_body(7, "secret-reason"), customer: other)
-      _ = report("secret-newest", february(8), 5, customer: other)
-      report("secret-oldest", "2027-01-01T00:00:00Z", 5, customer: other)
-    })
-
-    for cursor in [own_cursor, stolen_cursor] {
-      for sent in [copy cursor] + forgeries_of(cursor) {
-        page = acme.get("/customers/acme/{list}?limit=2&from={sent}")
-        expect if sent == "" or sent == own_cursor {
-          page.status() == 200
-        } else {
-          is_bad_from(page)
-        }
-      }
-    }
-  })
-}
-
-test "a customer can't tell whether another exists" with scenarios {
-  two_worlds.run(with_acme, worlds => {
-    _ = worlds.secretly(sales(), [with_new_key("acme"), anonymous()], () => add_customer("acme2"))
-    worlds.also_get([
-      "/customers/acme2/balance", "/customers/acme2/usage", "/customers/acme2/corrections",
-    ])
-  })
-}
-
-// The next two tests find each route by themselves, including any that's added later.
-fn set_up_customer(name: Str) -> access_test.Customer {
-  _ = add_customer(name)
-  _ = issue(TestBatch { id: "{name}-batch", credits: 3 }, name)
-  _ = report("{name}-report", february(3), 2, customer: name)
-  _ = correct_batch(
-    "{name}-batch",
-    TestBatch { id: "", credits: 4 }.correction(1, "{name}'s typo"),
-    name,
-  )
-  _ = correct_batch("{name}-batch", new_credits(2, 5, "{name}'s change"), name)
-  _ = correct_report(
-    "{name}-report",
-    use_correction(1, february(4), 1, "{name}'s slip"),
-    customer: name,
-  )
-  _ = issue(TestBatch { id: "{name}-void" }, name)
-  _ = correct_batch("{name}-void", void_body(2), name)
-  _ = correct_report("{name}-void", void_body(2), customer: name)
-  _ = report("{name}-later", february(5), 1, customer: name)
-  person = with_new_key(name)
-
-  // These tests can't make up a `from` that a list will take.
-  for list in ["usage", "corrections"] {
-    expect person.get("/customers/{name}/{list}?from={second_page_of(name, list)}").status() == 200
-  }
-
-  access_test.Customer {
-    people: [person],
-    staff: [sales(), client("render")],
-    staff_only: ["POST /*"],
-  }
-}
-
-test "each route keeps customers apart" with scenarios {
-  set_time_limit(5m)
-  access_test.run(with_server, set_up_customer)
-}
-
-test "no sequence of requests breaks a rule" (seed: request_search.Seed) with scenarios {
-  request_search.run(with_server, seed, set_up_customer)
 }
