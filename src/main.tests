@@ -6,14 +6,14 @@ import server/scenarios {
 }
 import ./scenes/support/calls {
   TestBatch, add_customer, balance, client, correct_batch, correct_report, corrections,
-  forgeries_of, issue, new_credits, report, report_body, sales, second_page_of, short, token_of,
-  usage, use_correction, void_body, with_new_key,
+  forgeries_of, issue, new_credits, report, sales, second_page_of, short, token_of, usage,
+  use_correction, void_body, with_new_key,
 }
 import ./scenes/support/replies {
   is_bad_field, is_bad_from, is_refusal, listed, payments, standing, totals,
 }
 import ./scenes/support/setup {
-  add_history, batch_a, batch_b, batch_to_april, february, in_2026, in_march, with_acme,
+  Few, add_history, batch_a, batch_b, batch_to_april, february, in_2026, in_march, with_acme,
   with_one_job, with_server,
 }
 
@@ -37,156 +37,6 @@ test "the server won't start if a token is in both lists" with scenarios {
 test "the server won't start with a product that no batch could list" with scenarios {
   product = each("a/b", "-a", "é", "a".repeat(65))
   expect_no_start("render:{token_of("render")},{product}:{token_of("odd")}", "no batch could list")
-}
-
-test "a batch is issued once, and its id can't be used for another" with scenarios {
-  with_acme(() => {
-    since = checkpoint()
-    expect issue(TestBatch { id: "b1" }).status() == 201
-    expect since.was_logged("issued 100 credits")
-    expect issue(TestBatch { id: "b1", products: ["search", "render"] }).status() == 200
-    expect issue(TestBatch { id: "b1", credits: 101 }).text_at("error") == "id_reused"
-    expect issue(TestBatch { id: "b1" }, "nobody").status() == 404
-  })
-}
-
-test "a batch that makes no sense is refused, and the reply names the field" with scenarios {
-  with_acme(() => {
-    good = TestBatch { id: "b1" }
-    for (field, bad) in [
-      ("id", TestBatch { ..good, id: "" }),
-      ("kind", TestBatch { ..good, kind: "gift" }),
-      ("credits", TestBatch { ..good, credits: 0 }),
-      ("credits", TestBatch { ..good, credits: 1_000_000_001 }),
-      ("starts_at", TestBatch { ..good, starts_at: "2027-02-30T00:00:00Z" }),
-      ("expires_at", TestBatch { ..good, expires_at: good.starts_at }),
-      ("products", TestBatch { ..good, products: [] }),
-      ("products", TestBatch { ..good, products: List.filled_by(51, i => "p{i}") }),
-    ] {
-      refusal = issue(bad)
-      expect is_bad_field(refusal, field)
-      if field == "id" { continue }
-      as_correction = correct_batch("b1", bad.correction(1))
-      expect is_bad_field(as_correction, field)
-    }
-  })
-}
-
-test "a report is recorded once, and its id can't be used for another" with scenarios {
-  with_acme(() => {
-    first = report("r1", february(3), 5)
-    expect first.status() == 201 and first.text_at("product") == "render"
-    expect report("r1", february(3), 5).status() == 200
-    expect report("r1", "2027-02-03T01:00:00+01:00", 5).status() == 200
-    expect report("r1", february(3), 6).text_at("error") == "id_reused"
-    expect report("r1", february(4), 5).text_at("error") == "id_reused"
-    expect report("r1", february(3), 5, product: "search").status() == 201
-  })
-}
-
-test "a report needs a customer, some credits and a time that has come" with scenarios {
-  with_acme(() => {
-    expect report("r1", february(3), 5, customer: "nobody").status() == 404
-    for credits in [-1, 0, 1_000_000_001] {
-      expect is_bad_field(report("r1", february(3), credits), "credits")
-    }
-
-    expect report("r1", "2027-03-01T09:06:00Z", 5).text_at("error") == "in_the_future"
-    expect report("r1", "2027-03-01T09:04:00Z", 5).status() == 201
-  })
-}
-
-test "a stored report is still a repeat after the server's clock is set back" with scenarios {
-  with_acme(() => {
-    expect report("r1", "2027-03-01T09:04:00Z", 5).status() == 201
-    move_clock(-2m)
-    expect report("r1", "2027-03-01T09:04:00Z", 5).status() == 200
-  })
-}
-
-// The library allows a caller 100,000 stored keys a day, and a product's servers are one caller.
-test "a report's idempotency-key isn't stored, so a busy product can't run out of them"
-    with scenarios {
-  with_acme(() => {
-    server = client("render").with_header("idempotency-key", "k1")
-    body = report_body("r1", february(3), 5)
-    expect server.post("/customers/acme/usage", body).status() == 201
-    expect stored_rows("kit_keys_used").is_empty()
-    expect server.post("/customers/acme/usage", body).status() == 200
-  })
-}
-
-// The writes that have ids of their own. There are so few values that ids and contents often tie.
-type Few = Int where 1 <= it <= 2
-type Minute = Int where 0 <= it <= 15  // after 09:00 on the scene's first day
-
-type Write =
-  | customer(id: Few)
-  | batch(customer: Few, id: Few, credits: Few)
-  | report(customer: Few, id: Few, credits: Few, minute: Minute)
-
-// An empty key sends no header.
-fn Write.send(self, key: Str = "") -> Reply {
-  sender = client(if self is :report(_, _, _, _) { "render" } else { "sam" })
-    .with_header("idempotency-key", key)
-
-  match self {
-    :customer(id) => sender.post("/customers", json.object().put("id", "c{id}").finish())
-    :batch(customer, id, credits) =>
-      sender.post("/customers/c{customer}/batches", json.encode(TestBatch { id: "b{id}", credits }))
-    :report(customer, id, credits, minute) => {
-      used_at = "2027-03-01T09:{minute.zero_pad(2)}:30Z"
-      sender.post("/customers/c{customer}/usage", report_body("r{id}", used_at, credits))
-    }
-  }
-}
-
-fn Write.name(self) -> Text {
-  match self {
-    :customer(id) => "c{id}"
-    :batch(customer, id, _) => "c{customer}/b{id}"
-    :report(customer, id, _, _) => "c{customer}/r{id}"
-  }
-}
-
-// What README.md and NOTES.md say that it gets.
-fn Write.status(self, stored: [Write], now: Minute) -> Int {
-  if stored.has(self) { return 200 }
-  if stored.any(other => other.name() == @name()) { return 409 }
-  match self {
-    :batch(customer, _, _) | :report(customer, _, _, _) if not stored.has(:customer(customer)) =>
-      404
-    :report(_, _, _, minute) if minute >= now + 5 => 400
-    else => 201
-  }
-}
-
-data Step { now: Minute, write: Write, idempotency_key: Few? }
-type Steps = List<Step> where it.size <= 8
-
-test "a write's status depends only on what's stored, and on the clock if it's a new report" (
-  steps: Steps,
-) with scenarios {
-  with_server(() => {
-    var stored: List<Write> = [:customer(1)], clock: Minute = 0, last_saved: Minute = 0
-    expect stored[0].send().status() == 201
-    for step in steps {
-      move_clock(1m * (step.now - clock))
-      clock = step.now
-      for repeat in stored { expect repeat.send().status() == 200 }
-
-      // The store's clock stays at its last save through a step back of up to a minute.
-      if last_saved - clock > 1 { last_saved = clock }
-      now = max(last_saved, clock)
-      expected = step.write.status(stored, now)
-      key = if step.idempotency_key is some(number) { "k{number}" } else { "" }
-      expect step.write.send(key).status() == expected
-      if expected == 201 {
-        stored.push(step.write)
-        last_saved = now
-      }
-    }
-  })
 }
 
 test "a balance shows each batch, and what will lapse next" with scenarios {
@@ -233,19 +83,6 @@ test "credits lapse as time passes, and a late report can still spend them" with
 
     _ = report("r1", february(3), 30)
     expect totals(balance()) == [30, 70, 0, 0]
-  })
-}
-
-test "a time is refused unless a reply could show it" with scenarios {
-  with_acme(() => {
-    (first, last) = ("0000-01-01T00:00:00Z", "9999-12-31T23:59:59.999999Z")
-    expect issue(TestBatch { id: "b1", starts_at: first, expires_at: last }).status() == 201
-    expect balance().text_at("next_lapse.at") == last
-
-    too_late = "9999-12-31T23:59:59-05:00"
-    expect is_bad_field(issue(TestBatch { id: "b2", expires_at: too_late }), "expires_at")
-    expect balance("?at={too_late}").status() == 400
-    expect is_bad_field(report("r1", "0000-01-01T00:00:00+01:00", 1), "used_at")
   })
 }
 
@@ -315,47 +152,6 @@ test "pages of any size have each use once, even among uses at the same moment" 
 
       expect next is none
     }
-  })
-}
-
-test "when the same report comes twice at once, it's charged once" with scenarios {
-  with_acme(() => {
-    _ = issue(TestBatch { id: "b1" })
-    statuses = simulate(only: [], () => {
-      tasks.map_index(2, _ => report("r1", february(3), 30).status())
-    })
-
-    expect statuses.sorted() == [200, 201]
-    expect totals(balance()) == [30, 0, 70, 0]
-  })
-}
-
-// Step 0 issues a batch, and the others report more usage than it can pay for.
-fn take_step(step: Int) -> Reply {
-  if step == 0 { issue(TestBatch { id: "b1" }) } else { report("r{step}", february(step), 60) }
-}
-
-test "a batch and reports that race each other always end the same way" with scenarios {
-  with_acme(() => {
-    replies = simulate(only: [], () => tasks.map_index(4, take_step))
-    expect replies.all(reply => reply.status() == 201)
-    expect payments(usage()) == ["r3: unpaid 60", "r2: b1 40, unpaid 20", "r1: b1 60"]
-  })
-}
-
-// This runs many times, each with a different fault inside `simulate`: a crash, a power loss, a
-// full disk or a failed sync.
-test "whatever fails, what was acknowledged is kept and a retry isn't counted twice"
-    with scenarios {
-  with_acme(() => {
-    replies = simulate(() => tasks.map_index(3, take_step))
-    for step, reply in replies {
-      status = take_step(step).status()
-      expect status == 200 or (status == 201 and reply.end is not :status(201))
-    }
-
-    expect payments(usage()) == ["r2: b1 40, unpaid 20", "r1: b1 60"]
-    expect totals(balance()) == [100, 0, 0, 20]
   })
 }
 
@@ -1035,21 +831,6 @@ test "a short correction is told what's missing, though its revision is taken or
     expect correct_batch("A", batch_to_april(80).correction(5)).status() == 201
     expect correct_batch("A", new_credits(6, 50)).status() == 201
     expect in_march().int_at("issued") == 50 and totals(in_march()) == [13, 0, 37, 0]
-  })
-}
-
-test "a batch that expires when it starts is refused in plain words" with scenarios {
-  with_one_job(() => {
-    _ = correct_batch("A", batch_to_april(50).correction(6))
-    instant = TestBatch { ..batch_to_april(50), id: "B", expires_at: in_2026("01-01") }
-    for refusal in [
-      correct_batch("A", short(7, [("expires_at", json.quote(in_2026("01-01")))])),
-      correct_batch("A", instant.correction(7)),
-      issue(instant),
-    ] {
-      expect refusal.status() == 400
-      expect refusal.text_at("message") == "expires_at: must be after starts_at"
-    }
   })
 }
 

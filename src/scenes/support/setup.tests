@@ -66,3 +66,6 @@ pub fn add_history(customer: Str, credits: Int) -> Reply {
 
   issue(TestBatch { id: "b1" }, customer)
 }
+
+// For generated requests. There are so few values that ids and contents often tie.
+pub type Few = Int where 1 <= it <= 2
