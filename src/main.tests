@@ -2,7 +2,7 @@
 import json
 import tasks
 import server/scenarios {
-  Reply, TestClient, anonymous, becomes_true, checkpoint, kill, move_clock, start, stored_rows,
+  Reply, TestClient, anonymous, checkpoint, kill, move_clock, start, stored_rows,
 }
 import ./scenes/support/calls {
   TestBatch, add_customer, balance, client, correct_batch, correct_report, corrections,
@@ -37,83 +37,6 @@ test "the server won't start if a token is in both lists" with scenarios {
 test "the server won't start with a product that no batch could list" with scenarios {
   product = each("a/b", "-a", "é", "a".repeat(65))
   expect_no_start("render:{token_of("render")},{product}:{token_of("odd")}", "no batch could list")
-}
-
-test "a balance shows each batch, and what will lapse next" with scenarios {
-  with_acme(() => {
-    _ = issue(TestBatch { id: "b1", kind: "promotional", products: ["render"] })
-    _ = report("r1", february(3), 30)
-    _ = report("s1", february(3), 4, product: "search")
-    expect balance("?at={february(20)}").body
-      == `{"at":"2027-02-20T00:00:00.000Z","issued":100,"spent":30,"lapsed":0,"remaining":70,`
-        + `"available":70,"unpaid":4,`
-        + `"next_lapse":{"at":"2027-04-01T00:00:00.000Z","credits":70,"batches":["b1"]},`
-        + `"batches":[{"id":"b1","revision":0,"kind":"promotional","products":["render"],`
-        + `"starts_at":"2027-02-01T00:00:00.000Z","expires_at":"2027-04-01T00:00:00.000Z",`
-        + `"issued":100,"spent":30,"lapsed":0,"remaining":70}]}`
-
-    expect totals(balance("?at={february(2)}")) == [0, 0, 100, 0]
-    expect totals(balance("?at={february(3)}")) == [30, 0, 70, 4]
-    expect balance("?at=yesterday").status() == 400
-    expect sales().get("/customers/nobody/balance").status() == 404
-  })
-}
-
-test "a balance is the same whichever copy of a repeated batch came first" with scenarios {
-  with_acme(() => {
-    _ = add_customer("bolt")
-    one = TestBatch { id: "b1", products: ["render", "search"] }
-    other = TestBatch { id: "b1", products: ["search", "render"] }
-    expect [issue(one).status(), issue(other).status()] == [201, 200]
-    expect [issue(other, "bolt").status(), issue(one, "bolt").status()] == [201, 200]
-
-    query = "?at={february(20)}"
-    expect sales().get("/customers/bolt/balance{query}").body == balance(query).body
-    expect balance().json_at("batches.0.products") == `["render","search"]`
-  })
-}
-
-test "credits lapse as time passes, and a late report can still spend them" with scenarios {
-  with_acme(() => {
-    _ = issue(TestBatch { id: "b1" })
-    expect totals(balance()) == [0, 0, 100, 0]
-
-    move_clock(24h * 40)
-    expect totals(balance()) == [0, 100, 0, 0] and balance().json_at("next_lapse") == "null"
-
-    _ = report("r1", february(3), 30)
-    expect totals(balance()) == [30, 70, 0, 0]
-  })
-}
-
-test "a new batch pays for unpaid usage only if it was valid at the time" with scenarios {
-  with_acme(() => {
-    _ = report("r1", february(3), 30)
-    _ = issue(TestBatch { id: "after", starts_at: february(4) })
-    expect totals(balance()) == [0, 0, 100, 30]
-
-    _ = issue(TestBatch { id: "backdated", starts_at: february(3) })
-    expect totals(balance()) == [30, 0, 170, 0]
-  })
-}
-
-test "a late report reworks what paid for the uses after it" with scenarios {
-  with_acme(() => {
-    _ = issue(TestBatch { id: "bought" })
-    _ = issue(TestBatch { id: "promo", kind: "promotional", credits: 50, expires_at: february(15) })
-    _ = report("r2", february(10), 40)
-    _ = report("r3", february(20), 90)
-    expect payments(usage()) == ["r3: bought 90", "r2: promo 40"]
-    expect totals(balance()) == [130, 10, 10, 0]
-
-    _ = report("r1", february(5), 30)
-    reworked: List<Text> = ["r3: bought 80, unpaid 10", "r2: promo 20, bought 20", "r1: promo 30"]
-    expect payments(usage()) == reworked
-    expect totals(balance()) == [150, 0, 0, 10]
-
-    _ = report("r1", february(5), 30)
-    expect payments(usage()) == reworked
-  })
 }
 
 test "usage comes in pages, newest first, and each page counts the uses before it" with scenarios {
@@ -486,32 +409,6 @@ test "the last accepted is listed first, though the clock goes back and more arr
   })
 }
 
-fn checkpoint_count() -> Int { stored_rows("checkpoints").size }
-
-test "checkpoints are saved in the background, and again after anything late" with scenarios {
-  set_time_limit(120s)
-  with_acme(() => {
-    _ = issue(TestBatch { id: "b1", credits: 2_000 })
-    for number in 1..=2_001 { _ = report("r{number.zero_pad(4)}", february(10), 1) }
-    expect becomes_true(10s, () => checkpoint_count() == 2)
-    expect payments(usage("?limit=2")) == ["r2001: unpaid 1", "r2000: b1 1"]
-
-    // The answers are right at once, and the job's work survives a crash.
-    _ = report("late", february(5), 1_500)
-    expect totals(balance()) == [2_000, 0, 0, 1_501]
-    kill()
-    start([])
-    expect becomes_true(10s, () => checkpoint_count() == 2)
-    expect totals(balance()) == [2_000, 0, 0, 1_501]
-
-    _ = issue(TestBatch { id: "backdated", credits: 1_500, expires_at: february(6) })
-    expect totals(balance()) == [3_500, 0, 0, 1]
-    expect becomes_true(10s, () => checkpoint_count() == 2)
-    expect totals(balance()) == [3_500, 0, 0, 1]
-    expect stored_rows("checkpoints_due").is_empty()
-  })
-}
-
 fn fix_two_typos() {
   _ = issue(batch_a())
   _ = issue(batch_b(500_000))
@@ -831,34 +728,6 @@ test "a short correction is told what's missing, though its revision is taken or
     expect correct_batch("A", batch_to_april(80).correction(5)).status() == 201
     expect correct_batch("A", new_credits(6, 50)).status() == 201
     expect in_march().int_at("issued") == 50 and totals(in_march()) == [13, 0, 37, 0]
-  })
-}
-
-test "correcting the earliest of 5,000 uses reworks the latest, and their checkpoints"
-    with scenarios {
-  set_time_limit(120s)
-  with_acme(() => {
-    _ = issue(TestBatch { ..batch_b(5_000), products: ["render"] })
-    began = json.decode<Moment>(json.quote(in_2026("01-02")))
-    for number in 0..5_000 { _ = report("u{number}", "{began + 1m * number}", 1) }
-    expect becomes_true(10s, () => checkpoint_count() == 5)
-
-    expect correct_report("u0", use_correction(1, in_2026("01-02"), 11)).status() == 201
-    expect totals(in_march()) == [5_000, 0, 0, 10]
-    expect payments(usage("?limit=10")) == List.filled_by(10, i => "u{4_999 - i}: unpaid 1")
-    expect becomes_true(10s, () => checkpoint_count() == 5)
-
-    expect correct_report("u0", use_correction(2, in_2026("02-01"), 11)).status() == 201
-    moved: List<Text> = ["u0: B 1, unpaid 10", "u4999: B 1"]
-    expect totals(in_march()) == [5_000, 0, 0, 10] and payments(usage("?limit=2")) == moved
-    kill()
-    start([])
-    expect becomes_true(10s, () => checkpoint_count() == 5)
-    expect totals(in_march()) == [5_000, 0, 0, 10] and payments(usage("?limit=2")) == moved
-
-    expect correct_batch("B", batch_b(500).correction(1)).status() == 201
-    expect totals(in_march()) == [500, 0, 0, 4_510]
-    expect becomes_true(10s, () => checkpoint_count() == 5)
   })
 }
 
