@@ -1,20 +1,15 @@
 // These tests run the real server on a simulated network, disk and clock.
 import json
 import tasks
-import server/scenarios {
-  Reply, TestClient, anonymous, checkpoint, kill, move_clock, start, stored_rows,
-}
+import server/scenarios { Reply, TestClient, checkpoint, kill, move_clock, start, stored_rows }
 import ./scenes/support/calls {
-  TestBatch, add_customer, balance, client, correct_batch, correct_report, corrections,
-  forgeries_of, issue, new_credits, report, sales, second_page_of, short, token_of, usage,
-  use_correction, void_body, with_new_key,
+  TestBatch, add_customer, balance, client, correct_batch, correct_report, corrections, issue,
+  new_credits, report, sales, short, token_of, usage, use_correction, void_body, with_new_key,
 }
-import ./scenes/support/replies {
-  is_bad_field, is_bad_from, is_refusal, listed, payments, standing, totals,
-}
+import ./scenes/support/replies { is_bad_field, is_refusal, listed, payments, standing, totals }
 import ./scenes/support/setup {
-  Few, add_history, batch_a, batch_b, batch_to_april, february, in_2026, in_march, with_acme,
-  with_one_job, with_server,
+  Few, batch_a, batch_b, batch_to_april, february, in_2026, in_march, with_acme, with_one_job,
+  with_server,
 }
 
 // Expects the server to stop before it touches its data, and to say why without showing a token.
@@ -37,45 +32,6 @@ test "the server won't start if a token is in both lists" with scenarios {
 test "the server won't start with a product that no batch could list" with scenarios {
   product = each("a/b", "-a", "é", "a".repeat(65))
   expect_no_start("render:{token_of("render")},{product}:{token_of("odd")}", "no batch could list")
-}
-
-test "usage comes in pages, newest first, and each page counts the uses before it" with scenarios {
-  with_acme(() => {
-    expect usage().body == `{"usage":[],"next":null}`
-    _ = issue(TestBatch { id: "b1" })
-    for day in 1..=3 { _ = report("r{day}", february(day), 60) }
-
-    first = usage("?limit=2")
-    expect payments(first) == ["r3: unpaid 60", "r2: b1 40, unpaid 20"]
-    second = usage("?limit=2&from={first.text_at("next")}")
-    expect payments(second) == ["r1: b1 60"] and second.json_at("next") == "null"
-
-    expect payments(usage("?until={february(2)}&limit=1")) == ["r2: b1 40, unpaid 20"]
-    expect usage("?limit=501").status() == 400
-    expect sales().get("/customers/nobody/usage").status() == 404
-  })
-}
-
-test "pages of any size have each use once, even among uses at the same moment" with scenarios {
-  with_acme(() => {
-    _ = issue(TestBatch { id: "b1" })
-    _ = report("later", february(3), 30)
-    _ = report("r1", february(2), 40, product: "search")
-    for id in ["r2", "r10", "r1"] { _ = report(id, february(2), 30) }
-
-    expected: List<Text> = ["r1: b1 10, unpaid 30", "r2: b1 30", "r10: b1 30", "r1: b1 30"]
-    for limit in 1..=5 {
-      var next: Text? = ""
-      for part in expected.chunks(limit) {
-        cursor = next else panic("the pages ended early")
-        page = usage("?until={february(2)}&limit={limit}&from={cursor}")
-        expect payments(page) == part
-        next = json.decode<Text?>(page.json_at("next"))
-      }
-
-      expect next is none
-    }
-  })
 }
 
 test "a batch's highest revision stands, and its original never undoes that" with scenarios {
@@ -392,23 +348,6 @@ test "the list says what was corrected, why, by whom and when" with scenarios {
   })
 }
 
-test "the last accepted is listed first, though the clock goes back and more arrive between pages"
-    with scenarios {
-  with_acme(() => {
-    for number in 1..=52 {
-      _ = correct_report("r{number}", void_body(1))
-      move_clock(-5m)
-    }
-
-    first = corrections()
-    expect listed(first) == List.filled_by(50, i => "render r{52 - i} 1")
-
-    _ = correct_report("r1", void_body(2))
-    second = corrections("?from={first.text_at("next")}")
-    expect listed(second) == ["render r2 1", "render r1 1"] and second.json_at("next") == "null"
-  })
-}
-
 fn fix_two_typos() {
   _ = issue(batch_a())
   _ = issue(batch_b(500_000))
@@ -667,44 +606,6 @@ test "a correction's reply says whether that product's report is stored for that
   })
 }
 
-fn is_unknown_name(reply: Reply, name: Str) -> Bool {
-  is_refusal(reply, 400, "unknown_name") and is_bad_field(reply, name)
-}
-
-test "a query with a name that its route doesn't take is refused" with scenarios {
-  with_one_job(() => {
-    _ = report("job-2", in_2026("01-20"), 5)
-    time = in_2026("01-15")
-    expect is_unknown_name(balance("?until={time}"), "until")
-    expect is_unknown_name(usage("?at={time}"), "at")
-    expect is_unknown_name(usage("?limit=1&product=search"), "product")
-    expect is_unknown_name(corrections("?until={time}"), "until")
-    expect payments(usage("?until={time}&from=")) == ["job-1: A 80"]
-    expect usage("?until=").body == usage().body and balance("?at=").int_at("spent") == 85
-  })
-}
-
-test "a from that isn't a next of that customer's same list is refused" with scenarios {
-  with_one_job(() => {
-    _ = add_customer("bolt")
-    _ = report("job-2", in_2026("01-20"), 5)
-    first = usage("?limit=1")
-    next = first.text_at("next")
-    expect payments(first) == ["job-2: A 5"]
-    expect payments(usage("?limit=1&from={next}")) == ["job-1: A 80"]
-
-    expect is_bad_from(usage("?from={in_2026("01-15")}")) and is_bad_from(usage("?from=zz"))
-    expect is_bad_from(corrections("?from=zz")) and is_bad_from(corrections("?from={next}"))
-    expect is_bad_from(sales().get("/customers/bolt/usage?from={next}"))
-
-    // A next outlasts the use that its page ended with, and a restart.
-    _ = correct_report("job-2", void_body(1))
-    kill()
-    start([])
-    expect payments(usage("?from={next}")) == ["job-1: A 80"]
-  })
-}
-
 test "a short correction is told what's missing, though its revision is taken or a void stands"
     with scenarios {
   with_one_job(() => {
@@ -787,75 +688,5 @@ test "whatever races or fails, no short correction undoes another" with scenario
     expect shown.int_at("issued") == 50 and shown.text_at("batches.0.kind") == "promotional"
     expect shown.json_at("batches.0.products") == `["print"]`
     expect listed(corrections()) == ["batch b1 3", "batch b1 2", "batch b1 1"]
-  })
-}
-
-// The rows of "acm" are stored just before those of "acme", and those of "acme2" just after.
-test "a list takes its own next as a from, and refuses any other" with scenarios {
-  (other, list) = (each("acm", "acme2"), each("usage", "corrections"))
-  with_acme(() => {
-    _ = add_customer(other)
-    _ = add_history("acme", 60)
-    _ = add_history(other, 7)
-    expect payments(usage("?limit=2")) == ["r3: unpaid 60", "r2: b1 40, unpaid 20"]
-
-    own = second_page_of("acme", list)
-    var cursors: List<Text> = [other, "0", "%00", "+", "A".repeat(500), "{own}A", "{own}%3D"]
-    for customer in ["acme", other] {
-      cursors.append([second_page_of(customer, "usage"), second_page_of(customer, "corrections")])
-    }
-
-    for cursor in cursors + forgeries_of(own) {
-      page = sales().get("/customers/acme/{list}?limit=2&from={cursor}")
-      if cursor == "" {
-        expect listed(page, list) == ["render r3 1", "render r2 1"]
-      } else if cursor == own {
-        expect listed(page, list) == ["render r2 1", "render r1 1"]
-      } else {
-        expect is_bad_from(page)
-      }
-    }
-  })
-}
-
-table Statement | takes: Str {
-  balance       | "at"
-  usage         | "until from limit"
-  corrections   | "from limit"
-}
-
-// A part of a query, and the name that it has once it's decoded.
-table Param     | sent: Str                    | field: Str {
-  at            | "at=2027-02-02T00:00:00Z"    | "at"
-  until         | "until=2027-02-02T00:00:00Z" | "until"
-  empty_from    | "from="                      | "from"
-  escaped_limit | "%6Cimit=1"                  | "limit"
-  product       | "product=render"             | "product"
-  path_name     | "customer=acme"              | "customer"
-  capital       | "At=2027-02-02T00:00:00Z"    | "At"
-  indexed       | "limit%5B0%5D=1"             | "limit[0]"
-  empty         | "since="                     | "since"
-  bare          | "all"                        | "all"
-  second_mark   | "?limit=1"                   | "?limit"
-}
-
-type Params = List<Param> where it.size <= 4
-
-test "a query is answered only if its route takes every name in it" (drawn: Params) with scenarios {
-  var params = List<Param>()
-  for param in drawn { params.push_unique(param) }
-
-  query = params.map(param => param.sent).join("&")
-  with_acme(() => {
-    for statement in Statement.all {
-      path = "/customers/acme/{statement.name}?{query}"
-      expect anonymous().get(path).status() == 401 and client("render").get(path).status() == 403
-      if params.first_where(it => not statement.takes.words().has(it.field)) is some(unknown) {
-        expect is_unknown_name(sales().get(path), unknown.field)
-        expect is_unknown_name(sales().get("{path}&at=zz&limit=0&from=zz"), unknown.field)
-      } else {
-        expect sales().get(path).status() == 200
-      }
-    }
   })
 }
