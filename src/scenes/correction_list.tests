@@ -1,11 +1,10 @@
 // What a customer's list says of each correction. Its pages are tested in paging.tests.
-import json
 import server/scenarios { TestClient, kill, move_clock, start }
 import ./support/calls {
   TestBatch, add_customer, client, correct_batch, correct_report, corrections, issue, report, sales,
   usage, use_correction, void_body, with_new_key,
 }
-import ./support/replies { is_refusal, listed, payments, standing, totals }
+import ./support/replies { expect_pages, is_refusal, listed, payments, standing, totals }
 import ./support/setup { batch_a, batch_b, february, in_2026, in_march, with_acme }
 
 test "the list says what was corrected, why, by whom and when" with scenarios {
@@ -103,15 +102,12 @@ fn expect_seven_listed(acme: TestClient) {
   expect all.int_at("corrections.6.contents.credits") == 500
   expect all.int_at("corrections.6.original.credits") == 500_000
 
-  var next: Text? = ""
-  for part in listed(all).chunks(3) {
-    cursor = next else panic("the pages ended early")
-    page = acme.get("/customers/acme/corrections?limit=3&from={cursor}")
-    expect listed(page) == part
-    next = json.decode<Text?>(page.json_at("next"))
-  }
-
-  expect next is none
+  expect_pages(
+    listed(all),
+    3,
+    paging => acme.get("/customers/acme/corrections?{paging}"),
+    page => listed(page),
+  )
 }
 
 fn expect_refusals(acme: TestClient) {

@@ -6,6 +6,7 @@ import ./support/calls {
   TestBatch, add_customer, balance, client, correct_batch, correct_report, corrections, issue,
   report, sales, usage, use_correction, void_body,
 }
+import ./support/faults { fill_disk, race_then_retry }
 import ./support/replies { is_refusal, listed, payments, standing }
 import ./support/setup { Few, february, in_2026, in_march, with_acme, with_one_job, with_server }
 
@@ -131,8 +132,7 @@ test "while the disk is full, a correction is refused unless it's a repeat or re
     _ = issue(large)
     _ = correct_batch("b1", large.correction(1))
     _ = correct_report("first", use_correction(1, february(3), 5))
-    scenarios.main_host().edit_disk(disk => { disk.free_bytes = 0 })
-    expect any number in 0..2_000 { report("r{number}", february(3), 5).status() == 507 }
+    fill_disk()
 
     expect correct_batch("b1", large.correction(1)).status() == 200
     expect correct_report("first", use_correction(1, february(3), 5)).status() == 200
@@ -177,12 +177,7 @@ test "whatever races or fails, an acknowledged version is kept and the highest s
     with scenarios {
   with_acme(() => {
     _ = issue(TestBatch { id: "b1" })
-    replies = simulate(() => tasks.map_index(4, send_version))
-    for step, reply in replies {
-      status = send_version(step).status()
-      expect status == 200 or (status == 201 and reply.end is not :status(201))
-    }
-
+    race_then_retry(4, send_version)
     expect payments(usage()) == ["r1: b1 50, unpaid 40"]
     expect listed(corrections()).sorted() == ["batch b1 1", "render r1 1", "render r1 2"]
     expect corrections().body.count(`"credits":900`) == 2

@@ -1,7 +1,8 @@
 // Adding a customer, and replacing their key.
 import server/scenarios { as_user, kill, start }
-import ./support/calls { add_customer, report, sales, with_new_key }
-import ./support/setup { february, with_acme, with_server }
+import ./support/calls { add_customer, sales, with_new_key }
+import ./support/faults { fill_disk }
+import ./support/setup { with_acme, with_server }
 
 test "a customer is added once, and survives a crash" with scenarios {
   with_server(() => {
@@ -42,10 +43,7 @@ test "a request for a key that comes twice with one idempotency-key revokes noth
 test "a key that has leaked can be revoked while the disk is full" with scenarios {
   with_acme(() => {
     leaked = with_new_key("acme")
-
-    // Unlike `set_disk_fault(:full)`, this lets the store use the room that it had set aside.
-    scenarios.main_host().edit_disk(disk => { disk.free_bytes = 0 })
-    expect any number in 0..2_000 { report("r{number}", february(3), 5).status() == 507 }
+    fill_disk()
     expect add_customer("bolt").status() == 507 and add_customer("acme").status() == 200
 
     reply = sales().post("/customers/acme/key", "")

@@ -1,11 +1,10 @@
 // The pages of the usage and of the list of corrections, and their `next` and `from`.
-import json
 import server/scenarios { kill, move_clock, start }
 import ./support/calls {
   TestBatch, add_customer, correct_report, corrections, forgeries_of, issue, report, sales,
   second_page_of, usage, void_body,
 }
-import ./support/replies { is_bad_from, listed, payments }
+import ./support/replies { expect_pages, is_bad_from, listed, payments }
 import ./support/setup { add_history, february, in_2026, with_acme, with_one_job }
 
 test "usage comes in pages, newest first, and each page counts the uses before it" with scenarios {
@@ -34,15 +33,7 @@ test "pages of any size have each use once, even among uses at the same moment" 
 
     expected: List<Text> = ["r1: b1 10, unpaid 30", "r2: b1 30", "r10: b1 30", "r1: b1 30"]
     for limit in 1..=5 {
-      var next: Text? = ""
-      for part in expected.chunks(limit) {
-        cursor = next else panic("the pages ended early")
-        page = usage("?until={february(2)}&limit={limit}&from={cursor}")
-        expect payments(page) == part
-        next = json.decode<Text?>(page.json_at("next"))
-      }
-
-      expect next is none
+      expect_pages(expected, limit, paging => usage("?until={february(2)}&{paging}"), payments)
     }
   })
 }

@@ -3,6 +3,7 @@ import json
 import tasks
 import server/scenarios { Reply, move_clock, stored_rows }
 import ./support/calls { TestBatch, balance, client, issue, report, report_body, usage }
+import ./support/faults { race_then_retry }
 import ./support/replies { payments, totals }
 import ./support/setup { Few, february, with_acme, with_server }
 
@@ -123,17 +124,10 @@ test "a batch and reports that race each other always end the same way" with sce
   })
 }
 
-// This runs many times, each with a different fault inside `simulate`: a crash, a power loss, a
-// full disk or a failed sync.
 test "whatever fails, what was acknowledged is kept and a retry isn't counted twice"
     with scenarios {
   with_acme(() => {
-    replies = simulate(() => tasks.map_index(3, take_step))
-    for step, reply in replies {
-      status = take_step(step).status()
-      expect status == 200 or (status == 201 and reply.end is not :status(201))
-    }
-
+    race_then_retry(3, take_step)
     expect payments(usage()) == ["r2: b1 40, unpaid 20", "r1: b1 60"]
     expect totals(balance()) == [100, 0, 0, 20]
   })

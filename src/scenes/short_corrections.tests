@@ -1,11 +1,11 @@
 // Corrections that give only some of a batch's fields.
 import json
-import tasks
 import server/scenarios { Reply, kill, start }
 import ./support/calls {
   TestBatch, balance, correct_batch, correct_report, corrections, issue, new_credits, report, short,
   usage, use_correction, void_body, with_new_key,
 }
+import ./support/faults { race_then_retry }
 import ./support/replies { is_bad_field, is_refusal, listed, payments, standing, totals }
 import ./support/setup {
   batch_a, batch_b, batch_to_april, in_2026, in_march, with_acme, with_one_job,
@@ -162,12 +162,7 @@ fn send_short(step: Int) -> Reply {
 test "whatever races or fails, no short correction undoes another" with scenarios {
   with_acme(() => {
     _ = issue(TestBatch { id: "b1" })
-    replies = simulate(() => tasks.map_index(3, send_short))
-    for step, reply in replies {
-      status = send_short(step).status()
-      expect status == 200 or (status == 201 and reply.end is not :status(201))
-    }
-
+    race_then_retry(3, send_short)
     shown = balance()
     expect shown.int_at("issued") == 50 and shown.text_at("batches.0.kind") == "promotional"
     expect shown.json_at("batches.0.products") == `["print"]`

@@ -41,3 +41,22 @@ pub fn listed(page: Reply, list: Str = "corrections") -> List<Text> {
   json.decode<List<Listed>>(page.json_at(list))
     .map(it => "{it.product else "batch"} {it.id} {it.revision}")
 }
+
+// Follows `next` from a list's first page to its last, and expects the pages to have these rows,
+// `limit` at a time. `get_page` is given the paging part of the query.
+pub fn expect_pages<E>(
+  expected: [Text],
+  limit: Int,
+  get_page: fn(Str) -> Reply,
+  rows_of: fn(Reply) -> List<Text> fails E,
+) {
+  var next: Text? = ""
+  for part in expected.chunks(limit) {
+    cursor = next else panic("the pages ended early")
+    page = get_page("limit={limit}&from={cursor}")
+    expect rows_of(page) == part
+    next = json.decode<Text?>(page.json_at("next"))
+  }
+
+  expect next is none
+}
