@@ -170,73 +170,69 @@ test "whatever races or fails, no short correction undoes another" with scenario
   })
 }
 
-fn correct_one_field_at_a_time() {
-  _ = issue(batch_a())
-  _ = issue(batch_b(5_000))
-  _ = report("r1", in_2026("01-10"), 60)
-  _ = report("r2", in_2026("02-10"), 70)
-  _ = report("s1", in_2026("02-15"), 20, product: "search")
-
-  others = ["kind", "starts_at", "expires_at", "products"]
-  before = others.map(field => in_march().json_at("batches.1.{field}"))
-  expect standing(correct_batch("B", new_credits(1, 500))) == (201, 1)
-  expect listed(in_march(), "batches") == ["batch A 0", "batch B 1"]
-  expect others.map(field => in_march().json_at("batches.1.{field}")) == before
-  expect in_march().int_at("issued") == 600 and totals(in_march()) == [150, 40, 410, 0]
-
-  extension = `{"revision": 1, "reason": "two more months", "expires_at": "2026-04-01T00:00:00Z"}`
-  expect standing(correct_batch("A", extension)) == (201, 1)
-  expect payments(usage()) == ["s1: B 20", "r2: A 40, B 30", "r1: A 60"]
-  expect totals(in_march()) == [150, 0, 450, 0]
-  expect in_march().json_at("next_lapse")
-    == `{"at":"2026-07-01T00:00:00.000Z","credits":450,"batches":["B"]}`
-
-  expect standing(correct_batch("B", short(2, [("products", `["render"]`)]))) == (201, 2)
-  expect in_march().int_at("batches.1.issued") == 500
-  expect payments(usage()) == ["s1: unpaid 20", "r2: A 40, B 30", "r1: A 60"]
-  expect in_march().int_at("issued") == 600 and totals(in_march()) == [130, 0, 470, 20]
-}
-
-fn expect_no_more_changes() {
-  shown = (in_march().body, corrections().body)
-  in_full = TestBatch { ..batch_b(500), products: ["search", "render"] }
-  expect standing(correct_batch("B", new_credits(1, 500))) == (200, 2)
-  expect standing(correct_batch("B", in_full.correction(1))) == (200, 2)
-  expect is_refusal(correct_batch("B", new_credits(1, 501)), 409, "revision_reused")
-
-  for body in [
-    short(2, [("starts_at", json.quote(in_2026("04-01")))]),
-    short(2, []),
-    short(2, [("credits", "80"), ("kind", "null")]),
-    short(2, [("void", "true"), ("credits", "80")]),
-  ] {
-    expect correct_batch("A", body).status() == 400
-  }
-
-  expect correct_report("r1", new_credits(1, 80)).status() == 400
-  expect correct_batch("Z", new_credits(1, 80)).status() == 404
-  expect (in_march().body, corrections().body) == shown and listed(corrections()).size == 3
-}
-
-fn void_and_restore_in_full() {
-  expect correct_batch("A", void_body(2)).status() == 201
-  expect correct_batch("A", new_credits(3, 80)).status() == 400
-  restored = TestBatch { ..batch_a(), credits: 80, expires_at: in_2026("04-01") }
-  expect correct_batch("A", restored.correction(3)).status() == 201
-  expect payments(usage()) == ["s1: unpaid 20", "r2: A 20, B 50", "r1: A 60"]
-  expect in_march().int_at("issued") == 580 and totals(in_march()) == [130, 0, 450, 20]
-}
-
 test "batches are corrected without retyping them, and the list shows each whole" with scenarios {
   with_acme(() => {
     acme = with_new_key("acme")
-    correct_one_field_at_a_time()
-    expect_no_more_changes()
-    void_and_restore_in_full()
-    shown = in_march().body
+
+    // Two batches are corrected, one field at a time.
+    _ = issue(batch_a())
+    _ = issue(batch_b(5_000))
+    _ = report("r1", in_2026("01-10"), 60)
+    _ = report("r2", in_2026("02-10"), 70)
+    _ = report("s1", in_2026("02-15"), 20, product: "search")
+
+    others = ["kind", "starts_at", "expires_at", "products"]
+    before = others.map(field => in_march().json_at("batches.1.{field}"))
+    expect standing(correct_batch("B", new_credits(1, 500))) == (201, 1)
+    expect listed(in_march(), "batches") == ["batch A 0", "batch B 1"]
+    expect others.map(field => in_march().json_at("batches.1.{field}")) == before
+    expect in_march().int_at("issued") == 600 and totals(in_march()) == [150, 40, 410, 0]
+
+    extension = `{"revision": 1, "reason": "two more months", "expires_at": "2026-04-01T00:00:00Z"}`
+    expect standing(correct_batch("A", extension)) == (201, 1)
+    expect payments(usage()) == ["s1: B 20", "r2: A 40, B 30", "r1: A 60"]
+    expect totals(in_march()) == [150, 0, 450, 0]
+    expect in_march().json_at("next_lapse")
+      == `{"at":"2026-07-01T00:00:00.000Z","credits":450,"batches":["B"]}`
+
+    expect standing(correct_batch("B", short(2, [("products", `["render"]`)]))) == (201, 2)
+    expect in_march().int_at("batches.1.issued") == 500
+    expect payments(usage()) == ["s1: unpaid 20", "r2: A 40, B 30", "r1: A 60"]
+    expect in_march().int_at("issued") == 600 and totals(in_march()) == [130, 0, 470, 20]
+
+    // Repeats and refusals change nothing.
+    shown = (in_march().body, corrections().body)
+    in_full = TestBatch { ..batch_b(500), products: ["search", "render"] }
+    expect standing(correct_batch("B", new_credits(1, 500))) == (200, 2)
+    expect standing(correct_batch("B", in_full.correction(1))) == (200, 2)
+    expect is_refusal(correct_batch("B", new_credits(1, 501)), 409, "revision_reused")
+
+    for body in [
+      short(2, [("starts_at", json.quote(in_2026("04-01")))]),
+      short(2, []),
+      short(2, [("credits", "80"), ("kind", "null")]),
+      short(2, [("void", "true"), ("credits", "80")]),
+    ] {
+      expect correct_batch("A", body).status() == 400
+    }
+
+    expect correct_report("r1", new_credits(1, 80)).status() == 400
+    expect correct_batch("Z", new_credits(1, 80)).status() == 404
+    expect (in_march().body, corrections().body) == shown and listed(corrections()).size == 3
+
+    // Only a full correction brings back a void batch.
+    expect correct_batch("A", void_body(2)).status() == 201
+    expect correct_batch("A", new_credits(3, 80)).status() == 400
+    restored = TestBatch { ..batch_a(), credits: 80, expires_at: in_2026("04-01") }
+    expect correct_batch("A", restored.correction(3)).status() == 201
+    expect payments(usage()) == ["s1: unpaid 20", "r2: A 20, B 50", "r1: A 60"]
+    expect in_march().int_at("issued") == 580 and totals(in_march()) == [130, 0, 450, 20]
+
+    // The balance survives a crash, and the list shows each batch whole.
+    before_crash = in_march().body
     kill()
     start([])
-    expect in_march().body == shown
+    expect in_march().body == before_crash
 
     all = acme.get("/customers/acme/corrections")
     expect listed(all) == ["batch A 3", "batch A 2", "batch B 2", "batch A 1", "batch B 1"]
