@@ -1,8 +1,10 @@
 // What a balance shows, and how late reports and batches rework the payments.
 import server/scenarios { move_clock }
-import ./support/calls { TestBatch, add_customer, balance, issue, report, sales, usage }
+import ./support/calls {
+  TestBatch, add_customer, balance, correct_batch, issue, report, sales, short, usage,
+}
 import ./support/replies { payments, totals }
-import ./support/setup { february, with_acme }
+import ./support/setup { batch_to_april, february, in_2026, in_march, with_acme }
 
 test "a balance shows each batch, and what will lapse next" with scenarios {
   with_acme(() => {
@@ -78,5 +80,33 @@ test "a late report reworks what paid for the uses after it" with scenarios {
 
     _ = report("r1", february(5), 30)
     expect payments(usage()) == reworked
+  })
+}
+
+test "case matters in a product's name, and in the order of uses at one moment" with scenarios {
+  with_acme(() => {
+    _ = issue(TestBatch { ..batch_to_april(100), products: ["Render", "Render"] })
+    expect in_march().json_at("batches.0.products") == `["Render"]`
+    _ = report("r1", in_2026("01-10"), 60)
+    expect (in_march().int_at("available"), in_march().int_at("unpaid")) == (100, 60)
+
+    _ = correct_batch("A", short(1, [("products", `["render"]`)]))
+    expect (in_march().int_at("available"), in_march().int_at("unpaid")) == (40, 0)
+
+    expect report("R1", in_2026("01-10"), 60).status() == 201
+    expect payments(usage()) == ["r1: A 40, unpaid 20", "R1: A 60"]
+  })
+}
+
+test "a use that's dated a little ahead is in the usage before it's in the balance" with scenarios {
+  with_acme(() => {
+    _ = issue(TestBatch { ..batch_to_april(100), expires_at: "2100-01-01T00:00:00Z" })
+    soon = "2027-03-01T09:04:00Z"
+    expect report("r1", soon, 100).status() == 201
+    expect payments(usage()) == ["r1: A 100"]
+
+    (now, then) = (balance(), balance("?at={soon}"))
+    expect (now.int_at("spent"), now.int_at("available")) == (0, 100)
+    expect (then.int_at("spent"), then.int_at("available")) == (100, 0)
   })
 }

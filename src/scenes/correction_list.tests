@@ -1,9 +1,11 @@
 // What a customer's list says of each correction. Its pages are tested in paging.tests.
 import server/scenarios { move_clock }
 import ./support/calls {
-  TestBatch, correct_batch, correct_report, corrections, issue, sales, use_correction, void_body,
+  TestBatch, client, correct_batch, correct_report, corrections, issue, new_credits, sales,
+  use_correction, void_body,
 }
-import ./support/setup { february, with_acme }
+import ./support/replies { is_refusal, listed }
+import ./support/setup { batch_to_april, february, with_acme }
 
 test "the list says what was corrected, why, by whom and when" with scenarios {
   with_acme(() => {
@@ -31,5 +33,23 @@ test "the list says what was corrected, why, by whom and when" with scenarios {
 
     for limit in [0, 501] { expect corrections("?limit={limit}").status() == 400 }
     expect sales().get("/customers/nobody/corrections").status() == 404
+  })
+}
+
+test "a reason is kept as it was sent, and a colleague's repeat isn't listed" with scenarios {
+  with_acme(() => {
+    _ = issue(batch_to_april(100))
+    expect correct_batch("A", new_credits(1, 80, reason: " ")).status() == 201
+    received_at = corrections().text_at("corrections.0.received_at")
+
+    move_clock(1h)
+    (sue, path) = (client("sue"), "/customers/acme/batches/A/corrections")
+    expect sue.post(path, new_credits(1, 80, reason: " ")).status() == 200
+    expect is_refusal(sue.post(path, new_credits(1, 80, reason: "  ")), 409, "revision_reused")
+
+    page = corrections()
+    expect listed(page) == ["batch A 1"]
+    expect page.text_at("corrections.0.reason") == " " and page.text_at("corrections.0.by") == "sam"
+    expect page.text_at("corrections.0.received_at") == received_at
   })
 }

@@ -103,3 +103,18 @@ test "a list takes its own next as a from, and refuses any other" with scenarios
     }
   })
 }
+
+// A caller may keep a next for good, so a new release has to read these just as they are.
+test "a next that an earlier release gave still works" with scenarios {
+  with_acme(() => {
+    _ = add_history("acme", 60)
+    for (list, next) in [
+      ("usage", "WyIyMDI3LTAyLTAzVDAwOjAwOjAwLjAwMFoiLCJyZW5kZXIiLCJyMyJd.39169277"),
+      ("corrections", "Mg.71794256"),
+    ] {
+      expect second_page_of("acme", list) == next
+      page = sales().get("/customers/acme/{list}?from={next}")
+      expect listed(page, list) == ["render r2 1", "render r1 1"]
+    }
+  })
+}

@@ -2,7 +2,7 @@
 import server/scenarios { Reply, anonymous }
 import ./support/calls { balance, client, corrections, report, sales, usage }
 import ./support/replies { is_bad_field, is_refusal, payments }
-import ./support/setup { in_2026, with_acme, with_one_job }
+import ./support/setup { in_2026, with_acme, with_one_job, with_server }
 
 fn is_unknown_name(reply: Reply, name: Str) -> Bool {
   is_refusal(reply, 400, "unknown_name") and is_bad_field(reply, name)
@@ -60,5 +60,20 @@ test "a query is answered only if its route takes every name in it" (drawn: Para
         expect sales().get(path).status() == 200
       }
     }
+  })
+}
+
+test "an unknown name is refused before an unknown customer, and a bad from after" with scenarios {
+  with_server(() => {
+    expect sales().get("/customers/nobody/usage?from=zz").status() == 404
+    expect sales().get("/customers/nobody/corrections?from=zz").status() == 404
+    expect is_unknown_name(sales().get("/customers/nobody/usage?x=1"), "x")
+  })
+}
+
+test "an empty name in a query is refused with no field" with scenarios {
+  with_acme(() => {
+    refusal = usage("?=x")
+    expect is_refusal(refusal, 400, "unknown_name") and not refusal.body.contains(`"field"`)
   })
 }

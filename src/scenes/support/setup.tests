@@ -7,7 +7,7 @@ import ./calls {
 
 pub fn with_server(scene: fn()) {
   tokens = [
-    "SALES_TOKENS=sam:{token_of("sam")}",
+    "SALES_TOKENS=sam:{token_of("sam")},sue:{token_of("sue")}",
     "PRODUCT_TOKENS=render:{token_of("render")},search:{token_of("search")}",
   ]
 
