@@ -1,17 +1,4 @@
-import ./wallet { Batch }
-
-fn day(number: Int) -> Moment { Moment.epoch() + 24h * number }
-
-// A batch of 10 credits.
-fn holding(id: Str, starts: Int, expires: Int, spent: Int) -> Holding {
-  products = Set.of<Text>(["render"])
-  (starts_at, expires_at) = (day(starts), day(expires))
-  Holding {
-    id,
-    batch: Batch { kind: :purchased, credits: 10, starts_at, expires_at, products },
-    spent,
-  }
-}
+import ./fixtures { day, holding }
 
 fn balance_at(wallet: Wallet, at: Moment) -> Balance { Balance.of(wallet, at, _ => 0) }
 

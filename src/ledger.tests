@@ -1,20 +1,4 @@
-import ./state { Customer }
-
-fn day(number: Int) -> Moment { Moment.epoch() + 24h * number }
-
-fn state_with_customers() -> State {
-  var state = State {}
-  for id in ["acme", "acme2"] {
-    state.customers.insert(id, Customer { added_by: "sales:sam" })
-  }
-
-  state
-}
-
-fn example_batch() -> Batch {
-  products = Set.of<Text>(["render"])
-  Batch { kind: :purchased, credits: 10, starts_at: day(1), expires_at: day(9), products }
-}
+import ./fixtures { day, example_batch, state_with_customers }
 
 test "a customer has at most 2,000 batches" {
   var state = state_with_customers()

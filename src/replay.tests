@@ -3,8 +3,8 @@
 import random
 import ./balance { Balance }
 import ./checkpoints
+import ./fixtures { day, state_with_customers }
 import ./ledger
-import ./state { Customer }
 import ./statements
 import ./versions { Contents, Correction, ShortCorrection, Subject }
 import ./wallet { Batch, Kind }
@@ -46,17 +46,6 @@ data Short {
 }
 
 type Event = original(Sent) | revised(Revised) | short(Short) | checkpoint(Who, Few)
-
-fn day(number: Int) -> Moment { Moment.epoch() + 24h * number }
-
-fn empty_state() -> State {
-  var state = State {}
-  for who in Who.all {
-    state.customers.insert(who.name, Customer { added_by: "sales:sam" })
-  }
-
-  state
-}
 
 fn Sent.subject(self) -> Subject {
   match self {
@@ -356,7 +345,7 @@ fn events_of(steps: [Step]) -> List<Event> {
 }
 
 test "after each event, the ledger agrees with the model" (steps: Steps) {
-  var state = empty_state(), model = Model {}
+  var state = state_with_customers(), model = Model {}
   for event in events_of(steps) {
     expect apply(edit state, event) == model.apply(event)
     expect_agreement(state, model)
@@ -390,7 +379,7 @@ test "a correction reworks the payments, though every use has a checkpoint" {
   events.grow_by(7, :checkpoint(:acme, 1))
   events.push(:revised(Revised { sent, revision: 1, is_void, is_typo: true }))
 
-  var state = empty_state(), model = Model {}
+  var state = state_with_customers(), model = Model {}
   for event in events { expect apply(edit state, event) == model.apply(event) }
 
   expect_agreement(state, model)
@@ -401,12 +390,12 @@ test "a correction reworks the payments, though every use has a checkpoint" {
 }
 
 test "the same events give the same balances, shuffled and repeated" (steps: Steps, seed: u32) {
-  var in_order = empty_state(), accepted = List<Event>()
+  var in_order = state_with_customers(), accepted = List<Event>()
   for event in events_of(steps) {
     if apply(edit in_order, event) is not none { accepted.push(event) }
   }
 
-  var shuffled = empty_state(), arrivals = accepted + accepted, rng = random.new(seed)
+  var shuffled = state_with_customers(), arrivals = accepted + accepted, rng = random.new(seed)
   rng.shuffle(edit arrivals)
 
   // Only a correction that comes before its batch is refused, or a short one that comes before the
@@ -470,7 +459,9 @@ test "in every order, short corrections that are sent until they're accepted end
     :short(Short { ..short, revision: 4, is_promotional: true, only_for: some(Product.search) }),
   ]
 
-  var state = empty_state(), model = Model {}, arrivals: List<Event> = [:original(:issued(batch))]
+  var state = state_with_customers()
+  var model = Model {}
+  var arrivals: List<Event> = [:original(:issued(batch))]
   while not unsent.is_empty() { arrivals.push(unsent.remove(each(0..unsent.size))) }
 
   for event in arrivals.repeat(4) { expect apply(edit state, event) == model.apply(event) }

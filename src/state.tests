@@ -1,16 +1,9 @@
 // These tests break each rule in `State.rules` on purpose. The routes never do, so nothing else
 // would notice if a rule were weakened or removed.
-
-fn day(number: Int) -> Moment { Moment.epoch() + 24h * number }
-
-fn example_batch() -> Batch {
-  products = Set.of<Text>(["render"])
-  Batch { kind: :purchased, credits: 10, starts_at: day(1), expires_at: day(9), products }
-}
+import ./fixtures { day, example_batch, state_with_customers }
 
 fn example_state() -> State {
-  var state = State {}
-  state.customers.insert("acme", Customer { added_by: "sales:sam" })
+  var state = state_with_customers()
   state.batches.insert(("acme", "b1"), example_batch())
   state.usage.insert(("acme", day(2), "render", "r1"), 3)
   state.checkpoints.insert(("acme", day(2), "render", "r1"), Checkpoint {})
@@ -56,7 +49,7 @@ test "no checkpoint misses a late use" {
 
 test "no checkpoint misses a backdated batch" {
   starts = each(1, 2, 3)
-  batch = Batch { ..example_batch(), starts_at: day(starts) }
+  batch = example_batch(starts)
   expect is_allowed(state => state.batches.insert(("acme", "b2"), batch)) == (starts > 2)
 }
 

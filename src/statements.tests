@@ -1,4 +1,4 @@
-import ./state { Customer }
+import ./fixtures { day, state_with_customers }
 import ./wallet { Use }
 
 // The world is tiny, so that times and ids often tie. "acm" and "acme2" are stored next to "acme".
@@ -9,8 +9,6 @@ type Few = Int where 1 <= it <= 4
 
 data Used { customer: Who, day: Day, product: Product, id: Few }
 type Reports = List<Used> where it.size <= 30
-
-fn day(number: Int) -> Moment { Moment.epoch() + 24h * number }
 
 fn Used.key(self) -> UseKey { (@customer.name, day(@day), @product.name, "d{@day}r{@id}") }
 
@@ -26,11 +24,7 @@ test "each page has the newest uses that are left, even as reports arrive betwee
   until: Day?,
   limit: Few,
 ) {
-  var state = State {}, reported = copy at_first[..], to_come = copy later[..]
-  for who in Who.all {
-    state.customers.insert(who.name, Customer { added_by: "sales:sam" })
-  }
-
+  var state = state_with_customers(), reported = copy at_first[..], to_come = copy later[..]
   for use in reported { use.add_to(edit state) }
 
   var from = "", last_shown: UseKey? = none

@@ -1,13 +1,4 @@
-fn day(number: Int) -> Moment { Moment.epoch() + 24h * number }
-
-// A batch of 10 credits for rendering.
-fn holding(id: Str, starts: Int, expires: Int, kind: Kind = :purchased) -> Holding {
-  products = Set.of<Text>(["render"])
-  Holding {
-    id,
-    batch: Batch { kind, credits: 10, starts_at: day(starts), expires_at: day(expires), products },
-  }
-}
+import ./fixtures { day, holding }
 
 // Pays for a use, and says what paid, as in "a 10, unpaid 2".
 fn Wallet.try_use(edit self, credits: Credits, used_at: Moment, product: Str = "render") -> Text {

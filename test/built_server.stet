@@ -1,4 +1,4 @@
-// What the scripts here have in common: starting the built server, and calling it.
+// What the scripts here have in common: starting the built server, calling it and stopping it.
 import exec
 import format { Flat }
 import json { Json }
@@ -42,6 +42,10 @@ pub fn start(product: Str, more_settings: List<exec.Variable> = []) -> exec.Chil
   :started(server) = exec.start(program, options) else panic("the server didn't start")
   if Exec.stream(server, :output)?.next() is none { panic("the server didn't start") }
   server
+}
+
+pub fn stop_cleanly(server: exec.Child) {
+  if exec.stop(server, :term, 10s) is not :exited(0) { panic("the server didn't stop cleanly") }
 }
 
 pub fn client(token: Str) -> web.Client {

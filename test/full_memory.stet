@@ -7,7 +7,7 @@ import tasks
 import web
 import ./built_server {
   Batch, BatchCorrection, Named, NewBatch, PaidUse, Report, UsagePage, client, product_token,
-  sales_token, start, timed,
+  sales_token, start, stop_cleanly, timed,
 }
 
 const batch_count = 1_999  // so that one more can be issued
@@ -157,5 +157,5 @@ fn main() {
     timed("reading after a {status}", () => callers.check_reads(expected))
   }
 
-  if exec.stop(server, :term, 10s) is not :exited(0) { panic("the server didn't stop cleanly") }
+  stop_cleanly(server)
 }

@@ -8,7 +8,7 @@ import tasks
 import web
 import ./built_server {
   Batch, BatchCorrection, Named, NewBatch, Report, UsagePage, client, product_token, sales_token,
-  start, timed,
+  start, stop_cleanly, timed,
 }
 
 const batch_count = 2_000
@@ -121,5 +121,5 @@ fn main() {
     if page.any(it => it.contents.products != it.original.products) { panic("a lost product") }
   })
 
-  if exec.stop(server, :term, 10s) is not :exited(0) { panic("the server didn't stop cleanly") }
+  stop_cleanly(server)
 }
