@@ -9,9 +9,10 @@ import ./checkpoints
 import ./corrections { Void }
 import ./ledger
 import ./name { Name }
+import ./row_keys { Subject, batch_subject }
 import ./state { State, database, without_idempotency_key }
 import ./timestamp { Timestamp }
-import ./versions { Correction, Reason, Revision, ShortCorrection, Subject }
+import ./versions { Correction, Reason, Revision, ShortCorrection }
 import ./wallet { Batch, Credits, Kind }
 
 pub fn add_routes(edit router: http.Router<Text>) {
@@ -112,7 +113,7 @@ fn correct(
   id: Name,
   sent: BatchCorrection,
 ) -> Response {
-  subject = versions.batch_subject(customer, id)
+  subject = batch_subject(customer, id)
   author = without_idempotency_key(sales.caller)
 
   // Each form has its own write, since the rules' proofs get lost in one that may take either.

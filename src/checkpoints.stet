@@ -7,7 +7,8 @@ import server/store
 import ./key_order
 import ./meaning { has_discarded, is_sound }
 import ./replay
-import ./state { State, UseKey, database }
+import ./row_keys { UseKey }
+import ./state { State, database }
 import ./wallet { Credits }
 
 const uses_between_checkpoints = 1_000

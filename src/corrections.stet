@@ -3,8 +3,9 @@ import error
 import json { Json }
 import server/http { Response }
 import ./ledger { Outcome }
+import ./row_keys { Subject, is_batch }
 import ./state { State }
-import ./versions { Revision, Subject }
+import ./versions { Revision }
 
 pub type Void = Bool where it, "must be true, or left out"
 
@@ -19,7 +20,7 @@ data Receipt is Json { id: Text, revision: Revision, standing: Int, reported: Bo
 pub fn receipt(state: State, subject: Subject, revision: Revision, outcome: Outcome) -> Response {
   (_, _, id) = subject
   standing = versions.standing_revision(state, subject)
-  reported: Bool? = if versions.is_batch(subject) {
+  reported: Bool? = if is_batch(subject) {
     none
   } else {
     versions.original(state, subject) is not none

@@ -6,9 +6,10 @@ import ./access { Viewer }
 import ./ledger
 import ./paging { Listing }
 import ./queries
+import ./row_keys { CorrectionKey, Subject, is_batch }
 import ./state { State, database }
 import ./statements { PageSize, usual_page_size }
-import ./versions { Contents, CorrectionKey, Subject, is_batch }
+import ./versions { Contents }
 import ./wallet { Batch, Credits, Kind }
 
 pub fn add_routes(edit router: http.Router<Text>) {
@@ -125,11 +126,12 @@ fn corrections_of(state: State, customer: Str, query: CorrectionsQuery) -> Corre
 }
 
 fn entry_of(state: State, customer: Str, key: CorrectionKey) -> Entry {
+  (owner, product, id, revision) = key
+
   // This is tested on each call, since a proof doesn't know which rows are on a page of an index.
-  require key.0 == customer
+  if owner != customer { panic("a page has only its own customer's keys") }
 
   accepted = state.corrections.get(key) else panic("a page has only stored keys")
-  (_, product, id, revision) = key
   subject: Subject = (customer, product, id)
   Entry {
     of: if is_batch(subject) { :batch } else { :report },

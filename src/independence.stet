@@ -5,12 +5,13 @@ import ./balance { Balance }
 import ./ledger
 import ./meaning { has_same_rows, is_sound }
 import ./replay
+import ./row_keys { BatchKey, CorrectionKey, Subject, UseKey }
 import ./standing {
   highest_stand, original_batch, original_use, revision_of, standing_batch, standing_use,
 }
-import ./state { AcceptedCorrection, State, UseKey }
+import ./state { AcceptedCorrection, State }
 import ./statements
-import ./versions { Correction, CorrectionKey, ShortCorrection, Subject }
+import ./versions { Correction, ShortCorrection }
 import ./wallet { Batch, Credits, Use }
 
 type Reply = shown(Balance) | refused(error.Error)
@@ -89,7 +90,7 @@ spec fn Arrival.is_in(self, state: State) -> Bool {
   }
 }
 
-spec fn Arrival.is_batch(self, key: (Text, Text), row: Batch?) -> Bool {
+spec fn Arrival.is_batch(self, key: BatchKey, row: Batch?) -> Bool {
   self is :batch(customer, id, batch)
     and key == (customer, id)
     and row is some(stored)
@@ -119,7 +120,7 @@ spec fn Arrival.is_correction(self, key: CorrectionKey, row: AcceptedCorrection?
 spec fn has_received(now: State, was: State, arrivals: [Arrival]) -> Bool {
   identical(now.customers, was.customers)
     and every arrival in arrivals { arrival.is_in(now) }
-    and every key: (Text, Text) {
+    and every key: BatchKey {
       identical(original_batch(now, key), original_batch(was, key))
         or (original_batch(was, key) is none
           and any arrival in arrivals { arrival.is_batch(key, original_batch(now, key)) })

@@ -1,7 +1,7 @@
 // Lemmas that the store's `from`, `through`, `before` and `after` compare a use's keys as `<` does.
 // They rest on what the library says of those calls, which key_order.tests tries.
 import server/store
-import ./state { UseKey }
+import ./row_keys { UseKey }
 
 // A range may end at a whole key, or at just its customer and time.
 pub spec fn at_key(key: UseKey) -> store.Prefix<UseKey> { key }

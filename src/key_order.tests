@@ -9,17 +9,21 @@ fn expect_ranges(bound: UseKey, key: UseKey) {
   expect (state.usage.all().from(bound).keys() == [key]) == (key >= bound)
   expect (state.usage.all().after(bound).keys() == [key]) == (key > bound)
 
-  moment = (bound.0, bound.1)
-  expect (state.usage.all().through(moment).keys() == [key]) == ((key.0, key.1) <= moment)
-  expect (state.usage.all().from(moment).count() == 1) == ((key.0, key.1) >= moment)
+  ((customer, at, ..), (owner, used_at, ..)) = (bound, key)
+  moment = (customer, at)
+  expect (state.usage.all().through(moment).keys() == [key]) == ((owner, used_at) <= moment)
+  expect (state.usage.all().from(moment).count() == 1) == ((owner, used_at) >= moment)
 }
 
 test "ranges compare keys as < does" (bound: UseKey, other: UseKey) {
+  (customer, used_at, product, _) = bound
+  (_, other_time, other_product, other_id) = other
+
   // A later part only matters if the earlier ones tie.
   expect_ranges(bound, other)
-  expect_ranges(bound, (bound.0, other.1, other.2, other.3))
-  expect_ranges(bound, (bound.0, bound.1, other.2, other.3))
-  expect_ranges(bound, (bound.0, bound.1, bound.2, other.3))
+  expect_ranges(bound, (customer, other_time, other_product, other_id))
+  expect_ranges(bound, (customer, used_at, other_product, other_id))
+  expect_ranges(bound, (customer, used_at, product, other_id))
   expect_ranges(bound, bound)
 }
 

@@ -2,15 +2,15 @@
 import error
 import ./checkpoints
 import ./meaning { is_sound }
+import ./row_keys {
+  Subject, batch_subject, correction_key, is_batch, no_product, report_subject, use_key,
+}
 import ./standing {
   batch_at, comes_to, has_same_originals, has_short, highest_stand, original_batch, original_use,
   void_count,
 }
 import ./state { AcceptedCorrection, Corrected, State }
-import ./versions {
-  Contents, Correction, Revision, ShortCorrection, Subject, batch_subject, correction_key,
-  no_product,
-}
+import ./versions { Contents, Correction, Revision, ShortCorrection }
 import ./wallet { Batch, Use }
 
 // Working out a balance goes through all of a customer's batches, expired or not.
@@ -117,7 +117,7 @@ pub fn record(edit state: State, customer: Str, id: Str, use: Use) -> Outcome {
   }
 
   check_customer(state, customer)
-  subject: Subject = (customer, use.product, id)
+  subject = report_subject(customer, use.product, id)
   contents = Contents.report(use.used_at, use.credits)
   if versions.original(state, subject) is some(first) {
     if first == contents { return :repeated }
@@ -187,7 +187,7 @@ pub fn correct(
   }
 
   original = versions.original(state, subject)
-  if versions.is_batch(subject) and original is none { fail no_such_batch() }
+  if is_batch(subject) and original is none { fail no_such_batch() }
 
   contents = correction.contents.map(sent => sent.to_store())
   position = state.corrections.count_under(customer)
@@ -315,7 +315,7 @@ fn version_before(state: State, subject: Subject, revision: Revision) -> Content
 fn enter(edit state: State, subject: Subject, contents: Contents) {
   claim if is_sound(old state) { is_sound(state) }
 
-  (customer, product, id) = subject
+  (customer, _, id) = subject
   match contents {
     :batch(batch) => {
       state.batches.insert((customer, id), batch)
@@ -325,10 +325,10 @@ fn enter(edit state: State, subject: Subject, contents: Contents) {
       }
     }
     :report(used_at, credits) => {
-      state.usage.insert((customer, used_at, product, id), credits)
+      state.usage.insert(use_key(subject, used_at), credits)
       checkpoints.discard_from(edit state, customer, used_at)
       proof if is_sound(old state) {
-        meaning.sound_after_use(old state, state, (customer, used_at, product, id))
+        meaning.sound_after_use(old state, state, use_key(subject, used_at))
       }
     }
   }
@@ -338,7 +338,7 @@ fn enter(edit state: State, subject: Subject, contents: Contents) {
 fn withdraw(edit state: State, subject: Subject) {
   claim if is_sound(old state) { is_sound(state) }
 
-  (customer, product, id) = subject
+  (customer, _, id) = subject
   contents = versions.standing_contents(state, subject) else return
   match contents {
     :batch(batch) => {
@@ -349,10 +349,10 @@ fn withdraw(edit state: State, subject: Subject) {
       }
     }
     :report(used_at, _) => {
-      state.usage.remove((customer, used_at, product, id))
+      state.usage.remove(use_key(subject, used_at))
       checkpoints.discard_from(edit state, customer, used_at)
       proof if is_sound(old state) {
-        meaning.sound_after_use(old state, state, (customer, used_at, product, id))
+        meaning.sound_after_use(old state, state, use_key(subject, used_at))
       }
     }
   }

@@ -19,7 +19,7 @@ test "each batch counts once toward the 2,000, void or not, and can be corrected
 
   _ = correct(edit state, batch_subject("acme", "0"), void, "sam", day(5))
   _ = correct(edit state, batch_subject("acme", "1"), restored, "sam", day(5))
-  _ = correct(edit state, ("acme", "render", "r1"), void, "render", day(5))
+  _ = correct(edit state, report_subject("acme", "render", "r1"), void, "render", day(5))
   expect issue(edit state, "acme", "last", example_batch()) == :added
   expect issue(edit state, "acme", "0", example_batch()) == :repeated
   for correction in [void, restored] {

@@ -3,10 +3,11 @@
 part proofs/meaning, proofs/soundness
 
 import server/store
-import ./state { Checkpoint, State, UsageIndexes, UseKey }
+import ./row_keys { BatchKey, UseKey }
+import ./state { Checkpoint, State, UsageIndexes }
 import ./wallet { Batch, Credits, Holding, Use, Wallet, goes_before, payers, share_of, usable }
 
-pub type Batches = store.Table<(Text, Text), Batch>
+pub type Batches = store.Table<BatchKey, Batch>
 pub type Usage = store.Table<UseKey, Credits, store.InMemory, UsageIndexes>
 pub type Checkpoints = store.Table<UseKey, Checkpoint>
 

@@ -7,8 +7,9 @@ import ./meaning {
   after_uses, as_use, has_paid, is_sound, is_through, issued_to, sums_up, uses_before, uses_through,
   uses_until,
 }
+import ./row_keys { UseKey, use_subject }
 import ./standing
-import ./state { Checkpoint, State, UseKey }
+import ./state { Checkpoint, State }
 import ./versions { standing_revision }
 import ./wallet { Credits, Holding, Use, Wallet, is_eligible, payers }
 
@@ -88,11 +89,12 @@ pub fn checkpoint_through(state: State, last: UseKey) -> Checkpoint {
   spec uses = uses_through(state.usage, last)
   claim if is_sound(state) { sums_up(result, issued_to(state.batches, last.0), uses) }
 
-  wallet = wallet_through(state, last.0, last)
+  (customer, ..) = last
+  wallet = wallet_through(state, customer, last)
   checkpoint = checkpoint_of(wallet)
   proof if is_sound(state) {
-    meaning.wallet_ids_differ(wallet, state.batches, last.0, uses)
-    meaning.checkpoint_sums_up(checkpoint, wallet, state.batches, last.0, uses)
+    meaning.wallet_ids_differ(wallet, state.batches, customer, uses)
+    meaning.checkpoint_sums_up(checkpoint, wallet, state.batches, customer, uses)
   }
 
   checkpoint
@@ -181,7 +183,7 @@ pub fn paid_uses(state: State, first: UseKey, last: UseKey) -> List<PaidUse> {
     }
   }
 
-  customer = first.0
+  (customer, ..) = first
   proof key_order.range_ends_at_key(first)
   proof key_order.range_ends_at_key(last)
   previous = previous_use(state, first)
@@ -245,8 +247,8 @@ pub fn paid_uses(state: State, first: UseKey, last: UseKey) -> List<PaidUse> {
 
     use = use_of(key, row.value())
     spec was = wallet
-    revision = standing_revision(state, (customer, use.product, key.3))
-    shown = pay_and_show(edit wallet, key.3, revision, use)
+    (.., id) = key
+    shown = pay_and_show(edit wallet, id, standing_revision(state, use_subject(key)), use)
     proof if is_sound(state) {
       meaning.one_more_use(state.usage, done, key, use.credits)
       meaning.pays_one_more(was, wallet, issued, uses_through(state.usage, done), use)
@@ -267,7 +269,8 @@ fn previous_use(state: State, key: UseKey) -> UseKey? {
   claim if is_sound(state) { meaning.comes_next(state.usage, result, key) }
 
   proof key_order.range_ends_at_key(key)
-  state.usage.all().under(key.0).before(key).reversed().limit(1).keys().pop()
+  (customer, ..) = key
+  state.usage.all().under(customer).before(key).reversed().limit(1).keys().pop()
 }
 
 fn pay_and_show(edit wallet: Wallet, id: Str, revision: Int, use: Use) -> PaidUse {

@@ -5,8 +5,9 @@ import ./balance { Balance }
 import ./checkpoints
 import ./fixtures { day, state_with_customers }
 import ./ledger
+import ./row_keys { Subject }
 import ./statements
-import ./versions { Contents, Correction, ShortCorrection, Subject }
+import ./versions { Contents, Correction, ShortCorrection }
 import ./wallet { Batch, Kind }
 
 type Who = acme | acme2
@@ -47,14 +48,18 @@ data Short {
 
 type Event = original(Sent) | revised(Revised) | short(Short) | checkpoint(Who, Few)
 
+// A batch's subject has this where a report's has its product. The model doesn't use the code's
+// name.
+const not_a_product = ""
+
 fn Sent.subject(self) -> Subject {
   match self {
-    :issued(it) => (it.customer.name, "", "b{it.id}")
+    :issued(it) => (it.customer.name, not_a_product, "b{it.id}")
     :used(it) => (it.customer.name, it.product.name, "r{it.id}")
   }
 }
 
-fn Short.subject(self) -> Subject { (@customer.name, "", "b{@id}") }
+fn Short.subject(self) -> Subject { (@customer.name, not_a_product, "b{@id}") }
 
 fn kind_of(is_promotional: Bool) -> Kind {
   if is_promotional { :promotional } else { :purchased }

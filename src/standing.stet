@@ -1,7 +1,8 @@
 // What the stored rows say of each batch's and report's versions, and which of those has to stand.
 // None of this runs. The claims in ledger.stet say that the ledger agrees.
-import ./state { AcceptedCorrection, State, UseKey }
-import ./versions { Contents, CorrectionKey, ShortCorrection, Subject }
+import ./row_keys { BatchKey, CorrectionKey, Subject, UseKey }
+import ./state { AcceptedCorrection, State }
+import ./versions { Contents, ShortCorrection }
 import ./wallet { Batch, Credits }
 
 pub spec fn batch_in(contents: Contents?) -> Batch? {
@@ -13,7 +14,7 @@ pub spec fn credits_at(contents: Contents?, at: Moment) -> Credits? {
 }
 
 // The row that `batches` would have if nothing had been corrected.
-pub spec fn original_batch(state: State, key: (Text, Text)) -> Batch? {
+pub spec fn original_batch(state: State, key: BatchKey) -> Batch? {
   corrected = state.corrected.row((key.0, "", key.1)) else return state.batches.row(key)
   batch_in(corrected.original)
 }
@@ -25,7 +26,7 @@ pub spec fn original_use(state: State, key: UseKey) -> Credits? {
 }
 
 // A batch as one revision has it. This is none for a void, and for one that hasn't arrived.
-pub spec fn batch_at(state: State, key: (Text, Text), revision: Int) -> Batch? {
+pub spec fn batch_at(state: State, key: BatchKey, revision: Int) -> Batch? {
   if revision == 0 { return original_batch(state, key) }
   kept = state.corrections.row((key.0, "", key.1, revision)) else return none
   batch_in(kept.contents)
@@ -41,7 +42,7 @@ pub spec fn comes_to(short: ShortCorrection, was: Batch, now: Batch) -> Bool {
 }
 
 // Whether a short correction's revision is stored as what it makes of the one before.
-pub spec fn has_short(state: State, key: (Text, Text), short: ShortCorrection) -> Bool {
+pub spec fn has_short(state: State, key: BatchKey, short: ShortCorrection) -> Bool {
   batch_at(state, key, short.revision - 1) is some(was)
     and batch_at(state, key, short.revision) is some(now)
     and comes_to(short, was, now)
@@ -56,7 +57,7 @@ spec fn highest_correction(state: State, subject: Subject) -> AcceptedCorrection
 }
 
 // The row that `batches` would have if the standing versions had been sent in the first place.
-pub spec fn standing_batch(state: State, key: (Text, Text)) -> Batch? {
+pub spec fn standing_batch(state: State, key: BatchKey) -> Batch? {
   highest = highest_correction(state, (key.0, "", key.1)) else return original_batch(state, key)
   batch_in(highest.contents)
 }
@@ -82,7 +83,7 @@ pub spec fn highest_stand(state: State) -> Bool {
           and (batch_in(corrected.original) is not none) == (subject.1 == "")
       }
     }
-    and every key: (Text, Text) {
+    and every key: BatchKey {
       identical(state.batches.row(key), standing_batch(state, key))
     }
     and every key: UseKey { state.usage.row(key) == standing_use(state, key) }
@@ -103,13 +104,13 @@ pub proof fn originals_stand(state: State) {
 }
 
 pub spec fn has_same_originals(a: State, b: State) -> Bool {
-  every key: (Text, Text) { identical(original_batch(a, key), original_batch(b, key)) }
+  every key: BatchKey { identical(original_batch(a, key), original_batch(b, key)) }
     and every key: UseKey { original_use(a, key) == original_use(b, key) }
 }
 
 // Whether `state` has every original and correction that `other` has.
 pub spec fn has_versions_of(state: State, other: State) -> Bool {
-  every key: (Text, Text) {
+  every key: BatchKey {
     original_batch(other, key) is none
       or identical(original_batch(state, key), original_batch(other, key))
   }
@@ -126,7 +127,7 @@ pub spec fn has_versions_of(state: State, other: State) -> Bool {
 pub proof fn same_versions_same_rows(a: State, b: State) {
   require highest_stand(a), highest_stand(b), has_versions_of(a, b), has_versions_of(b, a)
   claim every subject: Subject { revision_of(a, subject) == revision_of(b, subject) }
-  claim every key: (Text, Text) { identical(a.batches.row(key), b.batches.row(key)) }
+  claim every key: BatchKey { identical(a.batches.row(key), b.batches.row(key)) }
   claim every key: UseKey { a.usage.row(key) == b.usage.row(key) }
 }
 

@@ -7,11 +7,11 @@ import server/saved_state { Tx }
 import server/store
 import ./key_order
 import ./meaning { is_sound }
-import ./standing { highest_stand }
-import ./versions {
-  Contents, CorrectionKey, Reason, Revision, Subject, batch_subject, correction_key,
-  standing_revision,
+import ./row_keys {
+  BatchKey, CorrectionKey, CustomerId, Subject, UseKey, batch_subject, correction_key, use_subject,
 }
+import ./standing { highest_stand }
+import ./versions { Contents, Reason, Revision, standing_revision }
 import ./wallet { Batch, Credits }
 
 // A customer has one key at a time, and only its hash is stored.
@@ -25,18 +25,10 @@ CustomerIndexes is store.Indexes<Text, Customer> {
   }
 }
 
-// A use's customer, time, product and report id. A customer's uses are paid for in the order of
-// these keys, which say nothing of when a report arrived.
-pub type UseKey = (Text, Moment, Text, Text)
+pub data UsageIndexes { pub report: store.Index<Subject> }
 
-pub data UsageIndexes { pub report: store.Index<(Text, Text, Text)> }
-
-// Each product numbers its own reports, so a report is known by its customer, product and id.
 pub UsageIndexes is store.Indexes<UseKey, Credits> {
-  fn add_keys(edit self, key: UseKey, _credits: Credits) {
-    (customer, _, product, id) = key
-    @report.add_unique((customer, product, id))
-  }
+  fn add_keys(edit self, key: UseKey, _credits: Credits) { @report.add_unique(use_subject(key)) }
 }
 
 // A correction as it's stored. `position` counts those that its customer had before it.
@@ -48,11 +40,12 @@ pub data AcceptedCorrection {
   position: Int,
 }
 
-pub data CorrectionIndexes { pub arrival: store.Index<(Text, Int)> }
+pub data CorrectionIndexes { pub arrival: store.Index<(CustomerId, Int)> }
 
 pub CorrectionIndexes is store.Indexes<CorrectionKey, AcceptedCorrection> {
   fn add_keys(edit self, key: CorrectionKey, correction: AcceptedCorrection) {
-    @arrival.add_unique((key.0, correction.position))
+    (customer, ..) = key
+    @arrival.add_unique((customer, correction.position))
   }
 }
 
@@ -73,7 +66,7 @@ pub type State {
   pub customers: store.Table<Text, Customer, store.InMemory, CustomerIndexes> = store.Table(),
 
   // The versions that stand, other than void ones. Payments are worked out from these alone.
-  pub batches: store.Table<(Text, Text), Batch> = store.Table(),  // by customer and id
+  pub batches: store.Table<BatchKey, Batch> = store.Table(),
   pub usage: store.Table<UseKey, Credits, store.InMemory, UsageIndexes> = store.Table(),
 
   pub corrected: store.Table<Subject, Corrected> = store.Table(),
@@ -123,12 +116,9 @@ pub State is saved_state.Stored {
       tx.keeps_rule("only a higher revision changes a batch", batches_are_accounted_for)
     proved require kept_batches
 
-    usage_is_accounted_for = usage.all_changes(
-      before.usage,
-      ((customer, _, product, id), was, _) => {
-        may_change(before, after, (customer, product, id), is_new_row: was is none)
-      },
-    )
+    usage_is_accounted_for = usage.all_changes(before.usage, (key, was, _) => {
+      may_change(before, after, use_subject(key), is_new_row: was is none)
+    })
 
     kept_usage = tx.keeps_rule("only a higher revision changes a use", usage_is_accounted_for)
     proved require kept_usage

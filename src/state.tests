@@ -129,13 +129,10 @@ test "a revision comes to stand just as it's listed" {
 }
 
 test "no checkpoint counts a void batch" {
-  discards = each(false, true)
+  (b1, discards) = (batch_subject("acme", "b1"), each(false, true))
   expect discards == is_allowed(state => {
-    state.corrections.insert(("acme", "", "b1", 1), listed(none, 0))
-    state.corrected.insert(("acme", "", "b1"), Corrected {
-      original: :batch(example_batch()),
-      standing: 1,
-    })
+    state.corrections.insert(correction_key(b1, 1), listed(none, 0))
+    state.corrected.insert(b1, Corrected { original: :batch(example_batch()), standing: 1 })
 
     state.batches.remove(("acme", "b1"))
     if discards { state.checkpoints.clear() }

@@ -10,10 +10,11 @@ import ./meaning { after_uses, has_paid, is_sound, issued_to, uses_until }
 import ./paging { Listing }
 import ./queries
 import ./replay { PaidUse }
+import ./row_keys { Id, ProductName, UseKey, batch_subject }
 import ./standing { revision_of }
-import ./state { State, UseKey, database }
+import ./state { State, database }
 import ./timestamp { Timestamp }
-import ./versions { batch_subject, standing_revision }
+import ./versions { standing_revision }
 import ./wallet { Wallet }
 
 pub fn add_routes(edit router: http.Router<Text>) {
@@ -107,7 +108,7 @@ fn list_usage(viewer: Viewer, request: Request, sent: http.Later<UsageQuery>) ->
 }
 
 // A use's key, without its customer.
-type UsePlace = (Moment, Text, Text)
+type UsePlace = (Moment, ProductName, Id)
 
 // Lists the newest uses first.
 fn usage_of(state: State, customer: Str, query: UsageQuery) -> UsagePage {

@@ -38,7 +38,7 @@ test "each page has the newest uses that are left, even as reports arrive betwee
 
     page = usage_of(state, "acme", UsageQuery { until: until.map(day), from, limit })
     expect page.usage.map(use => use.id + use.product)
-      == left.first_items(limit).map(key => key.3 + key.2)
+      == left.first_items(limit).map(((_, _, product, id)) => id + product)
     expect (page.next is none) == (left.size <= limit)
 
     from = page.next else break

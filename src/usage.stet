@@ -8,9 +8,10 @@ import ./checkpoints
 import ./corrections { Void }
 import ./ledger
 import ./name { Name }
+import ./row_keys { report_subject }
 import ./state { database, without_idempotency_key }
 import ./timestamp { Timestamp }
-import ./versions { Contents, Correction, Reason, Revision, Subject }
+import ./versions { Contents, Correction, Reason, Revision }
 import ./wallet { Credits, Use }
 
 pub fn add_routes(edit router: http.Router<Text>) {
@@ -76,7 +77,7 @@ fn correct(
   sent: ReportCorrection,
 ) -> Response {
   product = server.product()
-  subject: Subject = (customer, product, id)
+  subject = report_subject(customer, product, id)
   correction = Correction {
     revision: sent.revision,
     reason: sent.reason,

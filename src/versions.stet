@@ -1,16 +1,7 @@
 // The versions of a batch or a report: its original, which is revision 0, and its corrections.
+import ./row_keys { Subject, is_batch }
 import ./state { State }
 import ./wallet { Batch, Credits, Kind }
-
-// A batch or a report, by its customer, product and id. A batch has `no_product`.
-pub type Subject = (Text, Text, Text)
-
-// No product's name is empty.
-pub const no_product = ""
-
-pub fn batch_subject(customer: Str, id: Str) -> Subject { (customer, no_product, id) }
-
-pub fn is_batch(subject: Subject) -> Bool { subject.1 == no_product }
 
 // What one version says. Where that's optional, a void version has none.
 pub type Contents = batch(Batch) | report(used_at: Moment, credits: Credits)
@@ -36,14 +27,6 @@ pub data ShortCorrection {
   starts_at: Moment? = none,
   expires_at: Moment? = none,
   products: Set<Text>? = none,
-}
-
-// A correction's subject, and then its revision.
-pub type CorrectionKey = (Text, Text, Text, Int)
-
-pub fn correction_key(subject: Subject, revision: Int) -> CorrectionKey {
-  (customer, product, id) = subject
-  (customer, product, id, revision)
 }
 
 // The highest revision so far.

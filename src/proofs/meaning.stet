@@ -70,13 +70,13 @@ pub proof fn uses_end_at(usage: Usage, customer: Text, at: Moment, last: UseKey?
 }
 
 // A walk over a customer's batches finds those that `issued_to` lists.
-pub proof fn walk_finds_issued(batches: Batches, customer: Text, rows: [((Text, Text), Batch)]) {
+pub proof fn walk_finds_issued(batches: Batches, customer: Text, rows: [(BatchKey, Batch)]) {
   require rows.strictly_sorted((a, b) => a.0 < b.0)
   require every row in rows {
     row.0.0 == customer and identical(batches.row(row.0), some(row.1))
   }
 
-  require every key: (Text, Text) {
+  require every key: BatchKey {
     if key.0 == customer and batches.row(key) is not none {
       any row in rows { row.0 == key }
     }
