@@ -3,6 +3,7 @@ import json { Json }
 import server/http { Request }
 import server/verbs { Verbs }
 import ./access { Viewer }
+import ./key_meaning { key_of_correction, subject_of_batch }
 import ./ledger
 import ./paging { Listing }
 import ./queries
@@ -66,6 +67,16 @@ data Entry {
 
 Entry is Json { writes_null = true }
 
+// The key of the correction that an entry says it shows.
+spec fn Entry.key(self, customer: Text) -> CorrectionKey {
+  subject: Subject = match @product {
+    some(product) => (customer, product, @id)
+    none => subject_of_batch((customer, @id))
+  }
+
+  key_of_correction(subject, @revision)
+}
+
 data CorrectionsQuery is http.Query { from: Text = "", limit: PageSize = usual_page_size }
 
 data CorrectionsPage { corrections: List<Entry>, next: Text? }
@@ -91,8 +102,7 @@ fn corrections_of(state: State, customer: Str, query: CorrectionsQuery) -> Corre
   // Whatever `from` is, a page has only the customer's own corrections, with why, who and when.
   claim if succeeds {
     every entry in result.corrections {
-      state.corrections.row((customer, entry.product else "", entry.id, entry.revision))
-          is some(kept)
+      state.corrections.row(entry.key(customer)) is some(kept)
         and (entry.reason, entry.by, entry.received_at) == (kept.reason, kept.by, kept.received_at)
     }
   }
@@ -100,8 +110,7 @@ fn corrections_of(state: State, customer: Str, query: CorrectionsQuery) -> Corre
   // A batch's entry shows all five fields as they're stored for that revision.
   claim if succeeds {
     every entry in result.corrections {
-      if state.corrections.row((customer, entry.product else "", entry.id, entry.revision))
-            is some(kept)
+      if state.corrections.row(entry.key(customer)) is some(kept)
           and kept.contents is some(:batch(batch)) {
         entry.contents is some(shown) and shown.is_all_of(batch)
       }

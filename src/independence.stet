@@ -2,6 +2,10 @@
 // reports, and not on the order in which anything arrived. Nothing calls this code.
 import error
 import ./balance { Balance }
+import ./key_meaning {
+  customer_of, key_of_batch, key_of_correction, names_a_batch, revision_in, subject_of_batch,
+  subject_of_correction,
+}
 import ./ledger
 import ./meaning { has_same_rows, is_sound }
 import ./replay
@@ -27,7 +31,8 @@ fn replies_of(a: State, b: State, customer: Str, at: Moment) -> (Reply, Reply) f
     and is_sound(b)
     and has_same_rows(a, b, customer)
     and every id: Text {
-      revision_of(a, (customer, "", id)) == revision_of(b, (customer, "", id))
+      subject = subject_of_batch((customer, id))
+      revision_of(a, subject) == revision_of(b, subject)
     }
 
   claim if are_alike { identical(result.0, result.1) }
@@ -61,7 +66,7 @@ pub fn as_if_sent_in_the_first_place(
       identical(original_batch(plain, (customer, id)), standing_batch(state, (customer, id)))
     }
     and every key: UseKey {
-      if key.0 == customer { original_use(plain, key) == standing_use(state, key) }
+      if customer_of(key) == customer { original_use(plain, key) == standing_use(state, key) }
     }
 
   proof if is_plain {
@@ -83,8 +88,8 @@ spec fn Arrival.is_in(self, state: State) -> Bool {
     :batch(customer, id, batch) => original_batch(state, (customer, id)) == some(batch)
     :report(customer, id, use) =>
       original_use(state, (customer, use.used_at, use.product, id)) == some(use.credits)
-    :correction((customer, product, id), sent, _, _) => state.corrections.row(
-      (customer, product, id, sent.revision)
+    :correction(subject, sent, _, _) => state.corrections.row(
+      key_of_correction(subject, sent.revision)
     ) is some(kept) and kept.contents == sent.contents
     :short(customer, id, sent, _, _) => standing.has_short(state, (customer, id), sent)
   }
@@ -107,9 +112,10 @@ spec fn Arrival.is_report(self, key: UseKey, row: Credits?) -> Bool {
 spec fn Arrival.is_correction(self, key: CorrectionKey, row: AcceptedCorrection?) -> Bool {
   kept = row else return false
   is_sent = match self {
-    :correction((customer, product, id), sent, _, _) =>
-      key == (customer, product, id, sent.revision) and kept.contents == sent.contents
-    :short(customer, id, sent, _, _) => key == (customer, "", id, sent.revision)
+    :correction(subject, sent, _, _) =>
+      key == key_of_correction(subject, sent.revision) and kept.contents == sent.contents
+    :short(customer, id, sent, _, _) =>
+      key == key_of_correction(subject_of_batch((customer, id)), sent.revision)
     else => false
   }
 
@@ -234,20 +240,23 @@ proof fn keeps_correction(
 ) {
   require has_received(a, start, first), has_received(b, start, second), are_among(first, second)
   claim is_kept_by(b, a, key)
-  decreases key.3
+  decreases revision_in(key)
 
-  if key.3 > 1 {
-    keeps_correction(a, b, start, first, second, (key.0, key.1, key.2, key.3 - 1))
+  (subject, revision) = (subject_of_correction(key), revision_in(key))
+  if revision > 1 {
+    keeps_correction(a, b, start, first, second, key_of_correction(subject, revision - 1))
   }
 
-  spec batch = (key.0, key.2)
-  prove if key.1 == "" and key.3 >= 1 and standing.batch_at(a, batch, key.3 - 1) is not none {
-    standing.batch_at(a, batch, key.3 - 1) == standing.batch_at(b, batch, key.3 - 1)
+  spec batch = key_of_batch(subject)
+  prove if names_a_batch(subject)
+      and revision >= 1
+      and standing.batch_at(a, batch, revision - 1) is not none {
+    standing.batch_at(a, batch, revision - 1) == standing.batch_at(b, batch, revision - 1)
   }
 
   prove every short: ShortCorrection {
-    if key.1 == ""
-        and short.revision == key.3
+    if names_a_batch(subject)
+        and short.revision == revision
         and standing.has_short(a, batch, short)
         and standing.has_short(b, batch, short) {
       is_kept_by(b, a, key)

@@ -1,6 +1,9 @@
 // What each customer has been issued, and has used. These functions work on a plain State.
 import error
 import ./checkpoints
+import ./key_meaning {
+  key_of_batch, key_of_correction, names_a_batch, owner_of, subject_of_batch, subject_of_use,
+}
 import ./meaning { is_sound }
 import ./row_keys {
   Subject, batch_subject, correction_key, is_batch, no_product, report_subject, use_key,
@@ -38,7 +41,7 @@ pub fn issue(edit state: State, customer: Str, id: Str, batch: Batch) -> Outcome
   // An accepted batch is kept as it was issued, and no other original is touched.
   claim if succeeds { original_batch(state, key) == some(batch) }
   claim state.batches.differs_only_at((old state).batches, key)
-  claim state.corrected.differs_only_at((old state).corrected, (customer, "", id))
+  claim state.corrected.differs_only_at((old state).corrected, subject_of_batch(key))
   claim if succeeds {
     (result is :added) == (original_batch(old state, key) is none)
   }
@@ -92,7 +95,7 @@ pub fn record(edit state: State, customer: Str, id: Str, use: Use) -> Outcome {
   // An accepted use is kept as it was reported, and no other original is touched.
   claim if succeeds { original_use(state, key) == some(use.credits) }
   claim state.usage.differs_only_at((old state).usage, key)
-  claim state.corrected.differs_only_at((old state).corrected, (customer, use.product, id))
+  claim state.corrected.differs_only_at((old state).corrected, subject_of_use(key))
   claim if succeeds { (result is :added) == (original_use(old state, key) is none) }
   claim if is_sound(old state) { is_sound(state) }
   claim if highest_stand(old state) { highest_stand(state) }
@@ -143,7 +146,7 @@ pub fn correct(
   now: Moment,
 ) -> Outcome {
   require if correction.contents is some(sent) { sent.suits(subject) }
-  spec listed_as = (subject.0, subject.1, subject.2, Int(correction.revision))
+  spec listed_as = key_of_correction(subject, correction.revision)
 
   // An accepted correction is kept as it was sent, and no original or other correction is touched.
   claim if succeeds {
@@ -168,14 +171,15 @@ pub fn correct(
   // never refused for being late, or early, or for the limit on batches.
   claim if highest_stand(old state) {
     fails
-      == ((old state).customers.row(subject.0) is none
+      == ((old state).customers.row(owner_of(subject)) is none
         or match (old state).corrections.row(listed_as) {
           some(first) => first.reason != correction.reason or first.contents != correction.contents
-          none => subject.1 == "" and original_batch(old state, (subject.0, subject.2)) is none
+          none =>
+            names_a_batch(subject) and original_batch(old state, key_of_batch(subject)) is none
         })
   }
 
-  (customer, _, _) = subject
+  (customer, ..) = subject
   check_customer(state, customer)
   key = correction_key(subject, correction.revision)
   if state.corrections.get(key) is some(first) {
@@ -220,7 +224,8 @@ pub fn correct_short(
   now: Moment,
 ) -> Outcome {
   spec key = (customer, id)
-  spec listed_as = (customer, "", id, Int(short.revision))
+  spec listed_as = key_of_correction(subject_of_batch(key), short.revision)
+  spec previous_listed_as = key_of_correction(subject_of_batch(key), short.revision - 1)
 
   // An accepted one is kept as the whole batch, and no original or other correction is touched.
   claim if succeeds and highest_stand(old state) { has_short(state, key, short) }
@@ -273,7 +278,7 @@ pub fn correct_short(
       == ((old state).customers.row(customer) is not none
         and original_batch(old state, key) is not none
         and short.revision > 1
-        and (old state).corrections.row((customer, "", id, short.revision - 1)) is none)
+        and (old state).corrections.row(previous_listed_as) is none)
   }
 
   check_customer(state, customer)

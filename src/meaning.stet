@@ -3,6 +3,7 @@
 part proofs/meaning, proofs/soundness
 
 import server/store
+import ./key_meaning { customer_of, time_of }
 import ./row_keys { BatchKey, UseKey }
 import ./state { Checkpoint, State, UsageIndexes }
 import ./wallet { Batch, Credits, Holding, Use, Wallet, goes_before, payers, share_of, usable }
@@ -16,8 +17,8 @@ pub spec fn issued_to(batches: Batches, customer: Text) -> [Holding] {
   opaque
 
   batches.entries()
-    .filter(((key, _)) => key.0 == customer)
-    .map(((key, batch)) => Holding { id: key.1, batch })
+    .filter((((owner, _), _)) => owner == customer)
+    .map((((_, id), batch)) => Holding { id, batch })
 }
 
 // The stored uses of one customer up to and including `last`, in the order of their times.
@@ -28,28 +29,32 @@ pub spec fn uses_through(usage: Usage, last: UseKey?) -> [Use] {
 }
 
 pub spec fn is_through(key: UseKey, last: UseKey?) -> Bool {
-  last is some(end) and key.0 == end.0 and key <= end
+  last is some(end) and customer_of(key) == customer_of(end) and key <= end
 }
 
 // The same, up to but not including `next`.
 pub spec fn uses_before(usage: Usage, next: UseKey) -> [Use] {
   opaque
 
-  usage.entries().filter(((key, _)) => key.0 == next.0 and key < next).map(row => as_use(row))
+  usage.entries()
+    .filter(((key, _)) => customer_of(key) == customer_of(next) and key < next)
+    .map(row => as_use(row))
 }
 
 // The same, up to and including a moment.
 pub spec fn uses_until(usage: Usage, customer: Text, at: Moment) -> [Use] {
   opaque
 
-  usage.entries().filter(((key, _)) => key.0 == customer and key.1 <= at).map(row => as_use(row))
+  usage.entries()
+    .filter(((key, _)) => customer_of(key) == customer and time_of(key) <= at)
+    .map(row => as_use(row))
 }
 
 // Whether `key` is the first of its customer's uses after `previous`.
 pub spec fn comes_next(usage: Usage, previous: UseKey?, key: UseKey) -> Bool {
   every other: UseKey {
     if usage.row(other) is not none {
-      is_through(other, previous) == (other.0 == key.0 and other < key)
+      is_through(other, previous) == (customer_of(other) == customer_of(key) and other < key)
     }
   }
 }
@@ -115,7 +120,7 @@ pub spec fn are_right(checkpoints: Checkpoints, batches: Batches, usage: Usage) 
 
   every last: UseKey {
     if checkpoints.row(last) is some(checkpoint) {
-      sums_up(checkpoint, issued_to(batches, last.0), uses_through(usage, last))
+      sums_up(checkpoint, issued_to(batches, customer_of(last)), uses_through(usage, last))
     }
   }
 }
@@ -130,7 +135,8 @@ pub spec fn has_discarded(
 ) -> Bool {
   every last: UseKey {
     if now.row(last) is not none {
-      identical(now.row(last), was.row(last)) and (last.0 != customer or last.1 < moment)
+      identical(now.row(last), was.row(last))
+        and (customer_of(last) != customer or time_of(last) < moment)
     }
   }
 }
@@ -141,7 +147,7 @@ pub spec fn has_same_rows(a: State, b: State, customer: Text) -> Bool {
       identical(a.batches.row((customer, id)), b.batches.row((customer, id)))
     }
     and every key: UseKey {
-      if key.0 == customer { a.usage.row(key) == b.usage.row(key) }
+      if customer_of(key) == customer { a.usage.row(key) == b.usage.row(key) }
     }
 }
 

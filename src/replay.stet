@@ -2,6 +2,7 @@
 // Payments aren't stored, so a late report, a backdated batch or a correction has none to undo. It
 // only discards the checkpoints after it, which are there to keep replays short.
 import json { Json }
+import ./key_meaning { customer_of, subject_of_use }
 import ./key_order
 import ./meaning {
   after_uses, as_use, has_paid, is_sound, is_through, issued_to, sums_up, uses_before, uses_through,
@@ -38,7 +39,7 @@ fn restore_wallet(state: State, customer: Str, checkpoint: Checkpoint) -> Wallet
 // The customer's wallet once it has paid for every use up to and including `last`.
 fn wallet_through(state: State, customer: Str, last: UseKey?) -> Wallet {
   spec issued = issued_to(state.batches, customer)
-  proved require if last is some(key) { key.0 == customer }
+  proved require if last is some(key) { customer_of(key) == customer }
   claim if is_sound(state) { has_paid(result, issued, uses_through(state.usage, last)) }
 
   proof meaning.empty_checkpoint_is_right(state.batches, state.usage, customer)
@@ -87,7 +88,9 @@ fn wallet_through(state: State, customer: Str, last: UseKey?) -> Wallet {
 // under that key.
 pub fn checkpoint_through(state: State, last: UseKey) -> Checkpoint {
   spec uses = uses_through(state.usage, last)
-  claim if is_sound(state) { sums_up(result, issued_to(state.batches, last.0), uses) }
+  claim if is_sound(state) {
+    sums_up(result, issued_to(state.batches, customer_of(last)), uses)
+  }
 
   (customer, ..) = last
   wallet = wallet_through(state, customer, last)
@@ -153,7 +156,7 @@ pub spec fn PaidUse.is_right(self, state: State, customer: Text) -> Bool {
   key = @key(customer)
   holdings = after_uses(issued_to(state.batches, customer), uses_before(state.usage, key))
   state.usage.row(key) == some(@credits)
-    and @revision == standing.revision_of(state, (customer, @product, @id))
+    and @revision == standing.revision_of(state, subject_of_use(key))
     and is_permutation(
       @paid_by.map(share => share.payer()),
       payers(holdings, as_use((key, @credits))),
@@ -163,23 +166,24 @@ pub spec fn PaidUse.is_right(self, state: State, customer: Text) -> Bool {
 
 // What paid for each of one customer's uses from `first` through `last`, oldest first.
 pub fn paid_uses(state: State, first: UseKey, last: UseKey) -> List<PaidUse> {
-  proved require first.0 == last.0
+  spec owner = customer_of(first)
+  proved require customer_of(last) == owner
   claim if is_sound(state) {
     every shown in result {
-      shown.is_right(state, first.0) and first <= shown.key(first.0) <= last
+      shown.is_right(state, owner) and first <= shown.key(owner) <= last
     }
   }
 
   // None is repeated or left out.
   claim if is_sound(state) {
     every j in 0..result.size {
-      every i in 0..j { result[i].key(first.0) < result[j].key(first.0) }
+      every i in 0..j { result[i].key(owner) < result[j].key(owner) }
     }
   }
 
   claim every key: UseKey {
     if is_sound(state) and state.usage.row(key) is not none and first <= key <= last {
-      any shown in result { shown.key(first.0) == key }
+      any shown in result { shown.key(owner) == key }
     }
   }
 
@@ -191,10 +195,10 @@ pub fn paid_uses(state: State, first: UseKey, last: UseKey) -> List<PaidUse> {
   spec issued = issued_to(state.batches, customer)
   spec var done = previous  // the last use that's been paid for
   for row in state.usage.all().from(first).through(last) {
-    invariant if is_sound(state) and done is some(key) { key.0 == customer }
+    invariant if is_sound(state) and done is some(key) { customer_of(key) == customer }
     invariant if is_sound(state) {
       every key: UseKey {
-        if state.usage.row(key) is not none and key.0 == customer and key < first {
+        if state.usage.row(key) is not none and customer_of(key) == customer and key < first {
           is_through(key, done)
         }
       }
@@ -231,9 +235,9 @@ pub fn paid_uses(state: State, first: UseKey, last: UseKey) -> List<PaidUse> {
 
     // The walk gives the least key that's left, so no use lies between `done` and this one.
     proof if is_sound(state) {
-      prove key.0 == customer and key <= last and not is_through(key, done)
+      prove customer_of(key) == customer and key <= last and not is_through(key, done)
       prove every other: UseKey {
-        if is_through(other, done) { other.0 == customer and other < key }
+        if is_through(other, done) { customer_of(other) == customer and other < key }
       }
 
       prove every other: UseKey {
@@ -265,7 +269,7 @@ pub fn paid_uses(state: State, first: UseKey, last: UseKey) -> List<PaidUse> {
 }
 
 fn previous_use(state: State, key: UseKey) -> UseKey? {
-  claim if result is some(previous) { previous.0 == key.0 }
+  claim if result is some(previous) { customer_of(previous) == customer_of(key) }
   claim if is_sound(state) { meaning.comes_next(state.usage, result, key) }
 
   proof key_order.range_ends_at_key(key)

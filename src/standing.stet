@@ -1,5 +1,9 @@
 // What the stored rows say of each batch's and report's versions, and which of those has to stand.
 // None of this runs. The claims in ledger.stet say that the ledger agrees.
+import ./key_meaning {
+  key_of_batch, key_of_correction, names_a_batch, owner_of, revision_in, subject_of_batch,
+  subject_of_correction, subject_of_use, time_of,
+}
 import ./row_keys { BatchKey, CorrectionKey, Subject, UseKey }
 import ./state { AcceptedCorrection, State }
 import ./versions { Contents, ShortCorrection }
@@ -15,20 +19,20 @@ pub spec fn credits_at(contents: Contents?, at: Moment) -> Credits? {
 
 // The row that `batches` would have if nothing had been corrected.
 pub spec fn original_batch(state: State, key: BatchKey) -> Batch? {
-  corrected = state.corrected.row((key.0, "", key.1)) else return state.batches.row(key)
+  corrected = state.corrected.row(subject_of_batch(key)) else return state.batches.row(key)
   batch_in(corrected.original)
 }
 
 // The same for `usage`.
 pub spec fn original_use(state: State, key: UseKey) -> Credits? {
-  corrected = state.corrected.row((key.0, key.2, key.3)) else return state.usage.row(key)
-  credits_at(corrected.original, key.1)
+  corrected = state.corrected.row(subject_of_use(key)) else return state.usage.row(key)
+  credits_at(corrected.original, time_of(key))
 }
 
 // A batch as one revision has it. This is none for a void, and for one that hasn't arrived.
 pub spec fn batch_at(state: State, key: BatchKey, revision: Int) -> Batch? {
   if revision == 0 { return original_batch(state, key) }
-  kept = state.corrections.row((key.0, "", key.1, revision)) else return none
+  kept = state.corrections.row(key_of_correction(subject_of_batch(key), revision)) else return none
   batch_in(kept.contents)
 }
 
@@ -53,20 +57,20 @@ pub spec fn revision_of(state: State, subject: Subject) -> Int {
 }
 
 spec fn highest_correction(state: State, subject: Subject) -> AcceptedCorrection? {
-  state.corrections.row((subject.0, subject.1, subject.2, revision_of(state, subject)))
+  state.corrections.row(key_of_correction(subject, revision_of(state, subject)))
 }
 
 // The row that `batches` would have if the standing versions had been sent in the first place.
 pub spec fn standing_batch(state: State, key: BatchKey) -> Batch? {
-  highest = highest_correction(state, (key.0, "", key.1)) else return original_batch(state, key)
+  highest = highest_correction(state, subject_of_batch(key)) else return original_batch(state, key)
   batch_in(highest.contents)
 }
 
 // The same for `usage`.
 pub spec fn standing_use(state: State, key: UseKey) -> Credits? {
-  if key.2 == "" { return none }
-  highest = highest_correction(state, (key.0, key.2, key.3)) else return original_use(state, key)
-  credits_at(highest.contents, key.1)
+  if names_a_batch(subject_of_use(key)) { return none }
+  highest = highest_correction(state, subject_of_use(key)) else return original_use(state, key)
+  credits_at(highest.contents, time_of(key))
 }
 
 // Whether `revision_of` is each subject's highest revision, and the rows that payments are worked
@@ -74,13 +78,13 @@ pub spec fn standing_use(state: State, key: UseKey) -> Credits? {
 pub spec fn highest_stand(state: State) -> Bool {
   every key: CorrectionKey {
     if state.corrections.row(key) is not none {
-      0 < key.3 <= revision_of(state, (key.0, key.1, key.2))
+      0 < revision_in(key) <= revision_of(state, subject_of_correction(key))
     }
   }
     and every subject: Subject {
       if state.corrected.row(subject) is some(corrected) {
         highest_correction(state, subject) is not none
-          and (batch_in(corrected.original) is not none) == (subject.1 == "")
+          and (batch_in(corrected.original) is not none) == names_a_batch(subject)
       }
     }
     and every key: BatchKey {
@@ -97,7 +101,7 @@ pub proof fn originals_stand(state: State) {
   require every subject: Subject { state.corrected.row(subject) is none }
   require every key: CorrectionKey { state.corrections.row(key) is none }
   require every key: UseKey {
-    if key.2 == "" { state.usage.row(key) is none }
+    if names_a_batch(subject_of_use(key)) { state.usage.row(key) is none }
   }
 
   claim highest_stand(state)
@@ -131,33 +135,37 @@ pub proof fn same_versions_same_rows(a: State, b: State) {
   claim every key: UseKey { a.usage.row(key) == b.usage.row(key) }
 }
 
+spec fn is_batch_of(subject: Subject, customer: Text) -> Bool {
+  owner_of(subject) == customer and names_a_batch(subject)
+}
+
 pub spec fn corrected_batches(state: State, customer: Text) -> [Subject] {
   state.corrected.entries()
-    .map(row => row.0)
-    .filter(subject => subject.0 == customer and subject.1 == "")
+    .map(((subject, _)) => subject)
+    .filter(subject => is_batch_of(subject, customer))
 }
 
 // How many of a customer's batches are void.
 pub spec fn void_count(state: State, customer: Text) -> Int {
   corrected_batches(state, customer)
-    .count(subject => state.batches.row((customer, subject.2)) is none)
+    .count(subject => state.batches.row(key_of_batch(subject)) is none)
 }
 
 pub proof fn walk_finds_corrected(state: State, customer: Text, found: [Subject]) {
   require found.strictly_sorted((a, b) => a < b)
   require every subject in found {
-    subject.0 == customer and subject.1 == "" and state.corrected.row(subject) is not none
+    is_batch_of(subject, customer) and state.corrected.row(subject) is not none
   }
 
   require every subject: Subject {
-    if subject.0 == customer and subject.1 == "" and state.corrected.row(subject) is not none {
+    if is_batch_of(subject, customer) and state.corrected.row(subject) is not none {
       found.has(subject)
     }
   }
 
   claim identical(found, corrected_batches(state, customer))
 
-  prove state.corrected.entries().map(row => row.0).strictly_sorted((a, b) => a < b)
+  prove state.corrected.entries().map(((subject, _)) => subject).strictly_sorted((a, b) => a < b)
 
   same_members_sorted(found, corrected_batches(state, customer), (a, b) => a < b)
 }

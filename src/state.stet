@@ -5,6 +5,7 @@ import server/http { SignedIn }
 import server/rules
 import server/saved_state { Tx }
 import server/store
+import ./key_meaning { customer_of, time_of }
 import ./key_order
 import ./meaning { is_sound }
 import ./row_keys {
@@ -190,7 +191,7 @@ fn may_change(before: State, after: State, subject: Subject, is_new_row: Bool) -
 
 fn is_past_checkpoints(checkpoints: meaning.Checkpoints, customer: Str, moment: Moment) -> Bool {
   claim result == every last: UseKey {
-    if checkpoints.row(last) is not none { last.0 != customer or last.1 < moment }
+    if checkpoints.row(last) is not none { customer_of(last) != customer or time_of(last) < moment }
   }
 
   proof key_order.range_ends_at_moment(customer, moment)

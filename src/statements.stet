@@ -4,6 +4,7 @@ import server/http { Request }
 import server/verbs { Verbs }
 import ./access { Viewer }
 import ./balance { Balance }
+import ./key_meaning { customer_of, subject_of_batch, time_of }
 import ./key_order
 import ./ledger
 import ./meaning { after_uses, has_paid, is_sound, issued_to, uses_until }
@@ -62,7 +63,7 @@ pub fn balance_of(state: State, customer: Str, at: Moment) -> Balance {
 
   claim if succeeds {
     every shown in result.batches {
-      shown.revision == revision_of(state, (customer, "", shown.id))
+      shown.revision == revision_of(state, subject_of_batch((customer, shown.id)))
     }
   }
 
@@ -161,7 +162,7 @@ fn usage_of(state: State, customer: Str, query: UsageQuery) -> UsagePage {
   }
 
   prove if query.until is some(until) {
-    every key in keys { key.0 == customer and key.1 <= until }
+    every key in keys { customer_of(key) == customer and time_of(key) <= until }
   }
 
   usage = match (keys.last(), keys.first()) {

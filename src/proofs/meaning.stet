@@ -57,7 +57,9 @@ pub proof fn same_uses(usage: Usage, a: UseKey?, b: UseKey?) {
 
 pub proof fn uses_end_at(usage: Usage, customer: Text, at: Moment, last: UseKey?) {
   require every key: UseKey {
-    if usage.row(key) is not none { is_through(key, last) == (key.0 == customer and key.1 <= at) }
+    if usage.row(key) is not none {
+      is_through(key, last) == (customer_of(key) == customer and time_of(key) <= at)
+    }
   }
 
   claim identical(uses_through(usage, last), uses_until(usage, customer, at))
@@ -65,7 +67,7 @@ pub proof fn uses_end_at(usage: Usage, customer: Text, at: Moment, last: UseKey?
   filter_same(
     usage.entries(),
     row => is_through(row.0, last),
-    row => row.0.0 == customer and row.0.1 <= at,
+    row => customer_of(row.0) == customer and time_of(row.0) <= at,
   )
 }
 
@@ -73,21 +75,23 @@ pub proof fn uses_end_at(usage: Usage, customer: Text, at: Moment, last: UseKey?
 pub proof fn walk_finds_issued(batches: Batches, customer: Text, rows: [(BatchKey, Batch)]) {
   require rows.strictly_sorted((a, b) => a.0 < b.0)
   require every row in rows {
-    row.0.0 == customer and identical(batches.row(row.0), some(row.1))
+    ((owner, id), batch) = row
+    owner == customer and identical(batches.row((owner, id)), some(batch))
   }
 
   require every key: BatchKey {
-    if key.0 == customer and batches.row(key) is not none {
+    (owner, _) = key
+    if owner == customer and batches.row(key) is not none {
       any row in rows { row.0 == key }
     }
   }
 
   claim identical(
     issued_to(batches, customer),
-    rows.map(((key, batch)) => Holding { id: key.1, batch }),
+    rows.map((((_, id), batch)) => Holding { id, batch }),
   )
 
-  stored = batches.entries().filter(((key, _)) => key.0 == customer)
+  stored = batches.entries().filter((((owner, _), _)) => owner == customer)
   prove batches.entries().strictly_sorted((a, b) => a.0 < b.0)
 
   prove every row in stored {
@@ -109,7 +113,11 @@ pub proof fn empty_checkpoint_is_right(batches: Batches, usage: Usage, customer:
 
 pub proof fn checkpoint_is_right(state: State, last: UseKey) {
   claim if is_sound(state) and state.checkpoints.row(last) is some(checkpoint) {
-    sums_up(checkpoint, issued_to(state.batches, last.0), uses_through(state.usage, last))
+    sums_up(
+      checkpoint,
+      issued_to(state.batches, customer_of(last)),
+      uses_through(state.usage, last),
+    )
   }
 }
 
@@ -120,7 +128,7 @@ pub proof fn uses_end_before(usage: Usage, previous: UseKey?, key: UseKey) {
   filter_same(
     usage.entries(),
     row => is_through(row.0, previous),
-    row => row.0.0 == key.0 and row.0 < key,
+    row => customer_of(row.0) == customer_of(key) and row.0 < key,
   )
 }
 
@@ -151,7 +159,11 @@ pub proof fn same_rows_same_wallet(
   (issued, uses) = (issued_to(a.batches, customer), uses_until(a.usage, customer, at))
   same_rows_same_issued(a.batches, b.batches, customer)
   prove identical(uses, uses_until(b.usage, customer, at)) by {
-    same_rows_same_entries(a.usage, b.usage, key => key.0 == customer and key.1 <= at)
+    same_rows_same_entries(
+      a.usage,
+      b.usage,
+      key => customer_of(key) == customer and time_of(key) <= at,
+    )
   }
 
   // No two batches tie in the order of spending, so there's only one way to sort them.

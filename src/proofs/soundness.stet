@@ -31,7 +31,11 @@ pub proof fn sound_after_checkpoint(was: State, now: State, last: UseKey) {
   require is_sound(was), identical(now.batches, was.batches), identical(now.usage, was.usage)
   require now.checkpoints.differs_only_at(was.checkpoints, last)
   require now.checkpoints.row(last) is some(checkpoint)
-    and sums_up(checkpoint, issued_to(was.batches, last.0), uses_through(was.usage, last))
+    and sums_up(
+      checkpoint,
+      issued_to(was.batches, customer_of(last)),
+      uses_through(was.usage, last),
+    )
   claim is_sound(now)
 }
 
@@ -39,12 +43,12 @@ pub proof fn sound_after_checkpoint(was: State, now: State, last: UseKey) {
 pub proof fn sound_after_use(was: State, now: State, key: UseKey) {
   require is_sound(was), identical(now.batches, was.batches)
   require now.usage.differs_only_at(was.usage, key)
-  require has_discarded(now.checkpoints, was.checkpoints, key.0, key.1)
+  require has_discarded(now.checkpoints, was.checkpoints, customer_of(key), time_of(key))
   claim is_sound(now)
 
   prove every last: UseKey {
     if now.checkpoints.row(last) is some(checkpoint) {
-      sums_up(checkpoint, issued_to(now.batches, last.0), uses_through(now.usage, last))
+      sums_up(checkpoint, issued_to(now.batches, customer_of(last)), uses_through(now.usage, last))
     }
   } by {
     // A checkpoint that covered that use would have been discarded.
@@ -108,12 +112,12 @@ pub proof fn sound_after_batch(was: State, now: State, customer: Text, id: Text,
   one_more_batch(was.batches, now.batches, customer, id, batch)
   prove every last: UseKey {
     if now.checkpoints.row(last) is some(checkpoint) {
-      sums_up(checkpoint, issued_to(now.batches, last.0), uses_through(now.usage, last))
+      sums_up(checkpoint, issued_to(now.batches, customer_of(last)), uses_through(now.usage, last))
     }
   } by {
-    if last.0 != customer {
+    if customer_of(last) != customer {
       // Another customer's batches are as they were.
-      same_rows_same_issued(was.batches, now.batches, last.0)
+      same_rows_same_issued(was.batches, now.batches, customer_of(last))
     } else {
       if was.checkpoints.row(last) is some(kept) {
         still_sums_up(
@@ -140,11 +144,11 @@ pub proof fn sound_without_batch(was: State, now: State, customer: Text, id: Tex
   one_more_batch(now.batches, was.batches, customer, id, batch)
   prove every last: UseKey {
     if now.checkpoints.row(last) is some(checkpoint) {
-      sums_up(checkpoint, issued_to(now.batches, last.0), uses_through(now.usage, last))
+      sums_up(checkpoint, issued_to(now.batches, customer_of(last)), uses_through(now.usage, last))
     }
   } by {
-    if last.0 != customer {
-      same_rows_same_issued(was.batches, now.batches, last.0)
+    if customer_of(last) != customer {
+      same_rows_same_issued(was.batches, now.batches, customer_of(last))
     } else {
       if now.checkpoints.row(last) is some(kept) {
         sums_up_without(
