@@ -6,6 +6,7 @@ import settings
 import server/auth
 import server/config
 import server/http { SignedIn }
+import server/rules
 import server/verbs
 import ./name { Name }
 import ./state { database }
@@ -62,6 +63,12 @@ pub fn sign_in(tokens: Tokens, request: http.SignInRequest) -> auth.SignIn<Text>
 
 fn sign_in_as(role: Role, proof: auth.Proof) -> auth.SignIn<Text> {
   auth.by_proof_lookup(proof, proved => :found(role.caller_id(proved.subject), role.number))
+}
+
+// The author of a write whose own id tells a repeat. The library would otherwise store each
+// idempotency-key that's sent, and refuse a caller's writes once they had 100,000 in a day.
+pub fn without_idempotency_key(caller: SignedIn<Text>) -> rules.Actor<Text> {
+  rules.caller(caller).ignore_idempotency_key()
 }
 
 // A member of the sales staff, who works with every customer.

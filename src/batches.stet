@@ -4,13 +4,13 @@ import json { Json }
 import server/http { Request, Response }
 import server/saved_state { Tx }
 import server/verbs { Verbs }
-import ./access { Sales }
+import ./access { Sales, without_idempotency_key }
 import ./checkpoints
 import ./corrections { Void }
 import ./ledger
 import ./name { Name }
 import ./row_keys { Subject, batch_subject }
-import ./state { State, database, without_idempotency_key }
+import ./state { State, database }
 import ./timestamp { Timestamp }
 import ./versions { Correction, Reason, Revision, ShortCorrection }
 import ./wallet { Batch, Credits, Kind }

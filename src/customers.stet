@@ -5,9 +5,9 @@ import json { Json }
 import server/auth
 import server/http { Request, Response }
 import server/verbs { Verbs }
-import ./access { Sales }
+import ./access { Sales, without_idempotency_key }
 import ./name { Name }
-import ./state { database, Customer, without_idempotency_key }
+import ./state { Customer, database }
 
 pub fn add_routes(edit router: http.Router<Text>) {
   router.write("POST /customers", add)

@@ -12,7 +12,7 @@ import ./batches
 import ./checkpoints
 import ./customers
 import ./history
-import ./independence
+import ./independence  // Never called. This makes `stet prove src/main.stet` cover its claims too.
 import ./state { database }
 import ./statements
 import ./usage

@@ -41,6 +41,11 @@ pub fn use_subject(key: UseKey) -> Subject {
   (customer, product, id)
 }
 
+pub fn correction_subject(key: CorrectionKey) -> Subject {
+  (customer, product, id, _) = key
+  (customer, product, id)
+}
+
 pub fn correction_key(subject: Subject, revision: Int) -> CorrectionKey {
   (customer, product, id) = subject
   (customer, product, id, revision)

@@ -1,6 +1,7 @@
 // These tests break each rule in `State.rules` on purpose. The routes never do, so nothing else
 // would notice if a rule were weakened or removed.
 import ./fixtures { day, example_batch, state_with_customers }
+import ./row_keys { batch_subject, correction_key }
 
 fn example_state() -> State {
   var state = state_with_customers()

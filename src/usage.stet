@@ -3,13 +3,13 @@ import error
 import json { Json }
 import server/http { Request, Response }
 import server/verbs { Verbs }
-import ./access { ProductServer }
+import ./access { ProductServer, without_idempotency_key }
 import ./checkpoints
 import ./corrections { Void }
 import ./ledger
 import ./name { Name }
 import ./row_keys { report_subject }
-import ./state { database, without_idempotency_key }
+import ./state { database }
 import ./timestamp { Timestamp }
 import ./versions { Contents, Correction, Reason, Revision }
 import ./wallet { Credits, Use }
