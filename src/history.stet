@@ -5,11 +5,10 @@ import server/verbs { Verbs }
 import ./access { Viewer }
 import ./key_meaning { key_of_correction, subject_of_batch }
 import ./ledger
-import ./paging { Listing }
+import ./paging { Listing, Page, PageSize, usual_page_size }
 import ./queries
 import ./row_keys { CorrectionKey, Subject, is_batch }
-import ./state { State, database }
-import ./statements { PageSize, usual_page_size }
+import ./state { AcceptedCorrection, State, database }
 import ./versions { Contents }
 import ./wallet { Batch, Credits, Kind }
 
@@ -124,14 +123,13 @@ fn corrections_of(state: State, customer: Str, query: CorrectionsQuery) -> Corre
     rows = rows.before((customer, position))
   }
 
-  var keys = rows.reversed().limit(query.limit + 1).keys(), next: Text? = none
-  if keys.size > query.limit {
-    keys.truncate(query.limit)
-    last = state.corrections.get(keys[query.limit - 1]) else panic("a page has only stored keys")
-    next = listing.cursor_after(last.position)
-  }
-
+  Page { keys, next } =
+    listing.page(rows.reversed(), query.limit, key => stored_at(state, key).position)
   CorrectionsPage { corrections: keys.map(key => entry_of(state, customer, key)), next }
+}
+
+fn stored_at(state: State, key: CorrectionKey) -> AcceptedCorrection {
+  state.corrections.get(key) else panic("a page has only stored keys")
 }
 
 fn entry_of(state: State, customer: Str, key: CorrectionKey) -> Entry {
@@ -140,7 +138,7 @@ fn entry_of(state: State, customer: Str, key: CorrectionKey) -> Entry {
   // This is tested on each call, since a proof doesn't know which rows are on a page of an index.
   if owner != customer { panic("a page has only its own customer's keys") }
 
-  accepted = state.corrections.get(key) else panic("a page has only stored keys")
+  accepted = stored_at(state, key)
   subject: Subject = (customer, product, id)
   Entry {
     of: if is_batch(subject) { :batch } else { :report },

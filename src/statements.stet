@@ -8,7 +8,7 @@ import ./key_meaning { customer_of, subject_of_batch, time_of }
 import ./key_order
 import ./ledger
 import ./meaning { after_uses, has_paid, is_sound, issued_to, uses_until }
-import ./paging { Listing }
+import ./paging { Listing, Page, PageSize, usual_page_size }
 import ./queries
 import ./replay { PaidUse }
 import ./row_keys { Id, ProductName, UseKey, batch_subject }
@@ -87,9 +87,6 @@ fn show_wallet(state: State, customer: Str, wallet: Wallet, at: Moment) -> Balan
   Balance.of(wallet, at, id => standing_revision(state, batch_subject(customer, id)))
 }
 
-pub type PageSize = Int where 1 <= it <= 500
-pub const usual_page_size = 50
-
 data UsageQuery is http.Query {
   until: Timestamp?,
   from: Text = "",
@@ -110,6 +107,11 @@ fn list_usage(viewer: Viewer, request: Request, sent: http.Later<UsageQuery>) ->
 
 // A use's key, without its customer.
 type UsePlace = (Moment, ProductName, Id)
+
+fn place_of_use(key: UseKey) -> UsePlace {
+  (_, used_at, product, id) = key
+  (used_at, product, id)
+}
 
 // Lists the newest uses first.
 fn usage_of(state: State, customer: Str, query: UsageQuery) -> UsagePage {
@@ -154,13 +156,7 @@ fn usage_of(state: State, customer: Str, query: UsageQuery) -> UsagePage {
     rows = rows.before((customer, used_at, product, id))
   }
 
-  var keys = rows.reversed().limit(query.limit + 1).keys(), next: Text? = none
-  if keys.size > query.limit {
-    keys.truncate(query.limit)
-    (_, used_at, product, id) = keys[query.limit - 1]
-    next = listing.cursor_after<UsePlace>((used_at, product, id))
-  }
-
+  Page { keys, next } = listing.page(rows.reversed(), query.limit, place_of_use)
   prove if query.until is some(until) {
     every key in keys { customer_of(key) == customer and time_of(key) <= until }
   }
