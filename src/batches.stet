@@ -12,7 +12,7 @@ import ./name { Name }
 import ./row_keys { Subject, batch_subject }
 import ./state { State, database }
 import ./timestamp { Timestamp }
-import ./versions { Correction, Reason, Revision, ShortCorrection }
+import ./versions { FullCorrection, Reason, Revision, ShortCorrection }
 import ./wallet { Batch, Credits, Kind }
 
 pub fn add_routes(edit router: http.Router<Text>) {
@@ -56,7 +56,7 @@ fn issue(sales: Sales, request: Request, customer: Name, new: NewBatch) -> Respo
   })
 }
 
-data BatchCorrection {
+data BatchCorrectionBody {
   revision: Revision,
   reason: Reason,
   void: Void?,
@@ -67,25 +67,24 @@ data BatchCorrection {
   products: Products?,
 }
 
-BatchCorrection is Json { null_is_none = false }
+BatchCorrectionBody is Json { null_is_none = false }
 
-// A void is whole too, since it keeps nothing of an earlier revision.
-type Form = whole(Correction) | short(ShortCorrection)
+type Form = full(FullCorrection) | short(ShortCorrection)
 
-fn BatchCorrection.form(self) -> Form {
-  BatchCorrection { revision, reason, .. } = self
+fn BatchCorrectionBody.form(self) -> Form {
+  BatchCorrectionBody { revision, reason, .. } = self
   match (@kind, @credits, @starts_at, @expires_at, @products) {
     (none, none, none, none, none) => {
       if @void is none {
         fail error.bad_request("give at least one of the batch's fields, or void")
       }
 
-      :whole(Correction { revision, reason, contents: none })
+      :full(FullCorrection { revision, reason, contents: none })
     }
     _ if @void is not none => fail corrections.void_with_fields()
     (some(kind), some(credits), some(starts_at), some(expires_at), some(products)) => {
       batch = batch_of(kind, credits, starts_at, expires_at, products)
-      :whole(Correction { revision, reason, contents: :batch(batch) })
+      :full(FullCorrection { revision, reason, contents: :batch(batch) })
     }
     (kind, credits, starts_at, expires_at, products) => {
       // These dates are wrong whatever is stored, as a full correction's would be.
@@ -111,14 +110,14 @@ fn correct(
   request: Request,
   customer: Name,
   id: Name,
-  sent: BatchCorrection,
+  sent: BatchCorrectionBody,
 ) -> Response {
   subject = batch_subject(customer, id)
   author = without_idempotency_key(sales.caller)
 
   // Each form has its own write, since the rules' proofs get lost in one that may take either.
   match sent.form() {
-    :whole(correction) => database.write(request, author, (state, tx) => {
+    :full(correction) => database.write(request, author, (state, tx) => {
       outcome = ledger.correct(edit state, subject, correction, sales.name(), tx.now)
       finish_correction(edit state, edit tx, subject, sent.revision, outcome)
     })

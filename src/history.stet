@@ -8,7 +8,7 @@ import ./ledger
 import ./paging { Listing, Page, PageSize, usual_page_size }
 import ./queries
 import ./row_keys { CorrectionKey, Subject, is_batch }
-import ./state { AcceptedCorrection, State, database }
+import ./state { StoredCorrection, State, database }
 import ./versions { Contents }
 import ./wallet { Batch, Credits, Kind }
 
@@ -128,7 +128,7 @@ fn corrections_of(state: State, customer: Str, query: CorrectionsQuery) -> Corre
   CorrectionsPage { corrections: keys.map(key => entry_of(state, customer, key)), next }
 }
 
-fn stored_at(state: State, key: CorrectionKey) -> AcceptedCorrection {
+fn stored_at(state: State, key: CorrectionKey) -> StoredCorrection {
   state.corrections.get(key) else panic("a page has only stored keys")
 }
 

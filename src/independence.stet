@@ -13,9 +13,9 @@ import ./row_keys { BatchKey, CorrectionKey, Subject, UseKey }
 import ./standing {
   highest_stand, original_batch, original_use, revision_of, standing_batch, standing_use,
 }
-import ./state { AcceptedCorrection, State }
+import ./state { StoredCorrection, State }
 import ./statements
-import ./versions { Correction, ShortCorrection }
+import ./versions { FullCorrection, ShortCorrection }
 import ./wallet { Batch, Credits, Use }
 
 type Reply = shown(Balance) | refused(error.Error)
@@ -79,7 +79,7 @@ pub fn as_if_sent_in_the_first_place(
 pub type Arrival =
   | batch(customer: Text, id: Text, batch: Batch)
   | report(customer: Text, id: Text, use: Use)
-  | correction(subject: Subject, correction: Correction, by: Text, received_at: Moment)
+  | correction(subject: Subject, correction: FullCorrection, by: Text, received_at: Moment)
   | short(customer: Text, id: Text, short: ShortCorrection, by: Text, received_at: Moment)
 
 // Whether the state has kept it.
@@ -109,7 +109,7 @@ spec fn Arrival.is_report(self, key: UseKey, row: Credits?) -> Bool {
     and row == some(use.credits)
 }
 
-spec fn Arrival.is_correction(self, key: CorrectionKey, row: AcceptedCorrection?) -> Bool {
+spec fn Arrival.is_correction(self, key: CorrectionKey, row: StoredCorrection?) -> Bool {
   kept = row else return false
   is_sent = match self {
     :correction(subject, sent, _, _) =>

@@ -12,8 +12,8 @@ import ./standing {
   batch_at, comes_to, has_same_originals, has_short, highest_stand, original_batch, original_use,
   void_count,
 }
-import ./state { AcceptedCorrection, Corrected, State }
-import ./versions { Contents, Correction, Revision, ShortCorrection }
+import ./state { StoredCorrection, CorrectedSubject, State }
+import ./versions { Contents, FullCorrection, Revision, ShortCorrection }
 import ./wallet { Batch, Use }
 
 // Working out a balance goes through all of a customer's batches, expired or not.
@@ -141,7 +141,7 @@ fn add_original(edit state: State, subject: Subject, contents: Contents) {
 pub fn correct(
   edit state: State,
   subject: Subject,
-  correction: Correction,
+  correction: FullCorrection,
   by: Str,
   now: Moment,
 ) -> Outcome {
@@ -195,7 +195,7 @@ pub fn correct(
 
   contents = correction.contents.map(sent => sent.to_store())
   position = state.corrections.count_under(customer)
-  state.corrections.insert(key, AcceptedCorrection {
+  state.corrections.insert(key, StoredCorrection {
     reason: correction.reason,
     contents,
     by,
@@ -204,7 +204,7 @@ pub fn correct(
   })
 
   if correction.revision > versions.standing_revision(state, subject) {
-    state.corrected.put(subject, Corrected { original, standing: correction.revision })
+    state.corrected.put(subject, CorrectedSubject { original, standing: correction.revision })
     withdraw(edit state, subject)
     if contents is some(standing) { enter(edit state, subject, standing) }
   }
@@ -297,7 +297,7 @@ pub fn correct_short(
     products: short.products else was.products,
   }
 
-  full = Correction { revision: short.revision, reason: short.reason, contents: :batch(batch) }
+  full = FullCorrection { revision: short.revision, reason: short.reason, contents: :batch(batch) }
   correct(edit state, subject, full, by, now)
 }
 

@@ -13,8 +13,8 @@ test "a customer has at most 2,000 batches" {
 
 test "each batch counts once toward the 2,000, void or not, and can be corrected at that limit" {
   var state = state_with_customers()
-  void = Correction { revision: 1, reason: "typo", contents: none }
-  restored = Correction { revision: 2, reason: "typo", contents: :batch(example_batch()) }
+  void = FullCorrection { revision: 1, reason: "typo", contents: none }
+  restored = FullCorrection { revision: 2, reason: "typo", contents: :batch(example_batch()) }
   for number in 0..1_999 { _ = issue(edit state, "acme", "{number}", example_batch()) }
 
   _ = correct(edit state, batch_subject("acme", "0"), void, "sam", day(5))

@@ -7,7 +7,7 @@ import ./fixtures { day, state_with_customers }
 import ./ledger
 import ./row_keys { Subject }
 import ./statements
-import ./versions { Contents, Correction, ShortCorrection }
+import ./versions { Contents, FullCorrection, ShortCorrection }
 import ./wallet { Batch, Kind }
 
 type Who = acme | acme2
@@ -93,7 +93,7 @@ fn Sent.send(self, edit state: State) -> ledger.Outcome {
 }
 
 fn Revised.send(self, edit state: State) -> ledger.Outcome {
-  correction = Correction {
+  correction = FullCorrection {
     revision: @revision,
     reason: if @is_typo { "typo" } else { "refund" },
     contents: if @is_void { none } else { @sent.contents() },

@@ -5,7 +5,7 @@ import ./key_meaning {
   subject_of_correction, subject_of_use, time_of,
 }
 import ./row_keys { BatchKey, CorrectionKey, Subject, UseKey }
-import ./state { AcceptedCorrection, State }
+import ./state { StoredCorrection, State }
 import ./versions { Contents, ShortCorrection }
 import ./wallet { Batch, Credits }
 
@@ -56,7 +56,7 @@ pub spec fn revision_of(state: State, subject: Subject) -> Int {
   if state.corrected.row(subject) is some(corrected) { corrected.standing } else { 0 }
 }
 
-spec fn highest_correction(state: State, subject: Subject) -> AcceptedCorrection? {
+spec fn highest_correction(state: State, subject: Subject) -> StoredCorrection? {
   state.corrections.row(key_of_correction(subject, revision_of(state, subject)))
 }
 

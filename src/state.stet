@@ -31,8 +31,9 @@ pub UsageIndexes is store.Indexes<UseKey, Credits> {
   fn add_keys(edit self, key: UseKey, _credits: Credits) { @report.add_unique(use_subject(key)) }
 }
 
-// A correction as it's stored. `position` counts those that its customer had before it.
-pub data AcceptedCorrection {
+// A correction as it's stored, which is always in full. `position` counts those that its customer
+// had before it.
+pub data StoredCorrection {
   reason: Reason,
   contents: Contents?,
   by: Text,
@@ -42,15 +43,15 @@ pub data AcceptedCorrection {
 
 pub data CorrectionIndexes { pub arrival: store.Index<(CustomerId, Int)> }
 
-pub CorrectionIndexes is store.Indexes<CorrectionKey, AcceptedCorrection> {
-  fn add_keys(edit self, key: CorrectionKey, correction: AcceptedCorrection) {
+pub CorrectionIndexes is store.Indexes<CorrectionKey, StoredCorrection> {
+  fn add_keys(edit self, key: CorrectionKey, correction: StoredCorrection) {
     (customer, ..) = key
     @arrival.add_unique((customer, correction.position))
   }
 }
 
 // A batch or a report that has corrections. A report's may arrive before its original.
-pub data Corrected { original: Contents?, standing: Revision }
+pub data CorrectedSubject { original: Contents?, standing: Revision }
 
 // What a customer's uses had come to at some point, so that a replay can begin there. `spent` is by
 // batch id, and leaves out the batches that hadn't paid for anything.
@@ -69,8 +70,8 @@ pub type State {
   pub batches: store.Table<BatchKey, Batch> = store.Table(),
   pub usage: store.Table<UseKey, Credits, store.InMemory, UsageIndexes> = store.Table(),
 
-  pub corrected: store.Table<Subject, Corrected> = store.Table(),
-  pub corrections: store.Table<CorrectionKey, AcceptedCorrection, store.InMemory, CorrectionIndexes> =
+  pub corrected: store.Table<Subject, CorrectedSubject> = store.Table(),
+  pub corrections: store.Table<CorrectionKey, StoredCorrection, store.InMemory, CorrectionIndexes> =
     store.Table(),
 
   // By the last use that each covers. Removing any of these changes no answer.

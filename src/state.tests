@@ -54,8 +54,8 @@ test "no checkpoint misses a backdated batch" {
   expect is_allowed(state => state.batches.insert(("acme", "b2"), batch)) == (starts > 2)
 }
 
-fn listed(contents: Contents?, position: Int) -> AcceptedCorrection {
-  AcceptedCorrection { reason: "typo", contents, by: "sam", received_at: day(5), position }
+fn listed(contents: Contents?, position: Int) -> StoredCorrection {
+  StoredCorrection { reason: "typo", contents, by: "sam", received_at: day(5), position }
 }
 
 // All that the ledger does to correct the credits of r1.
@@ -64,7 +64,7 @@ fn correct_r1(edit state: State, revision: Revision, credits: Credits) {
     ("acme", "render", "r1", revision),
     listed(:report(day(2), credits), revision),
   )
-  state.corrected.put(("acme", "render", "r1"), Corrected {
+  state.corrected.put(("acme", "render", "r1"), CorrectedSubject {
     original: :report(day(2), 3),
     standing: revision,
   })
@@ -92,12 +92,12 @@ test "an original is never lost or altered" {
   expect is_allowed(state => correct_r1(edit state, 1, 4))
   expect not is_allowed(state => {
     correct_r1(edit state, 1, 4)
-    state.corrected.put(("acme", "render", "r1"), Corrected { original: wrong, standing: 1 })
+    state.corrected.put(("acme", "render", "r1"), CorrectedSubject { original: wrong, standing: 1 })
   })
 
   expect not is_allowed_later(state => state.corrected.remove(("acme", "render", "r1")))
   expect not is_allowed_later(state => {
-    state.corrected.put(("acme", "render", "r1"), Corrected { original: wrong, standing: 2 })
+    state.corrected.put(("acme", "render", "r1"), CorrectedSubject { original: wrong, standing: 2 })
   })
 }
 
@@ -133,7 +133,7 @@ test "no checkpoint counts a void batch" {
   (b1, discards) = (batch_subject("acme", "b1"), each(false, true))
   expect discards == is_allowed(state => {
     state.corrections.insert(correction_key(b1, 1), listed(none, 0))
-    state.corrected.insert(b1, Corrected { original: :batch(example_batch()), standing: 1 })
+    state.corrected.insert(b1, CorrectedSubject { original: :batch(example_batch()), standing: 1 })
 
     state.batches.remove(("acme", "b1"))
     if discards { state.checkpoints.clear() }

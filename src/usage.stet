@@ -11,7 +11,7 @@ import ./name { Name }
 import ./row_keys { report_subject }
 import ./state { database }
 import ./timestamp { Timestamp }
-import ./versions { Contents, Correction, Reason, Revision }
+import ./versions { Contents, FullCorrection, Reason, Revision }
 import ./wallet { Credits, Use }
 
 pub fn add_routes(edit router: http.Router<Text>) {
@@ -32,7 +32,7 @@ fn check_not_future(outcome: ledger.Outcome, used_at: Moment, now: Moment) {
 data Report is Json { id: Name, used_at: Timestamp, credits: Credits }
 
 // This doesn't say what paid for the use, since an earlier report may yet change that.
-data Receipt is Json { id: Text, product: Text, used_at: Moment, credits: Credits }
+data ReportReceipt is Json { id: Text, product: Text, used_at: Moment, credits: Credits }
 
 fn report(server: ProductServer, request: Request, customer: Name, sent: Report) -> Response {
   Report { id, used_at, credits } = sent
@@ -41,11 +41,11 @@ fn report(server: ProductServer, request: Request, customer: Name, sent: Report)
     outcome = ledger.record(edit state, customer, id, Use { product, used_at, credits })
     check_not_future(outcome, used_at, tx.now)
     checkpoints.schedule(edit state, customer, tx.now)
-    http.json_of(outcome.status, Receipt { id, product, used_at, credits })
+    http.json_of(outcome.status, ReportReceipt { id, product, used_at, credits })
   })
 }
 
-data ReportCorrection {
+data ReportCorrectionBody {
   revision: Revision,
   reason: Reason,
   void: Void?,
@@ -53,14 +53,14 @@ data ReportCorrection {
   credits: Credits?,
 }
 
-ReportCorrection is Json { null_is_none = false }
+ReportCorrectionBody is Json { null_is_none = false }
 
 // A field that a report's correction has to have, unless it's a void.
 fn needed<T: Owned>(field: Literal, take value: T?) -> T {
   error.check_field(field, value, "is needed unless void is true")
 }
 
-fn ReportCorrection.contents(self) -> Contents? {
+fn ReportCorrectionBody.contents(self) -> Contents? {
   if @void is not none {
     if (@used_at, @credits) is (none, none) { return none }
     fail corrections.void_with_fields()
@@ -74,11 +74,11 @@ fn correct(
   request: Request,
   customer: Name,
   id: Name,
-  sent: ReportCorrection,
+  sent: ReportCorrectionBody,
 ) -> Response {
   product = server.product()
   subject = report_subject(customer, product, id)
-  correction = Correction {
+  correction = FullCorrection {
     revision: sent.revision,
     reason: sent.reason,
     contents: sent.contents(),

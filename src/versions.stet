@@ -16,7 +16,8 @@ pub fn Contents.to_store(self) -> Contents {
 pub type Revision = Int where 1 <= it <= 1_000_000_000
 pub type Reason = Text where 1 <= it.char_count() <= 200
 
-pub data Correction { revision: Revision, reason: Reason, contents: Contents? }
+// A correction that needs no earlier revision, since it gives all of the fields or is a void.
+pub data FullCorrection { revision: Revision, reason: Reason, contents: Contents? }
 
 // A batch's correction that leaves some fields as the revision before it has them.
 pub data ShortCorrection {
