@@ -1,15 +1,39 @@
-// What the routes that correct a batch and a report have in common.
+// The routes that correct a batch or a report, and the one that lists the corrections.
+//
+// A request's body becomes a FullCorrection, or for a batch perhaps a ShortCorrection (both in
+// versions.stet). The ledger decides whether to accept it, and keeps either as a StoredCorrection
+// (state.stet), which is what the list shows.
+part corrections/of_batches, corrections/of_reports, corrections/list
+
 import error
 import json { Json }
-import server/http { Response }
+import server/http { Request, Response }
+import server/saved_state { Tx }
+import server/verbs { Verbs }
+import ./access { ProductServer, Sales, Viewer, without_idempotency_key }
+import ./batches { Products }
+import ./checkpoints
+import ./key_meaning { key_of_correction, subject_of_batch }
 import ./ledger { Outcome }
-import ./row_keys { Subject, is_batch }
-import ./state { State }
-import ./versions { Revision }
+import ./name { Name }
+import ./paging { Listing, Page, PageSize, usual_page_size }
+import ./queries
+import ./row_keys { CorrectionKey, Subject, batch_subject, is_batch, report_subject }
+import ./state { State, StoredCorrection, database }
+import ./timestamp { Timestamp }
+import ./usage
+import ./versions { Contents, FullCorrection, Reason, Revision, ShortCorrection }
+import ./wallet { Batch, Credits, Kind }
 
-pub type Void = Bool where it, "must be true, or left out"
+pub fn add_routes(edit router: http.Router<Text>) {
+  router.write("POST /customers/:customer/batches/:id/corrections", correct_batch)
+  router.write("POST /customers/:customer/usage/:id/corrections", correct_report)
+  router.read("GET /customers/:customer/corrections", list_corrections)
+}
 
-pub fn void_with_fields() -> error.Error {
+type Void = Bool where it, "must be true, or left out"
+
+fn void_with_fields() -> error.Error {
   error.with_field(error.bad_request("a void has only a revision and a reason"), "void")
 }
 
@@ -17,7 +41,7 @@ pub fn void_with_fields() -> error.Error {
 // how the sender can notice a mistyped id.
 data Receipt is Json { id: Text, revision: Revision, standing: Int, reported: Bool? }
 
-pub fn receipt(state: State, subject: Subject, revision: Revision, outcome: Outcome) -> Response {
+fn receipt(state: State, subject: Subject, revision: Revision, outcome: Outcome) -> Response {
   (_, _, id) = subject
   standing = versions.standing_revision(state, subject)
   reported: Bool? = if is_batch(subject) {

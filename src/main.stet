@@ -10,8 +10,8 @@ import server/saved_state
 import ./access
 import ./batches
 import ./checkpoints
+import ./corrections
 import ./customers
-import ./history
 import ./independence  // Never called. This makes `stet prove src/main.stet` cover its claims too.
 import ./state { database }
 import ./statements
@@ -22,7 +22,7 @@ fn add_routes(edit router: http.Router<Text>) {
   batches.add_routes(edit router)
   usage.add_routes(edit router)
   statements.add_routes(edit router)
-  history.add_routes(edit router)
+  corrections.add_routes(edit router)
   checkpoints.add_job(edit router)
   router.health("/healthz", () => true)
 }

@@ -1,20 +1,5 @@
 // The route that shows a customer what has been corrected, and why.
-import json { Json }
-import server/http { Request }
-import server/verbs { Verbs }
-import ./access { Viewer }
-import ./key_meaning { key_of_correction, subject_of_batch }
-import ./ledger
-import ./paging { Listing, Page, PageSize, usual_page_size }
-import ./queries
-import ./row_keys { CorrectionKey, Subject, is_batch }
-import ./state { StoredCorrection, State, database }
-import ./versions { Contents }
-import ./wallet { Batch, Credits, Kind }
-
-pub fn add_routes(edit router: http.Router<Text>) {
-  router.read("GET /customers/:customer/corrections", list_corrections)
-}
+part of corrections
 
 type SubjectKind = batch | report
 
