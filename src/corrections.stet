@@ -22,7 +22,7 @@ import ./row_keys { CorrectionKey, Subject, batch_subject, is_batch, report_subj
 import ./state { State, StoredCorrection, database }
 import ./timestamp { Timestamp }
 import ./usage
-import ./versions { Contents, FullCorrection, Reason, Revision, ShortCorrection }
+import ./versions { Contents, FullCorrection, Reason, Revision, ShortCorrection, standing_revision }
 import ./wallet { Batch, Credits, Kind }
 
 pub fn add_routes(edit router: http.Router<Text>) {
@@ -35,20 +35,4 @@ type Void = Bool where it, "must be true, or left out"
 
 fn void_with_fields() -> error.Error {
   error.with_field(error.bad_request("a void has only a revision and a reason"), "void")
-}
-
-// Only a report's correction has `reported`. It counts even if its report hasn't come, so this is
-// how the sender can notice a mistyped id.
-data Receipt is Json { id: Text, revision: Revision, standing: Int, reported: Bool? }
-
-fn receipt(state: State, subject: Subject, revision: Revision, outcome: Outcome) -> Response {
-  (_, _, id) = subject
-  standing = versions.standing_revision(state, subject)
-  reported: Bool? = if is_batch(subject) {
-    none
-  } else {
-    versions.original(state, subject) is not none
-  }
-
-  http.json_of(outcome.status, Receipt { id, revision, standing, reported })
 }

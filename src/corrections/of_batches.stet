@@ -73,12 +73,14 @@ fn correct_batch(
   }
 }
 
+data BatchCorrectionReceipt is Json { id: Text, revision: Revision, standing: Int }
+
 fn finish_batch_correction(
   edit state: State,
   edit tx: Tx,
   subject: Subject,
   revision: Revision,
-  outcome: ledger.Outcome,
+  outcome: Outcome,
 ) -> Response {
   (customer, _, id) = subject
   checkpoints.schedule(edit state, customer, tx.now)
@@ -86,5 +88,6 @@ fn finish_batch_correction(
     tx.log_after_commit("{tx.user_id} corrected batch {id} of {customer} as revision {revision}")
   }
 
-  receipt(state, subject, revision, outcome)
+  standing = standing_revision(state, subject)
+  http.json_of(outcome.status, BatchCorrectionReceipt { id, revision, standing })
 }

@@ -25,6 +25,10 @@ fn ReportCorrectionBody.contents(self) -> Contents? {
   :report(needed("used_at", @used_at), needed("credits", @credits))
 }
 
+// A correction counts even if its report hasn't come, so `reported` is how the sender can notice a
+// mistyped id.
+data ReportCorrectionReceipt is Json { id: Text, revision: Revision, standing: Int, reported: Bool }
+
 fn correct_report(
   server: ProductServer,
   request: Request,
@@ -47,6 +51,11 @@ fn correct_report(
     }
 
     checkpoints.schedule(edit state, customer, tx.now)
-    receipt(state, subject, sent.revision, outcome)
+    http.json_of(outcome.status, ReportCorrectionReceipt {
+      id,
+      revision: sent.revision,
+      standing: standing_revision(state, subject),
+      reported: versions.original(state, subject) is not none,
+    })
   })
 }
