@@ -4,7 +4,7 @@ import ./support/calls {
   TestBatch, correct_batch, correct_report, issue, short, use_correction, void_body,
 }
 import ./support/replies { is_bad_field }
-import ./support/setup { february, with_acme }
+import ./support/setup { february, with_acme, with_server }
 
 // `fields` are a correction's valid fields, as names and JSON.
 fn expect_strict_bodies(fields: [(Str, Str)], send: fn(Str) -> Reply) {
@@ -82,5 +82,21 @@ test "a report's correction is a void, or has all of its fields, checked as a ne
     }
 
     expect_strict_bodies(fields, body => correct_report("r1", body))
+  })
+}
+
+test "a batch's correction is refused for its void before its dates, and before any lookup"
+    with scenarios {
+  with_server(() => {
+    april = `"2027-04-01T00:00:00Z"`
+    dates = [("starts_at", april), ("expires_at", april)]
+    others = [("kind", `"purchased"`), ("credits", "5"), ("products", `["render"]`)]
+    for fields in [copy dates[..], dates[..] + others[..]] {
+      expect is_bad_field(correct_batch("b1", short(1, fields)), "expires_at")
+      expect is_bad_field(correct_batch("b1", short(1, fields + [("void", "true")])), "void")
+    }
+
+    expect correct_batch("b1", short(1, [])).text_at("message")
+      == "give at least one of the batch's fields, or void"
   })
 }
