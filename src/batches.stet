@@ -8,7 +8,7 @@ import ./ledger
 import ./name { Name }
 import ./state { database }
 import ./timestamp { Timestamp }
-import ./wallet { Batch, Credits, Kind }
+import ./wallet { Credits, Kind }
 
 pub fn add_routes(edit router: http.Router<Text>) {
   router.write("POST /customers/:customer/batches", issue)
@@ -25,20 +25,9 @@ data NewBatch is Json {
   products: Products,
 }
 
-pub fn batch_of(
-  kind: Kind,
-  credits: Credits,
-  starts_at: Moment,
-  expires_at: Moment,
-  products: Products,
-) -> Batch {
-  ledger.check_dates(starts_at, expires_at)
-  Batch { kind, credits, starts_at, expires_at, products: Set.of(products) }
-}
-
 fn issue(sales: Sales, request: Request, customer: Name, new: NewBatch) -> Response {
   NewBatch { id, kind, credits, starts_at, expires_at, products } = new
-  batch = batch_of(kind, credits, starts_at, expires_at, products)
+  batch = ledger.checked_batch(kind, credits, starts_at, expires_at, Set.of(products))
   database.write(request, without_idempotency_key(sales.caller), (state, tx) => {
     outcome = ledger.issue(edit state, customer, id, batch)
     checkpoints.schedule(edit state, customer, tx.now)

@@ -14,7 +14,7 @@ import ./standing {
 }
 import ./state { StoredCorrection, CorrectedSubject, State }
 import ./versions { Contents, FullCorrection, Revision, ShortCorrection }
-import ./wallet { Batch, Use }
+import ./wallet { Batch, Credits, Kind, Use }
 
 // Working out a balance goes through all of a customer's batches, expired or not.
 pub const max_batches = 2_000
@@ -33,6 +33,18 @@ pub fn check_dates(starts_at: Moment, expires_at: Moment) {
   if expires_at <= starts_at {
     fail error.with_field(error.bad_request("must be after starts_at"), "expires_at")
   }
+}
+
+// Every batch that a caller describes is made here, whether it's new or corrected.
+pub fn checked_batch(
+  kind: Kind,
+  credits: Credits,
+  starts_at: Moment,
+  expires_at: Moment,
+  take products: Set<Text>,
+) -> Batch {
+  check_dates(starts_at, expires_at)
+  Batch { kind, credits, starts_at, expires_at, products }
 }
 
 pub fn issue(edit state: State, customer: Str, id: Str, batch: Batch) -> Outcome {
@@ -286,16 +298,13 @@ pub fn correct_short(
   :batch(was) = version_before(state, subject, short.revision)
     else fail error.bad_request("bringing back a void batch takes all five of its fields")
 
-  (starts_at, expires_at) =
-    (short.starts_at else was.starts_at, short.expires_at else was.expires_at)
-  check_dates(starts_at, expires_at)
-  batch = Batch {
-    kind: short.kind else was.kind,
-    credits: short.credits else was.credits,
-    starts_at,
-    expires_at,
-    products: short.products else was.products,
-  }
+  batch = checked_batch(
+    short.kind else was.kind,
+    short.credits else was.credits,
+    short.starts_at else was.starts_at,
+    short.expires_at else was.expires_at,
+    short.products else was.products,
+  )
 
   full = FullCorrection { revision: short.revision, reason: short.reason, contents: :batch(batch) }
   correct(edit state, subject, full, by, now)

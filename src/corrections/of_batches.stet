@@ -14,40 +14,39 @@ data BatchCorrectionBody {
 
 BatchCorrectionBody is Json { null_is_none = false }
 
-type Form = full(FullCorrection) | short(ShortCorrection)
+fn BatchCorrectionBody.has_fields(self) -> Bool {
+  (@kind, @credits, @starts_at, @expires_at, @products) is not (none, none, none, none, none)
+}
 
-fn BatchCorrectionBody.form(self) -> Form {
-  BatchCorrectionBody { revision, reason, .. } = self
-  match (@kind, @credits, @starts_at, @expires_at, @products) {
-    (none, none, none, none, none) => {
-      if @void is none {
-        fail error.bad_request("give at least one of the batch's fields, or void")
-      }
-
-      :full(FullCorrection { revision, reason, contents: none })
-    }
-    _ if @void is not none => fail void_with_fields()
-    (some(kind), some(credits), some(starts_at), some(expires_at), some(products)) => {
-      batch = batches.batch_of(kind, credits, starts_at, expires_at, products)
-      :full(FullCorrection { revision, reason, contents: :batch(batch) })
-    }
-    (kind, credits, starts_at, expires_at, products) => {
-      // These dates are wrong whatever is stored, as a full correction's would be.
-      if (starts_at, expires_at) is (some(start), some(expiry)) {
-        ledger.check_dates(start, expiry)
-      }
-
-      :short(ShortCorrection {
-        revision,
-        reason,
-        kind,
-        credits,
-        starts_at,
-        expires_at,
-        products: products.map(names => Set.of<Text>(names)),
-      })
-    }
+// Refuses a body that's wrong whatever is stored.
+fn BatchCorrectionBody.check(self) {
+  if @void is not none and @has_fields() { fail void_with_fields() }
+  if @void is none and not @has_fields() {
+    fail error.bad_request("give at least one of the batch's fields, or void")
   }
+
+  if (@starts_at, @expires_at) is (some(start), some(expiry)) { ledger.check_dates(start, expiry) }
+}
+
+// This is none unless the body is a void, or has all five fields.
+fn BatchCorrectionBody.as_full(self) -> FullCorrection? {
+  BatchCorrectionBody { revision, reason, .. } = self
+  if @void is not none { return FullCorrection { revision, reason, contents: none } }
+
+  batch = ledger.checked_batch(
+    try @kind,
+    try @credits,
+    try @starts_at,
+    try @expires_at,
+    Set.of(try @products),
+  )
+  FullCorrection { revision, reason, contents: :batch(batch) }
+}
+
+fn BatchCorrectionBody.as_short(self) -> ShortCorrection {
+  BatchCorrectionBody { revision, reason, kind, credits, starts_at, expires_at, .. } = self
+  products = @products.map(names => Set.of<Text>(names))
+  ShortCorrection { revision, reason, kind, credits, starts_at, expires_at, products }
 }
 
 fn correct_batch(
@@ -57,16 +56,19 @@ fn correct_batch(
   id: Name,
   sent: BatchCorrectionBody,
 ) -> Response {
+  sent.check()
   subject = batch_subject(customer, id)
   author = without_idempotency_key(sales.caller)
 
   // Each form has its own write, since the rules' proofs get lost in one that may take either.
-  match sent.form() {
-    :full(correction) => database.write(request, author, (state, tx) => {
-      outcome = ledger.correct(edit state, subject, correction, sales.name(), tx.now)
+  if sent.as_full() is some(full) {
+    database.write(request, author, (state, tx) => {
+      outcome = ledger.correct(edit state, subject, full, sales.name(), tx.now)
       finish_batch_correction(edit state, edit tx, subject, sent.revision, outcome)
     })
-    :short(short) => database.write(request, author, (state, tx) => {
+  } else {
+    short = sent.as_short()
+    database.write(request, author, (state, tx) => {
       outcome = ledger.correct_short(edit state, customer, id, short, sales.name(), tx.now)
       finish_batch_correction(edit state, edit tx, subject, sent.revision, outcome)
     })
