@@ -18,7 +18,9 @@ import ./ledger { Outcome }
 import ./name { Name }
 import ./paging { Listing, Page, PageSize, usual_page_size }
 import ./queries
-import ./row_keys { CorrectionKey, Subject, batch_subject, is_batch, report_subject }
+import ./row_keys {
+  CorrectionKey, Subject, batch_subject, correction_subject, is_batch, report_subject,
+}
 import ./state { State, StoredCorrection, database }
 import ./timestamp { Timestamp }
 import ./usage

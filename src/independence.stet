@@ -13,7 +13,7 @@ import ./row_keys { BatchKey, CorrectionKey, Subject, UseKey }
 import ./standing {
   highest_stand, original_batch, original_use, revision_of, standing_batch, standing_use,
 }
-import ./state { StoredCorrection, State }
+import ./state { State, StoredCorrection }
 import ./statements
 import ./versions { FullCorrection, ShortCorrection }
 import ./wallet { Batch, Credits, Use }

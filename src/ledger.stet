@@ -12,7 +12,7 @@ import ./standing {
   batch_at, comes_to, has_same_originals, has_short, highest_stand, original_batch, original_use,
   void_count,
 }
-import ./state { StoredCorrection, CorrectedSubject, State }
+import ./state { CorrectedSubject, State, StoredCorrection }
 import ./versions { Contents, FullCorrection, Revision, ShortCorrection }
 import ./wallet { Batch, Credits, Kind, Use }
 

@@ -5,7 +5,7 @@ import codec
 import crc
 import error
 import json { Json }
-import server/store
+import server/store { InMemory, Iter, Order, SavedKey }
 
 pub type PageSize = Int where 1 <= it <= 500
 pub const usual_page_size = 50
@@ -17,9 +17,9 @@ pub data Listing { name: Str, customer: Str }
 pub data Page<K> { keys: List<K>, next: Text? }
 
 // The first `limit` rows of a walk, which has to begin just after the previous page.
-pub fn Listing.page<K: store.SavedKey, V: Copy + Owned, O: store.Order<K, V, store.InMemory>, Place: Json>(
+pub fn Listing.page<K: SavedKey, V: Copy + Owned, O: Order<K, V, InMemory>, Place: Json>(
   self,
-  take rows: store.Iter<K, V, store.InMemory, O>,
+  take rows: Iter<K, V, InMemory, O>,
   limit: PageSize,
   place_of_key: fn(K) -> Place,
 ) -> Page<K> {

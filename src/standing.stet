@@ -5,7 +5,7 @@ import ./key_meaning {
   subject_of_correction, subject_of_use, time_of,
 }
 import ./row_keys { BatchKey, CorrectionKey, Subject, UseKey }
-import ./state { StoredCorrection, State }
+import ./state { State, StoredCorrection }
 import ./versions { Contents, ShortCorrection }
 import ./wallet { Batch, Credits }
 

@@ -123,17 +123,17 @@ fn entry_of(state: State, customer: Str, key: CorrectionKey) -> Entry {
   // This is tested on each call, since a proof doesn't know which rows are on a page of an index.
   if owner != customer { panic("a page has only its own customer's keys") }
 
-  accepted = stored_at(state, key)
-  subject: Subject = (customer, product, id)
+  stored = stored_at(state, key)
+  subject = correction_subject(key)
   Entry {
     of: if is_batch(subject) { :batch } else { :report },
     id,
     product: if is_batch(subject) { none } else { product },
     revision,
-    reason: accepted.reason,
-    by: accepted.by,
-    received_at: accepted.received_at,
-    contents: accepted.contents.map(fields_of),
+    reason: stored.reason,
+    by: stored.by,
+    received_at: stored.received_at,
+    contents: stored.contents.map(fields_of),
     original: versions.original(state, subject).map(fields_of),
   }
 }
